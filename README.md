@@ -1,0 +1,3 @@
+# Workout Interval Clock
+
+A large exercise timer for the terminal.

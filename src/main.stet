@@ -1,0 +1,56 @@
+// interval-clock WORKOUT
+//
+// Runs a workout on a clock that fills the terminal.
+import cli
+import io
+import screen_io { ScreenIo }
+import terminal
+import extra/term_ui as ui
+import ./view
+import ./workout { Workout }
+
+// Runs the workout in the file WORKOUT on a large clock.
+data Options { workout: cli.File }
+
+Options is cli.Cli { workout as "WORKOUT" }
+
+// How long the program has to finish after a signal such as SIGTERM.
+const time_to_stop = 5s
+
+type Failure { message: LogLine }
+
+fn load(path: Path) -> Workout {
+  text = io.read_text(path) catch e { fail Failure { message: "can't read the workout: {e}" } }
+  workout.parse(text) catch mistake {
+    fail Failure { message: "line {mistake.line_number}: {mistake.problem.message}" }
+  }
+}
+
+// Takes over the terminal, runs the view until it ends, and then puts the terminal back.
+fn run_on_screen(edit state: Workout) -> ui.Ending {
+  (ending, received) = terminal.full_screen(time_to_stop, screen => with ScreenIo = screen.io() {
+    ui.run(edit state, (edit draft, edit provider) => with ui.View = edit provider {
+      view.show(draft)
+    })
+  }) catch e {
+    fail Failure { message: "can't use the terminal: {e}" }
+  }
+
+  // If a signal stopped the program, it exits by that signal once main has returned.
+  if received is some(signal) { Signals.exit_with_signal(signal) }
+  ending
+}
+
+fn run(options: Options) -> ui.Ending {
+  var state = load(options.workout.path())
+  run_on_screen(edit state)
+}
+
+fn main() -> u8 {
+  options = cli.read<Options>("interval-clock") catch e { return cli.report(e) }
+  ending = run(options) catch failure { return io.report(1, "interval-clock: {failure.message}") }
+  match ending {
+    :quit => 0
+    :interrupted => 130  // as a shell reports Ctrl-C
+  }
+}
