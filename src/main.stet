@@ -6,8 +6,9 @@ import io
 import screen_io { ScreenIo }
 import terminal
 import extra/term_ui as ui
+import ./plan { Plan }
 import ./view
-import ./workout { Workout }
+import ./workout
 
 // Runs the workout in the file WORKOUT on a large clock.
 data Options { workout: cli.File }
@@ -19,15 +20,17 @@ const time_to_stop = 5s
 
 type Failure { message: LogLine }
 
-fn load(path: Path) -> Workout {
+fn load(path: Path) -> Plan {
   text = io.read_text(path) catch e { fail Failure { message: "can't read the workout: {e}" } }
-  workout.parse(text) catch mistake {
+  written = workout.parse(text) catch mistake {
     fail Failure { message: "line {mistake.line_number}: {mistake.problem.message}" }
   }
+
+  plan.expand(written) catch problem { fail Failure { message: problem.message } }
 }
 
 // Takes over the terminal, runs the view until it ends, and then puts the terminal back.
-fn run_on_screen(edit state: Workout) -> ui.Ending {
+fn run_on_screen(edit state: Plan) -> ui.Ending {
   (ending, received) = terminal.full_screen(time_to_stop, screen => with ScreenIo = screen.io() {
     ui.run(edit state, (edit draft, edit provider) => with ui.View = edit provider {
       view.show(draft)

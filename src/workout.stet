@@ -6,30 +6,52 @@ pub table Kind | title: Str {
   rest         | "Rest"
 }
 
-// A `work` or `rest` line.
-pub data Activity { kind: Kind, name: Text, length: Length }
+// A `work` or `rest` line. It's longer by `growth` at each rung of the nearest ladder around it.
+pub data Activity { kind: Kind, name: Text, length: Length, growth: Length? = none }
 
-pub data Workout { title: Text, activities: List<Activity> }
+pub type Count = Int where it >= 1
+
+pub table Pattern | unit: Str {
+  rounds          | "Round"
+  ladder          | "Rung"
+}
+
+pub data Repeat { pattern: Pattern, count: Count }
+
+pub type Item = activity(Activity) | repeat(Repeat, List<Item>)
+
+pub data Workout { title: Text, items: List<Item> }
 
 pub table Problem | message: LogLine {
-  unknown_word    | "a line has to begin with title, work or rest"
+  unknown_word    | "a line has to begin with title, work, rest, rounds or ladder"
   unprintable     | "this line has a control character in it"
   bad_length      | "expected a length in whole seconds, from 1s to 24h, such as 45s or 1m30s"
   late_heading    | "a title goes at the top, and only once"
+  bad_count       | "expected a count of 1 or more, as in: rounds 4"
+  bad_indent      | "this line doesn't line up with the ones above it"
+  empty_block     | "expected indented lines below this one"
+  too_deep        | "rounds can't be nested more than 32 deep"
+  no_ladder       | "a period can only grow inside a ladder"
 }
 
 pub data Mistake { line_number: Int, problem: Problem }
 
-type Line { number: Int, keyword: Text, details: Text }
+// This keeps the recursions here and in plan.stet within the stack.
+const max_nesting = 32
+
+type Line { number: Int, indent: Text, keyword: Text, details: Text }
+
+// What surrounds a line.
+type Scope { depth: Int = 0, is_in_ladder: Bool = false }
 
 fn Line.mistake(self, problem: Problem) -> Mistake { Mistake { line_number: @number, problem } }
 
 pub fn parse(text: Str) -> Workout {
   var lines = split_lines(text)
   title = take_heading(edit lines, "title")?.details else "Workout"
-  var activities = List<Activity>()
-  for line in lines { activities.push(parse_line(line)) }
-  Workout { title, activities }
+  items = parse_items(edit lines, "", Scope {})
+  if lines.first() is some(stray) { fail stray.mistake(:bad_indent) }
+  Workout { title, items }
 }
 
 // Leaves out blank lines and comments, and puts single spaces between words.
@@ -43,7 +65,8 @@ fn split_lines(text: Str) -> Deque<Line> {
     }
 
     (keyword, details) = first_word(words)
-    lines.push_back(Line { number: index + 1, keyword, details })
+    indent = line[..line.size - line.trim_start().size]
+    lines.push_back(Line { number: index + 1, indent, keyword, details })
   }
 
   lines
@@ -58,17 +81,64 @@ fn take_heading(edit lines: Deque<Line>, keyword: Str) -> Line? {
   if lines.first() is some(line) and line.keyword == keyword { lines.pop_front() } else { none }
 }
 
-fn parse_line(line: Line) -> Activity {
-  match line.keyword {
-    "work" => parse_activity(line, :work)
-    "rest" => parse_activity(line, :rest)
-    "title" => fail line.mistake(:late_heading)
-    else => fail line.mistake(:unknown_word)
+// Takes lines for as long as they have exactly this indent, each with the block below it.
+fn parse_items(edit lines: Deque<Line>, indent: Str, scope: Scope) -> List<Item> {
+  var items = List<Item>()
+  while lines.first() is some(next) and next.indent == indent {
+    line = lines.pop_front() else panic("the line was just seen")
+    items.push(match line.keyword {
+      "work" => :activity(parse_activity(line, :work, scope))
+      "rest" => :activity(parse_activity(line, :rest, scope))
+      "rounds" => :repeat(parse_repeat(line, :rounds), parse_block(edit lines, line, scope))
+      "ladder" => {
+        inner = Scope { ..scope, is_in_ladder: true }
+        :repeat(parse_repeat(line, :ladder), parse_block(edit lines, line, inner))
+      }
+      "title" => fail line.mistake(:late_heading)
+      else => fail line.mistake(:unknown_word)
+    })
+  }
+
+  items
+}
+
+fn parse_block(edit lines: Deque<Line>, header: Line, scope: Scope) -> List<Item> {
+  if scope.depth >= max_nesting { fail header.mistake(:too_deep) }
+  first = lines.first() else fail header.mistake(:empty_block)
+  if header.indent.starts_with(first.indent) { fail header.mistake(:empty_block) }
+  if not first.indent.starts_with(header.indent) { fail first.mistake(:bad_indent) }
+  parse_items(edit lines, first.indent, Scope { ..scope, depth: scope.depth + 1 })
+}
+
+// Reads "20s +10s Burpees", of which only the first length has to be there.
+fn parse_activity(line: Line, kind: Kind, scope: Scope) -> Activity {
+  var words = line.details.words().list()
+  length = take_length(edit words) else fail line.mistake(:bad_length)
+
+  var growth: Length? = none
+  if words.first() is some(word) and word.strip_prefix("+") is some(step) {
+    if not scope.is_in_ladder { fail line.mistake(:no_ladder) }
+    growth = some(seconds.parse(step) else fail line.mistake(:bad_length))
+    words.remove(0)
+  }
+
+  Activity {
+    kind,
+    name: if words.is_empty() { kind.title } else { words.join(" ") },
+    length,
+    growth,
   }
 }
 
-fn parse_activity(line: Line, kind: Kind) -> Activity {
-  (timing, name) = first_word(line.details)
-  length = seconds.parse(timing) else fail line.mistake(:bad_length)
-  Activity { kind, name: if name.is_empty() { kind.title } else { name }, length }
+fn take_length(edit words: List<Str>) -> Length? {
+  length = try seconds.parse(try words.first())
+  words.remove(0)
+  length
 }
+
+fn parse_repeat(line: Line, pattern: Pattern) -> Repeat {
+  count = parse_count(line.details) else fail line.mistake(:bad_count)
+  Repeat { pattern, count }
+}
+
+fn parse_count(word: Str) -> Count? { Count.of(try word.to_int()) }

@@ -6,9 +6,9 @@ fn mistake_in(text: Str) -> (Int, Problem)? {
 test "a title, work and rest are read" {
   workout = parse("title Leg day\nwork 1m30s Air squats\nrest 20s")
   expect workout.title == "Leg day"
-  expect workout.activities == [
-    Activity { kind: :work, name: "Air squats", length: 90 },
-    Activity { kind: :rest, name: "Rest", length: 20 },
+  expect workout.items == [
+    :activity(Activity { kind: :work, name: "Air squats", length: 90 }),
+    :activity(Activity { kind: :rest, name: "Rest", length: 20 }),
   ]
 }
 
@@ -22,5 +22,25 @@ test "a mistake is reported with its line" {
   expect mistake_in("work 5s\ntitle Late") == (2, :late_heading)
   expect mistake_in("work 5s \x1b[2J") == (1, :unprintable)
 }
+
+test "a block needs a count, and lines that line up" {
+  expect mistake_in("rounds {each("", "0", "-1", "two", "2 3")}\n  work 5s") == (1, :bad_count)
+  expect mistake_in(each("rounds 2", "ladder 2\nwork 5s")) == (1, :empty_block)
+  expect mistake_in("work 5s\n  rest 5s") == (2, :bad_indent)
+  expect mistake_in("rounds 2\n    work 5s\n  rest 5s") == (3, :bad_indent)
+  expect mistake_in("rounds 2\n  rounds 2\n\t\t\twork 5s") == (3, :bad_indent)
+}
+
+test "only a period in a ladder can grow" {
+  expect mistake_in("rounds 2\n  work 5s +5s") == (2, :no_ladder)
+  expect mistake_in("ladder 2\n  work 5s +5") == (2, :bad_length)
+}
+
+fn nested(depth: Size) -> Text {
+  List.filled_by(depth, level => "rounds 1\n{" ".repeat(level + 1)}").join("") + "work 5s"
+}
+
+expect mistake_in(nested(32)) is none
+expect mistake_in(nested(33)) == (33, :too_deep)
 
 test "any text is read or refused" (text: Text) { _ = mistake_in(text) }

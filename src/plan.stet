@@ -1,0 +1,66 @@
+// A workout with its rounds and ladders written out, as one list of periods.
+import ./seconds { Length }
+import ./workout { Activity, Item, Kind, Repeat, Workout }
+
+pub data Period {
+  kind: Kind,
+  name: Text,
+  length: Length,
+  // The rounds that it's in, from the outside in, as in "Round 2/3 · Rung 1/5".
+  rounds: Text,
+}
+
+pub data Plan { title: Text, periods: List<Period> = [] }
+
+pub table Problem | message: LogLine {
+  empty           | "the workout has no work or rest in it"
+  too_long        | "the workout lasts more than 24 hours"
+}
+
+pub fn expand(written: Workout) -> Plan {
+  if written.items.is_empty() { fail Problem.empty }
+  var builder = Builder { plan: Plan { title: written.title } }
+  builder.add_items(written.items, Position {})
+  builder.plan
+}
+
+// Where the expansion has got to. `rung` is that of the nearest ladder, and counts from 0.
+type Position { rounds: Text = "", rung: Int = 0 }
+
+fn Position.inside(self, unit: Str, index: Int, count: Int) -> Position {
+  separator = if @rounds.is_empty() { "" } else { " · " }
+  Position { ..self, rounds: "{@rounds}{separator}{unit} {index + 1}/{count}" }
+}
+
+// Every round adds at least a second to `total`, so its limit also stops a count of billions.
+type Builder { plan: Plan, total: Int = 0 }
+
+fn Builder.add_items(edit self, items: [Item], position: Position) {
+  for item in items {
+    match item {
+      :activity(activity) => @add_period(activity, position)
+      :repeat(repeat, body) => @add_rounds(repeat, body, position)
+    }
+  }
+}
+
+fn Builder.add_period(edit self, activity: Activity, position: Position) {
+  grown = activity.length + (activity.growth else 0) * position.rung
+  length = Length.of(grown) else fail Problem.too_long
+  @total += length
+  if @total > seconds.per_day { fail Problem.too_long }
+  @plan.periods.push(Period {
+    kind: activity.kind,
+    name: activity.name,
+    length,
+    rounds: position.rounds,
+  })
+}
+
+fn Builder.add_rounds(edit self, repeat: Repeat, body: [Item], position: Position) {
+  for index in 0..repeat.count {
+    var inner = position.inside(repeat.pattern.unit, index, repeat.count)
+    if repeat.pattern is :ladder { inner.rung = index }
+    @add_items(body, inner)
+  }
+}
