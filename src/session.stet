@@ -1,0 +1,116 @@
+// One run through a plan, a second at a time. There are no ports here, so the caller says when a
+// second has passed.
+import ./plan { Period, Plan }
+import ./workout { Kind }
+
+// What has happened in the period at `index`, in seconds.
+pub data Entry { index: Size, kind: Kind, spent: Size = 0, paused: Size = 0 }
+
+pub data Totals { work: Int = 0, rest: Int = 0, paused: Int = 0 }
+
+pub type Session {
+  pub readonly plan: Frozen<Plan>,
+  pub readonly done: List<Entry> = [],
+  // This is none before the start and after the end.
+  pub readonly current: Entry? = none,
+  // The index of the first period that hasn't been reached.
+  pub readonly next: Size = 0,
+  pub readonly is_paused: Bool = false,
+  pub readonly elapsed: Size = 0,
+}
+  claim @next <= @plan.periods.size
+  claim every entry in @done {
+    entry.index < @next and is_complete(entry, @plan.periods[entry.index])
+  }
+  claim if @current is some(entry) {
+    entry.index + 1 == @next and is_under_way(entry, @plan.periods[entry.index])
+  }
+  // Each second that has passed is in exactly one entry.
+  claim @elapsed
+    == @done.sum(entry => entry.spent + entry.paused)
+      + if @current is some(entry) { entry.spent + entry.paused } else { 0 }
+
+spec fn is_under_way(entry: Entry, period: Period) -> Bool {
+  entry.kind == period.kind and entry.spent < period.length
+}
+
+spec fn is_complete(entry: Entry, period: Period) -> Bool {
+  entry.kind == period.kind and entry.spent == period.length
+}
+
+pub fn Session.new(take planned: Plan) -> Session { Session { plan: Frozen.of(planned) } }
+
+pub fn Session.has_started(self) -> Bool { @next > 0 }
+
+pub fn Session.is_over(self) -> Bool { @has_started() and @current is none }
+
+pub fn Session.start(edit self) {
+  if not @has_started() { @begin_next() }
+}
+
+pub fn Session.set_paused(edit self, is_paused: Bool) { @is_paused = is_paused }
+
+// Lets one second pass.
+pub fn Session.tick(edit self) {
+  claim @elapsed == old @elapsed + if old @current is none { 0 } else { 1 }
+
+  // A paused second brings the workout no nearer to its end.
+  claim if old @is_paused and old @current is some(before) {
+    @done == old @done and @current is some(after) and after.spent == before.spent
+  }
+
+  var entry = @current else return
+  if @is_paused { entry.paused += 1 } else { entry.spent += 1 }
+  @elapsed += 1
+  if entry.spent < @plan.periods[entry.index].length {
+    @current = entry
+  } else {
+    @done.push(entry)
+    @current = none
+    @begin_next()
+  }
+}
+
+fn Session.begin_next(edit self) {
+  require @current is none
+
+  period = @plan.periods.get(@next) else return
+  @current = Entry { index: @next, kind: period.kind }
+  @next += 1
+}
+
+// The seconds that are left of the current period.
+pub fn Session.countdown(self) -> Int {
+  entry = @current else return 0
+  @plan.periods[entry.index].length - entry.spent
+}
+
+// The seconds until the workout ends, if it isn't paused again.
+pub fn Session.time_left(self) -> Int {
+  @countdown() + @plan.periods[@next..].sum(period => Int(period.length))
+}
+
+pub fn Session.totals(self) -> Totals {
+  // Work, rest and paused seconds add up exactly to the time elapsed.
+  claim result.work + result.rest + result.paused == @elapsed
+
+  var totals = Totals {}
+  for at, entry in @done {
+    invariant totals.work + totals.rest + totals.paused
+      == @done[..at].sum(each => each.spent + each.paused)
+
+    totals.add(entry)
+  }
+
+  if @current is some(entry) { totals.add(entry) }
+  totals
+}
+
+fn Totals.add(edit self, entry: Entry) {
+  match entry.kind {
+    :work => @work += entry.spent
+    :rest => @rest += entry.spent
+  }
+
+  @paused += entry.paused
+}
