@@ -6,6 +6,7 @@ pub data Period {
   kind: Kind,
   name: Text,
   length: Length,
+  ends_on_key: Bool,
   // The rounds that it's in, from the outside in, as in "Round 2/3 · Rung 1/5".
   rounds: Text,
 }
@@ -53,6 +54,7 @@ fn Builder.add_period(edit self, activity: Activity, position: Position) {
     kind: activity.kind,
     name: activity.name,
     length,
+    ends_on_key: activity.ends_on_key,
     rounds: position.rounds,
   })
 }

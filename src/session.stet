@@ -1,10 +1,21 @@
 // One run through a plan, a second at a time. There are no ports here, so the caller says when a
 // second has passed.
 import ./plan { Period, Plan }
+import ./seconds { Length }
 import ./workout { Kind }
 
-// What has happened in the period at `index`, in seconds.
-pub data Entry { index: Size, kind: Kind, spent: Size = 0, paused: Size = 0 }
+// What has happened in the period at `index`, in seconds. A rest is longer than it was written by
+// its `bonus`, which is what was saved by finishing work early.
+pub data Entry {
+  index: Size,
+  kind: Kind,
+  length: Length,
+  bonus: Size = 0,
+  spent: Size = 0,
+  paused: Size = 0,
+}
+
+fn Entry.seconds_left(self) -> Int { @length + @bonus - @spent }
 
 pub data Totals { work: Int = 0, rest: Int = 0, paused: Int = 0 }
 
@@ -17,6 +28,8 @@ pub type Session {
   pub readonly next: Size = 0,
   pub readonly is_paused: Bool = false,
   pub readonly elapsed: Size = 0,
+  // Unused seconds of work, which the next rest will get.
+  pub readonly unused: Size = 0,
 }
   claim @next <= @plan.periods.size
   claim every entry in @done {
@@ -29,13 +42,26 @@ pub type Session {
   claim @elapsed
     == @done.sum(entry => entry.spent + entry.paused)
       + if @current is some(entry) { entry.spent + entry.paused } else { 0 }
+  // Each second of work that wasn't used has been given to a rest, or is waiting for one.
+  claim @done.sum(entry => entry.length - entry.spent)
+    == @unused + if @current is some(entry) { entry.bonus } else { 0 }
+  // None of them waits past a rest.
+  claim if @current is some(entry) and entry.kind is :rest { @unused == 0 }
 
 spec fn is_under_way(entry: Entry, period: Period) -> Bool {
-  entry.kind == period.kind and entry.spent < period.length
+  entry.kind == period.kind
+    and entry.length == period.length
+    and entry.spent < period.length + entry.bonus
+    and (entry.kind is :rest or entry.bonus == 0)
 }
 
+// A rest lasts for all of its length and its bonus. Only work that ends on a key can be cut short.
 spec fn is_complete(entry: Entry, period: Period) -> Bool {
-  entry.kind == period.kind and entry.spent == period.length
+  entry.kind == period.kind and entry.length == period.length and match period.kind {
+    :rest => entry.spent == period.length + entry.bonus
+    :work if period.ends_on_key => entry.spent <= period.length
+    :work => entry.spent == period.length
+  }
 }
 
 pub fn Session.new(take planned: Plan) -> Session { Session { plan: Frozen.of(planned) } }
@@ -62,7 +88,7 @@ pub fn Session.tick(edit self) {
   var entry = @current else return
   if @is_paused { entry.paused += 1 } else { entry.spent += 1 }
   @elapsed += 1
-  if entry.spent < @plan.periods[entry.index].length {
+  if entry.seconds_left() > 0 {
     @current = entry
   } else {
     @done.push(entry)
@@ -71,23 +97,40 @@ pub fn Session.tick(edit self) {
   }
 }
 
+pub fn Session.can_end_early(self) -> Bool {
+  entry = @current else return false
+  entry.kind is :work and @plan.periods[entry.index].ends_on_key
+}
+
+// Ends the current period if it's one that ends on a key press.
+pub fn Session.end_early(edit self) {
+  if not @can_end_early() { return }
+  entry = @current.take() else panic("a period is under way")
+  @unused += entry.seconds_left()
+  @done.push(entry)
+  @begin_next()
+}
+
 fn Session.begin_next(edit self) {
   require @current is none
 
   period = @plan.periods.get(@next) else return
-  @current = Entry { index: @next, kind: period.kind }
+  bonus = if period.kind is :rest { replace(edit @unused, 0) } else { 0 }
+  @current = Entry { index: @next, kind: period.kind, length: period.length, bonus }
   @next += 1
 }
 
 // The seconds that are left of the current period.
 pub fn Session.countdown(self) -> Int {
   entry = @current else return 0
-  @plan.periods[entry.index].length - entry.spent
+  entry.seconds_left()
 }
 
 // The seconds until the workout ends, if it isn't paused again.
 pub fn Session.time_left(self) -> Int {
-  @countdown() + @plan.periods[@next..].sum(period => Int(period.length))
+  ahead = @plan.periods[@next..]
+  bonus = if ahead.any(period => period.kind is :rest) { @unused } else { 0 }
+  @countdown() + bonus + ahead.sum(period => Int(period.length))
 }
 
 pub fn Session.totals(self) -> Totals {

@@ -41,3 +41,42 @@ test "a pause holds the countdown, and is counted apart" {
   session.wait(1)
   expect session.totals() == Totals { work: 30, rest: 5, paused: 60 } and session.elapsed == 95
 }
+
+test "work that ends on a key gives its unused seconds to the following rest" {
+  var session = started("work up to 1m\nrest 20s\nrest 5s")
+  session.wait(45)
+  session.end_early()
+  expect session.countdown() == 35 and session.time_left() == 40
+  session.wait(40)
+  expect session.spent() == [45, 35, 5]
+}
+
+test "with no key, that work ends at its cap" {
+  var session = started("work up to 1m\nrest 20s")
+  session.wait(80)
+  expect session.spent() == [60, 20]
+}
+
+test "unused seconds wait through more work for the next rest" {
+  var session = started("work up to 30s\nwork up to 30s\nwork 10s\nrest 20s")
+  for _ in 0..2 {
+    session.wait(25)
+    session.end_early()
+  }
+
+  expect session.time_left() == 40
+  session.wait(40)
+  expect session.spent() == [25, 25, 10, 30]
+}
+
+test "with no rest to come, the workout ends sooner" {
+  var session = started("work up to 30s\nwork 10s")
+  session.end_early()
+  expect session.time_left() == 10
+}
+
+test "the key doesn't end a rest, or work of a fixed length" {
+  var session = started(each("work 30s", "rest 30s"))
+  session.end_early()
+  expect session.countdown() == 30
+}

@@ -6,8 +6,16 @@ pub table Kind | title: Str {
   rest         | "Rest"
 }
 
-// A `work` or `rest` line. It's longer by `growth` at each rung of the nearest ladder around it.
-pub data Activity { kind: Kind, name: Text, length: Length, growth: Length? = none }
+// A `work` or `rest` line.
+pub data Activity {
+  kind: Kind,
+  name: Text,
+  length: Length,
+  // How much longer it gets at each rung of the nearest ladder around it.
+  growth: Length? = none,
+  // If this is set, `length` is only a cap.
+  ends_on_key: Bool = false,
+}
 
 pub type Count = Int where it >= 1
 
@@ -32,6 +40,7 @@ pub table Problem | message: LogLine {
   empty_block     | "expected indented lines below this one"
   too_deep        | "rounds can't be nested more than 32 deep"
   no_ladder       | "a period can only grow inside a ladder"
+  capped_rest     | "only work can end on a key press, since a rest is never shortened"
 }
 
 pub data Mistake { line_number: Int, problem: Problem }
@@ -110,9 +119,12 @@ fn parse_block(edit lines: Deque<Line>, header: Line, scope: Scope) -> List<Item
   parse_items(edit lines, first.indent, Scope { ..scope, depth: scope.depth + 1 })
 }
 
-// Reads "20s +10s Burpees", of which only the first length has to be there.
+// Reads "up to 20s +10s Burpees", of which only the first length has to be there.
 fn parse_activity(line: Line, kind: Kind, scope: Scope) -> Activity {
-  var words = line.details.words().list()
+  ends_on_key = line.details.starts_with("up to ")
+  if ends_on_key and kind is :rest { fail line.mistake(:capped_rest) }
+
+  var words = line.details.trim_prefix("up to ").words().list()
   length = take_length(edit words) else fail line.mistake(:bad_length)
 
   var growth: Length? = none
@@ -127,6 +139,7 @@ fn parse_activity(line: Line, kind: Kind, scope: Scope) -> Activity {
     name: if words.is_empty() { kind.title } else { words.join(" ") },
     length,
     growth,
+    ends_on_key,
   }
 }
 

@@ -19,6 +19,7 @@ test "comments, blank lines, spacing and a Windows editor's marks make no differ
 test "a mistake is reported with its line" {
   expect mistake_in("work 5s\n\njog 5s") == (3, :unknown_word)
   expect mistake_in(each("work", "work Squats", "rest 0s", "work 25h")) == (1, :bad_length)
+  expect mistake_in("rest up to 1m") == (1, :capped_rest)
   expect mistake_in("work 5s\ntitle Late") == (2, :late_heading)
   expect mistake_in("work 5s \x1b[2J") == (1, :unprintable)
 }
