@@ -6,6 +6,7 @@ import io
 import screen_io { ScreenIo }
 import terminal
 import extra/term_ui as ui
+import ./app { App, Now }
 import ./plan { Plan }
 import ./view
 import ./workout
@@ -18,7 +19,11 @@ Options is cli.Cli { workout as "WORKOUT" }
 // How long the program has to finish after a signal such as SIGTERM.
 const time_to_stop = 5s
 
+const bell = "\x07"
+
 type Failure { message: LogLine }
+
+fn now() -> Now { Now { wall: Clock.now(), steady: Clock.monotonic() } }
 
 fn load(path: Path) -> Plan {
   text = io.read_text(path) catch e { fail Failure { message: "can't read the workout: {e}" } }
@@ -30,10 +35,12 @@ fn load(path: Path) -> Plan {
 }
 
 // Takes over the terminal, runs the view until it ends, and then puts the terminal back.
-fn run_on_screen(edit state: Plan) -> ui.Ending {
+fn run_on_screen(edit state: App) -> ui.Ending {
   (ending, received) = terminal.full_screen(time_to_stop, screen => with ScreenIo = screen.io() {
     ui.run(edit state, (edit draft, edit provider) => with ui.View = edit provider {
-      view.show(draft)
+      periods_done = draft.session.done.size
+      view.show(edit draft, now())
+      if draft.session.done.size != periods_done { ScreenIo.write(bell) }
     })
   }) catch e {
     fail Failure { message: "can't use the terminal: {e}" }
@@ -45,7 +52,7 @@ fn run_on_screen(edit state: Plan) -> ui.Ending {
 }
 
 fn run(options: Options) -> ui.Ending {
-  var state = load(options.workout.path())
+  var state = App.new(load(options.workout.path()))
   run_on_screen(edit state)
 }
 

@@ -1,4 +1,5 @@
 // These tests run the real main on a simulated machine, where waiting takes no time.
+import tasks
 import extra/tui
 import server/scenarios { HostProcess, becomes_true, run_command, start_command, write_file }
 
@@ -34,6 +35,15 @@ test "the workout is shown until q or Ctrl-C" with scenarios {
     expect screen(clock).contains("Squats")
     clock.type_text(key)
     expect clock.wait_for_exit(1s) == exit_code
+  })
+}
+
+test "the bell rings once at the end of each period" with scenarios {
+  scenarios.run(main, autostart: false, () => {
+    clock = open("work 2s\nrest 2s")
+    press(clock, " ", "WORK")
+    _ = tasks.sleep(5s)
+    expect screen(clock).contains("FINISHED") and clock.terminal_output().count(bell) == 2
   })
 }
 

@@ -11,6 +11,10 @@ pub data Period {
   rounds: Text,
 }
 
+pub fn Period.timing(self) -> Text {
+  "{if @ends_on_key { "up to " } else { "" }}{seconds.format(@length)}"
+}
+
 pub data Plan { title: Text, periods: List<Period> = [] }
 
 pub table Problem | message: LogLine {

@@ -149,6 +149,12 @@ pub fn Session.totals(self) -> Totals {
   totals
 }
 
+pub fn Session.summary(self) -> Text {
+  totals = @totals()
+  "Work {seconds.format(totals.work)} + rest {seconds.format(totals.rest)}"
+    + " + paused {seconds.format(totals.paused)} = {seconds.format(@elapsed)} elapsed"
+}
+
 fn Totals.add(edit self, entry: Entry) {
   match entry.kind {
     :work => @work += entry.spent

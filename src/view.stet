@@ -1,16 +1,92 @@
-// What the screen shows, and what each key does.
+// The parts of the screen that are always there, and what each key does.
 import extra/term_ui as ui
 import extra/tui { Style }
-import ./plan { Plan }
+import ./app { App, Now }
+import ./clock_face
 import ./seconds
+import ./session { Session }
 
-pub fn show(planned: Plan) {
-  ui.label(planned.title, style: Style { bold: true })
-  ui.scroll_list("periods", planned.periods.size, index => {
-    period = planned.periods[index]
-    ui.label("{seconds.format(period.length)}  {period.name}  {period.rounds}")
+// A new second is shown at most this late.
+const refresh = 50ms
+
+pub fn show(edit state: App, now: Now) {
+  if ui.every("clock", refresh) { state.catch_up(now) }
+  pause_on_suspend(edit state, now)
+
+  ui.column(height: :fill, padding: (1, 0), () => {
+    heading(state)
+    if state.session.has_started() {
+      clock_face.show(state.session)
+    } else {
+      overview(state.session)
+    }
+
+    totals(state.session)
+    match state.prompt {
+      :closed => keys(edit state, now)
+      :quit => quit_prompt(edit state)
+    }
   })
+}
 
-  if ui.is_pressed(:char('q'), help: "quit") { ui.quit() }
+// Nobody can follow a clock that Ctrl-Z has hidden, so that time mustn't count as work.
+fn pause_on_suspend(edit state: App, now: Now) {
+  ui.intercept_keys(event => {
+    if event is :key(:char('z'), :ctrl) and state.session.has_started() {
+      state.set_paused(true, now)
+    }
+
+    false
+  })
+}
+
+fn heading(state: App) {
+  ui.row(gap: 2, () => {
+    ui.label(state.session.plan.title, style: Style { bold: true }, width: :fill)
+    ui.label("{seconds.format(state.session.time_left())} to go")
+  })
+}
+
+fn overview(class: Session) {
+  ui.panel("Plan", padding: (1, 0), () => {
+    ui.scroll_list("plan", class.plan.periods.size, index => {
+      period = class.plan.periods[index]
+      ui.row(gap: 2, style: Style { color: clock_face.color_of(period.kind) }, () => {
+        ui.label(period.timing(), align: :right, width: :fixed(14))
+        ui.label(period.name)
+        ui.label(period.rounds, style: Style { dim: true }, align: :right, width: :fill)
+      })
+    })
+  })
+}
+
+fn totals(class: Session) {
+  if class.has_started() {
+    ui.label(class.summary(), style: Style { dim: true }, align: :center)
+  }
+}
+
+fn keys(edit state: App, now: Now) {
+  is_running = state.session.current is not none
+  if not state.session.has_started() {
+    if ui.is_pressed(:char(' '), help: "start") { state.begin(now) }
+  } else if is_running {
+    is_paused = state.session.is_paused
+    if ui.is_pressed(:char(' '), help: if is_paused { "resume" } else { "pause" }) {
+      state.set_paused(not is_paused, now)
+    }
+  }
+
+  if state.session.can_end_early() and ui.is_pressed(:enter, help: "done") { state.end_early(now) }
+  if ui.is_pressed(:char('q'), help: "quit") {
+    if is_running { state.prompt = :quit } else { ui.quit() }
+  }
+
   ui.key_help()
+}
+
+fn quit_prompt(edit state: App) {
+  ui.label("End the class now? (y/n)", style: Style { color: :yellow, bold: true })
+  if ui.is_pressed(:char('y')) { ui.quit() }
+  if ui.is_pressed(:char('n')) or ui.is_pressed(:escape) { state.prompt = :closed }
 }

@@ -1,0 +1,60 @@
+// What the class reads from across the room: the exercise, the countdown and what comes next.
+import unicode
+import extra/term_ui as ui
+import extra/tui { Color, Style }
+import ./digits
+import ./seconds
+import ./session { Session }
+import ./workout { Kind }
+
+// The digits turn red for this many seconds at the end of a period.
+const warning_seconds = 3
+
+pub table color_of(kind: Kind) -> Color {
+  :work => :green
+  :rest => :cyan
+}
+
+pub fn show(class: Session) {
+  entry = class.current else {
+    banner("FINISHED", "", "", :magenta)
+    return large_time(class.elapsed, :magenta)
+  }
+
+  period = class.plan.periods[entry.index]
+  color: Color = if class.is_paused { :yellow } else { color_of(period.kind) }
+  is_ending = class.countdown() <= warning_seconds and not class.is_paused
+  banner(unicode.upper(period.name), period.rounds, hint(class), color)
+  large_time(class.countdown(), if is_ending { :red } else { color })
+  ui.progress_bar(entry.spent, entry.length + entry.bonus, style: Style { color })
+  ui.label(coming_up(class), style: Style { bold: true }, align: :center)
+}
+
+fn banner(title: Str, above: Str, below: Str, color: Color) {
+  ui.column(style: Style { color: :black, background: color }, () => {
+    for line in [above, title, below] { ui.label(line, align: :center) }
+  })
+}
+
+fn large_time(count: Int, color: Color) {
+  ui.with_size(
+    (_, rows) => ui.column(height: :fill, padding: (0, if rows >= 7 { 1 } else { 0 }), () => {
+      ui.canvas((edit frame) => digits.draw(edit frame, seconds.format(count), Style { color }))
+    })
+  )
+}
+
+fn hint(class: Session) -> Text {
+  if class.is_paused { return "PAUSED" }
+  if class.can_end_early() { return "Press Enter when it's done" }
+  if class.current is some(entry) and entry.bonus > 0 {
+    return "includes {seconds.format(entry.bonus)} for finishing early"
+  }
+
+  ""
+}
+
+fn coming_up(class: Session) -> Text {
+  period = class.plan.periods.get(class.next) else return "Last one!"
+  "Next: {period.name}, {period.timing()}"
+}
