@@ -1,8 +1,9 @@
-// What the class reads from across the room: the exercise, the countdown and what comes next.
+// What the class reads from across the room: the exercise, the countdown and where to go next.
 import unicode
 import extra/term_ui as ui
 import extra/tui { Color, Style }
 import ./digits
+import ./moves { Move, Place }
 import ./seconds
 import ./session { Session }
 import ./workout { Kind }
@@ -28,6 +29,7 @@ pub fn show(class: Session) {
   large_time(class.countdown(), if is_ending { :red } else { color })
   ui.progress_bar(entry.spent, entry.length + entry.bonus, style: Style { color })
   ui.label(coming_up(class), style: Style { bold: true }, align: :center)
+  move_board(moves.list(class))
 }
 
 fn banner(title: Str, above: Str, below: Str, color: Color) {
@@ -55,6 +57,40 @@ fn hint(class: Session) -> Text {
 }
 
 fn coming_up(class: Session) -> Text {
-  period = class.plan.periods.get(class.next) else return "Last one!"
+  period = class.first_ahead(_ => true) else return "Last one!"
   "Next: {period.name}, {period.timing()}"
+}
+
+// Puts as many groups side by side as there's room for, which leaves more rows for the digits.
+fn move_board(all: [Move]) {
+  if all.is_empty() { return }
+  cells = all.map(describe)
+  width = (cells.map(cell => unicode.display_width(cell)).max() else panic("there's a cell")) + 3
+  ui.with_size(height: :fit, (columns, _) => {
+    ui.separator()
+    row_count = cells.size.ceil_div(max(columns / width, 1))
+    per_row = cells.size.ceil_div(row_count)
+    for row in cells.chunks(per_row) {
+      ui.row(padding: (max(columns - per_row * width, 0) / 2, 0), () => {
+        for cell in row {
+          ui.label(cell, style: Style { bold: true }, width: :fixed(width))
+        }
+      })
+    }
+
+    ui.separator()
+  })
+}
+
+fn describe(move: Move) -> Text {
+  onward = if move.to is some(to) { "→ {place_name(to)}" } else { "(stay)" }
+  "{move.group}: {place_name(move.from)} {onward}"
+}
+
+fn place_name(place: Place) -> Text {
+  match place {
+    :station(name) => name
+    :waiting => "wait"
+    :together => "together"
+  }
 }

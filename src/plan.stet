@@ -1,6 +1,10 @@
 // A workout with its rounds and ladders written out, as one list of periods.
 import ./seconds { Length }
+import ./stations { Circuit }
 import ./workout { Activity, Item, Kind, Repeat, Workout }
+
+// One turn of the plan's circuit at the index `circuit`. Turns count from 0.
+pub data Turn { circuit: Size, number: Size }
 
 pub data Period {
   kind: Kind,
@@ -9,13 +13,19 @@ pub data Period {
   ends_on_key: Bool,
   // The rounds that it's in, from the outside in, as in "Round 2/3 · Rung 1/5".
   rounds: Text,
+  turn: Turn?,
 }
 
 pub fn Period.timing(self) -> Text {
   "{if @ends_on_key { "up to " } else { "" }}{seconds.format(@length)}"
 }
 
-pub data Plan { title: Text, periods: List<Period> = [] }
+pub data Plan {
+  title: Text,
+  groups: List<Text>,
+  periods: List<Period> = [],
+  circuits: List<Circuit> = [],
+}
 
 pub table Problem | message: LogLine {
   empty           | "the workout has no work or rest in it"
@@ -24,13 +34,13 @@ pub table Problem | message: LogLine {
 
 pub fn expand(written: Workout) -> Plan {
   if written.items.is_empty() { fail Problem.empty }
-  var builder = Builder { plan: Plan { title: written.title } }
+  var builder = Builder { plan: Plan { title: written.title, groups: written.groups } }
   builder.add_items(written.items, Position {})
   builder.plan
 }
 
 // Where the expansion has got to. `rung` is that of the nearest ladder, and counts from 0.
-type Position { rounds: Text = "", rung: Int = 0 }
+type Position { rounds: Text = "", rung: Int = 0, turn: Turn? = none }
 
 fn Position.inside(self, unit: Str, index: Int, count: Int) -> Position {
   separator = if @rounds.is_empty() { "" } else { " · " }
@@ -45,6 +55,7 @@ fn Builder.add_items(edit self, items: [Item], position: Position) {
     match item {
       :activity(activity) => @add_period(activity, position)
       :repeat(repeat, body) => @add_rounds(repeat, body, position)
+      :circuit(names, body) => @add_circuit(Circuit.new(names, @plan.groups.size), body, position)
     }
   }
 }
@@ -60,6 +71,7 @@ fn Builder.add_period(edit self, activity: Activity, position: Position) {
     length,
     ends_on_key: activity.ends_on_key,
     rounds: position.rounds,
+    turn: position.turn,
   })
 }
 
@@ -67,6 +79,16 @@ fn Builder.add_rounds(edit self, repeat: Repeat, body: [Item], position: Positio
   for index in 0..repeat.count {
     var inner = position.inside(repeat.pattern.unit, index, repeat.count)
     if repeat.pattern is :ladder { inner.rung = index }
+    @add_items(body, inner)
+  }
+}
+
+fn Builder.add_circuit(edit self, circuit: Circuit, body: [Item], position: Position) {
+  index = @plan.circuits.size
+  @plan.circuits.push(circuit)
+  for number in 0..circuit.turn_count() {
+    var inner = position.inside("Turn", number, circuit.turn_count())
+    inner.turn = Turn { circuit: index, number }
     @add_items(body, inner)
   }
 }

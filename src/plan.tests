@@ -31,6 +31,11 @@ test "a period grows with the nearest ladder around it" {
   expect lengths("ladder 2\n ladder 2\n  work 1s +1s\n rest 10s +10s") == [1, 2, 10, 1, 2, 20]
 }
 
+test "a circuit has a turn for each station, or for each group if there are more of those" {
+  expect lengths("groups Red, Blue\ncircuit A, B, C\n work 9s") == [9, 9, 9]
+  expect lengths("groups Red, Blue\nladder 2\n circuit A\n  work 9s +1s") == [9, 9, 10, 10]
+}
+
 test "a workout lasts from a second to a day" {
   expect lengths("rounds 24\n work 1h").sum() == 86_400
   expect plan_of("rounds 24\n work 1h\nrest 1s") fails Problem.too_long

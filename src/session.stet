@@ -126,6 +126,11 @@ pub fn Session.countdown(self) -> Int {
   entry.seconds_left()
 }
 
+// Finds a period that's still to be run, after the current one.
+pub fn Session.first_ahead(self, is_wanted: fn(Period) -> Bool) -> Period? {
+  @plan.periods[@next..].first_where(is_wanted)
+}
+
 // The seconds until the workout ends, if it isn't paused again.
 pub fn Session.time_left(self) -> Int {
   ahead = @plan.periods[@next..]

@@ -94,3 +94,35 @@ test "q asks before it ends a class" {
   gym.press("qy")
   expect gym.terminal.has_quit()
 }
+
+test "each group is told where it is and where it goes next" {
+  var gym = started("""
+    groups Red, Blue, Gold
+    work 10s Jog
+    circuit Rower, Bike
+      work 10s
+      rest 5s
+    work 10s Stretch
+    """)
+  expect gym.shows("Red: together → Rower Blue: together → Bike Gold: together → wait")
+  gym.wait(each(10s, 20s))
+  expect gym.shows("Red: Rower → Bike Blue: Bike → wait Gold: wait → Rower")
+  gym.wait(30s)
+  expect gym.shows("Red: wait → together Blue: Rower → together Gold: Bike → together")
+  gym.wait(15s)
+  expect not gym.shows("Red")
+}
+
+test "nobody is sent on during a rest between two sets at one station" {
+  var gym = started("circuit Rower, Bike\n rounds 2\n  work 10s\n  rest 10s")
+  gym.wait(10s)
+  expect gym.shows("Everyone: Rower (stay)")
+  gym.wait(20s)
+  expect gym.shows("Everyone: Rower → Bike")
+}
+
+test "a rest at the start of a turn points to that turn's station" {
+  var gym = started("circuit Rower, Bike, Mat\n rest 10s\n work 10s")
+  gym.wait(20s)
+  expect gym.shows("Everyone: Rower → Bike")
+}

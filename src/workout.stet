@@ -1,4 +1,5 @@
 // A workout as the coach wrote it, and the reader for its file. README.md describes the format.
+import unicode
 import ./seconds { Length }
 
 pub table Kind | title: Str {
@@ -26,21 +27,27 @@ pub table Pattern | unit: Str {
 
 pub data Repeat { pattern: Pattern, count: Count }
 
-pub type Item = activity(Activity) | repeat(Repeat, List<Item>)
+pub type Item =
+  | activity(Activity)
+  | repeat(Repeat, body: List<Item>)
+  | circuit(stations: Set<Text>, body: List<Item>)
 
-pub data Workout { title: Text, items: List<Item> }
+pub data Workout { title: Text, groups: List<Text>, items: List<Item> }
 
 pub table Problem | message: LogLine {
-  unknown_word    | "a line has to begin with title, work, rest, rounds or ladder"
+  unknown_word    | "a line has to begin with title, groups, work, rest, rounds, ladder or circuit"
   unprintable     | "this line has a control character in it"
   bad_length      | "expected a length in whole seconds, from 1s to 24h, such as 45s or 1m30s"
-  late_heading    | "a title goes at the top, and only once"
+  late_heading    | "the title and then the groups go at the top, once each"
   bad_count       | "expected a count of 1 or more, as in: rounds 4"
   bad_indent      | "this line doesn't line up with the ones above it"
   empty_block     | "expected indented lines below this one"
   too_deep        | "rounds can't be nested more than 32 deep"
   no_ladder       | "a period can only grow inside a ladder"
   capped_rest     | "only work can end on a key press, since a rest is never shortened"
+  bad_names       | "expected one or more names, with commas between them"
+  repeated_name   | "two of these names are the same"
+  nested_circuit  | "a circuit can't be inside another circuit"
 }
 
 pub data Mistake { line_number: Int, problem: Problem }
@@ -51,16 +58,18 @@ const max_nesting = 32
 type Line { number: Int, indent: Text, keyword: Text, details: Text }
 
 // What surrounds a line.
-type Scope { depth: Int = 0, is_in_ladder: Bool = false }
+type Scope { depth: Int = 0, is_in_ladder: Bool = false, is_in_circuit: Bool = false }
 
 fn Line.mistake(self, problem: Problem) -> Mistake { Mistake { line_number: @number, problem } }
 
 pub fn parse(text: Str) -> Workout {
   var lines = split_lines(text)
   title = take_heading(edit lines, "title")?.details else "Workout"
+  var groups: List<Text> = ["Everyone"]
+  if take_heading(edit lines, "groups") is some(line) { groups = parse_names(line).keys() }
   items = parse_items(edit lines, "", Scope {})
   if lines.first() is some(stray) { fail stray.mistake(:bad_indent) }
-  Workout { title, items }
+  Workout { title, groups, items }
 }
 
 // Leaves out blank lines and comments, and puts single spaces between words.
@@ -103,7 +112,12 @@ fn parse_items(edit lines: Deque<Line>, indent: Str, scope: Scope) -> List<Item>
         inner = Scope { ..scope, is_in_ladder: true }
         :repeat(parse_repeat(line, :ladder), parse_block(edit lines, line, inner))
       }
-      "title" => fail line.mistake(:late_heading)
+      "circuit" => {
+        if scope.is_in_circuit { fail line.mistake(:nested_circuit) }
+        inner = Scope { ..scope, is_in_circuit: true }
+        :circuit(parse_names(line), parse_block(edit lines, line, inner))
+      }
+      "title" | "groups" => fail line.mistake(:late_heading)
       else => fail line.mistake(:unknown_word)
     })
   }
@@ -155,3 +169,16 @@ fn parse_repeat(line: Line, pattern: Pattern) -> Repeat {
 }
 
 fn parse_count(word: Str) -> Count? { Count.of(try word.to_int()) }
+
+// "Rower" and "rower" are one station to the people who are sent there, so that's a repeat too.
+fn parse_names(line: Line) -> Set<Text> {
+  var names = Set<Text>(), keys = Set<Text>()
+  for part in line.details.split(',') {
+    name = unicode.trim(part)
+    if name.is_empty() { fail line.mistake(:bad_names) }
+    if not keys.add(unicode.name_key(name)) { fail line.mistake(:repeated_name) }
+    _ = names.add(name)
+  }
+
+  names
+}

@@ -37,6 +37,14 @@ test "only a period in a ladder can grow" {
   expect mistake_in("ladder 2\n  work 5s +5") == (2, :bad_length)
 }
 
+test "groups and stations need names of their own" {
+  keyword = each("groups", "circuit")
+  expect mistake_in("{keyword} {each("", "A,", "A,,B")}\n  work 5s") == (1, :bad_names)
+  expect mistake_in("{keyword} Box jump, Mat, box  JUMP\n  work 5s") == (1, :repeated_name)
+}
+
+expect mistake_in("circuit A\n rounds 2\n  circuit B\n   work 5s") == (3, :nested_circuit)
+
 fn nested(depth: Size) -> Text {
   List.filled_by(depth, level => "rounds 1\n{" ".repeat(level + 1)}").join("") + "work 5s"
 }
