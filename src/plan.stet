@@ -20,11 +20,16 @@ pub fn Period.timing(self) -> Text {
   "{if @ends_on_key { "up to " } else { "" }}{seconds.format(@length)}"
 }
 
+// A round, as the periods from `start` up to but not including `end`.
+pub data Span { start: Size, end: Size } where start < end
+
 pub data Plan {
   title: Text,
   groups: List<Text>,
   periods: List<Period> = [],
   circuits: List<Circuit> = [],
+  // These are in order, with each round before the ones inside it.
+  optional_rounds: List<Span> = [],
 }
 
 pub table Problem | message: LogLine {
@@ -36,6 +41,7 @@ pub fn expand(written: Workout) -> Plan {
   if written.items.is_empty() { fail Problem.empty }
   var builder = Builder { plan: Plan { title: written.title, groups: written.groups } }
   builder.add_items(written.items, Position {})
+  builder.plan.optional_rounds.sort_by(round => (round.start, -round.end))
   builder.plan
 }
 
@@ -79,7 +85,11 @@ fn Builder.add_rounds(edit self, repeat: Repeat, body: [Item], position: Positio
   for index in 0..repeat.count {
     var inner = position.inside(repeat.pattern.unit, index, repeat.count)
     if repeat.pattern is :ladder { inner.rung = index }
+    start = @plan.periods.size
     @add_items(body, inner)
+    if index >= repeat.count - repeat.optional {
+      @plan.optional_rounds.push(Span { start, end: @plan.periods.size })
+    }
   }
 }
 

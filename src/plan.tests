@@ -36,6 +36,11 @@ test "a circuit has a turn for each station, or for each group if there are more
   expect lengths("groups Red, Blue\nladder 2\n circuit A\n  work 9s +1s") == [9, 9, 10, 10]
 }
 
+test "each optional round covers exactly its own periods" {
+  planned = plan_of("rounds 2 (last 1 optional)\n rounds 1 (optional)\n  work 5s\n rest 5s")
+  expect planned.optional_rounds.map(round => (round.start, round.end)) == [(0, 1), (2, 4), (2, 3)]
+}
+
 test "a workout lasts from a second to a day" {
   expect lengths("rounds 24\n work 1h").sum() == 86_400
   expect plan_of("rounds 24\n work 1h\nrest 1s") fails Problem.too_long

@@ -25,7 +25,8 @@ pub table Pattern | unit: Str {
   ladder          | "Rung"
 }
 
-pub data Repeat { pattern: Pattern, count: Count }
+// The last `optional` of its rounds may be dropped.
+pub data Repeat { pattern: Pattern, count: Count, optional: Int } where 0 <= optional <= count
 
 pub type Item =
   | activity(Activity)
@@ -40,6 +41,8 @@ pub table Problem | message: LogLine {
   bad_length      | "expected a length in whole seconds, from 1s to 24h, such as 45s or 1m30s"
   late_heading    | "the title and then the groups go at the top, once each"
   bad_count       | "expected a count of 1 or more, as in: rounds 4"
+  bad_optional    | "after the count, expected (optional), (last N optional) or nothing"
+  excess_optional | "more rounds are optional than there are rounds"
   bad_indent      | "this line doesn't line up with the ones above it"
   empty_block     | "expected indented lines below this one"
   too_deep        | "rounds can't be nested more than 32 deep"
@@ -164,8 +167,17 @@ fn take_length(edit words: List<Str>) -> Length? {
 }
 
 fn parse_repeat(line: Line, pattern: Pattern) -> Repeat {
-  count = parse_count(line.details) else fail line.mistake(:bad_count)
-  Repeat { pattern, count }
+  (number, note) = first_word(line.details)
+  count = parse_count(number) else fail line.mistake(:bad_count)
+  optional: Int = match note.words().list() {
+    [] => 0
+    ["(optional)"] => count
+    ["(last", last, "optional)"] => parse_count(last) else fail line.mistake(:bad_optional)
+    else => fail line.mistake(:bad_optional)
+  }
+
+  if optional > count { fail line.mistake(:excess_optional) }
+  Repeat { pattern, count, optional }
 }
 
 fn parse_count(word: Str) -> Count? { Count.of(try word.to_int()) }

@@ -25,11 +25,17 @@ test "a mistake is reported with its line" {
 }
 
 test "a block needs a count, and lines that line up" {
-  expect mistake_in("rounds {each("", "0", "-1", "two", "2 3")}\n  work 5s") == (1, :bad_count)
+  expect mistake_in("rounds {each("", "0", "-1", "two")}\n  work 5s") == (1, :bad_count)
   expect mistake_in(each("rounds 2", "ladder 2\nwork 5s")) == (1, :empty_block)
   expect mistake_in("work 5s\n  rest 5s") == (2, :bad_indent)
   expect mistake_in("rounds 2\n    work 5s\n  rest 5s") == (3, :bad_indent)
   expect mistake_in("rounds 2\n  rounds 2\n\t\t\twork 5s") == (3, :bad_indent)
+}
+
+test "optional rounds have to be among the rounds" {
+  expect mistake_in("rounds 2 {each("3", "optional", "(last 0 optional)")}\n work 5s")
+    == (1, :bad_optional)
+  expect mistake_in("rounds 2 (last 3 optional)\n work 5s") == (1, :excess_optional)
 }
 
 test "only a period in a ladder can grow" {
