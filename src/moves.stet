@@ -9,7 +9,7 @@ pub data Move { group: Text, from: Place, to: Place? }
 
 // There are no moves while the class is together and no circuit is coming up.
 pub fn list(class: Session) -> List<Move> {
-  here = class.plan.periods[..class.next].last_where(is_work)?.turn
+  here = class.latest_work()?.turn
   there = if next_stop(class, here) is some(period) { period.turn } else { here }
   var moves = List<Move>()
   if here is none and there is none { return moves }
@@ -23,13 +23,11 @@ pub fn list(class: Session) -> List<Move> {
   moves
 }
 
-fn is_work(period: Period) -> Bool { period.kind is :work }
-
 // People walk to where the screen points during a rest, so then it has to be the very next work.
 // While they work, it can look ahead to their next change of station.
 fn next_stop(class: Session, here: Turn?) -> Period? {
   is_resting = class.current?.kind == :rest
-  class.first_ahead(period => is_work(period) and (is_resting or period.turn != here))
+  class.first_ahead(period => period.kind is :work and (is_resting or period.turn != here))
 }
 
 fn place(planned: Plan, group: Size, at: Turn?) -> Place {

@@ -1,7 +1,8 @@
 // One run through a plan, a second at a time. There are no ports here, so the caller says when a
 // second has passed.
-import ./plan { Period, Plan }
+import ./plan { Period, Plan, Span }
 import ./seconds { Length }
+import ./trim
 import ./workout { Kind }
 
 // What has happened in the period at `index`, in seconds. A rest is longer than it was written by
@@ -30,6 +31,9 @@ pub type Session {
   pub readonly elapsed: Size = 0,
   // Unused seconds of work, which the next rest will get.
   pub readonly unused: Size = 0,
+  pub readonly dropped: List<Span> = [],
+  // For each period, whether it's in one of those rounds.
+  pub readonly is_dropped: List<Bool>,
 }
   claim @next <= @plan.periods.size
   claim every entry in @done {
@@ -47,6 +51,16 @@ pub type Session {
     == @unused + if @current is some(entry) { entry.bonus } else { 0 }
   // None of them waits past a rest.
   claim if @current is some(entry) and entry.kind is :rest { @unused == 0 }
+  // What's dropped is made of whole optional rounds.
+  claim every round in @dropped { @plan.optional_rounds.has(round) }
+  claim @is_dropped.size == @plan.periods.size
+  claim every i, mark in @is_dropped { mark == trim.is_covered(@dropped, i) }
+  // Of the periods that have been reached, exactly those that aren't dropped have been run.
+  claim every i in 0..@next { @is_dropped[i] != was_run(@done, @current, i) }
+
+spec fn was_run(done: [Entry], current: Entry?, index: Int) -> Bool {
+  (current is some(entry) and entry.index == index) or any each in done { each.index == index }
+}
 
 spec fn is_under_way(entry: Entry, period: Period) -> Bool {
   entry.kind == period.kind
@@ -64,7 +78,9 @@ spec fn is_complete(entry: Entry, period: Period) -> Bool {
   }
 }
 
-pub fn Session.new(take planned: Plan) -> Session { Session { plan: Frozen.of(planned) } }
+pub fn Session.new(take planned: Plan) -> Session {
+  Session { is_dropped: List.filled(planned.periods.size, false), plan: Frozen.of(planned) }
+}
 
 pub fn Session.has_started(self) -> Bool { @next > 0 }
 
@@ -114,10 +130,28 @@ pub fn Session.end_early(edit self) {
 fn Session.begin_next(edit self) {
   require @current is none
 
+  while @is_dropped.get(@next) == true { @next += 1 }
   period = @plan.periods.get(@next) else return
   bonus = if period.kind is :rest { replace(edit @unused, 0) } else { 0 }
   @current = Entry { index: @next, kind: period.kind, length: period.length, bonus }
   @next += 1
+}
+
+// Chooses afresh which of the rounds that haven't begun to drop, so as to end within `budget`
+// seconds from now. With no budget, they're all put back.
+pub fn Session.trim_to(edit self, budget: Int?) {
+  // Trimming doesn't touch the period that's under way, or the seconds that are owed to a rest.
+  claim @current == old @current and @done == old @done and @unused == old @unused
+
+  var dropped = @dropped.filter(round => round.start < @next)
+  if budget is some(available) {
+    candidates = @plan.optional_rounds.filter(round => round.start >= @next)
+    after_current = available - @countdown()
+    dropped += trim.rounds_to_drop(@plan.periods, @next, @unused, candidates, after_current)
+  }
+
+  @is_dropped = trim.marks(dropped, @plan.periods.size)
+  @dropped = dropped
 }
 
 // The seconds that are left of the current period.
@@ -128,14 +162,33 @@ pub fn Session.countdown(self) -> Int {
 
 // Finds a period that's still to be run, after the current one.
 pub fn Session.first_ahead(self, is_wanted: fn(Period) -> Bool) -> Period? {
-  @plan.periods[@next..].first_where(is_wanted)
+  for index in @next..@plan.periods.size {
+    if not @is_dropped[index] and is_wanted(@plan.periods[index]) { return @plan.periods[index] }
+  }
+
+  none
+}
+
+// The work that's under way, or else the last that was done.
+pub fn Session.latest_work(self) -> Period? {
+  entry = try if @current?.kind == :work {
+    @current
+  } else {
+    @done.last_where(each => each.kind is :work)
+  }
+
+  @plan.periods[entry.index]
 }
 
 // The seconds until the workout ends, if it isn't paused again.
 pub fn Session.time_left(self) -> Int {
-  ahead = @plan.periods[@next..]
-  bonus = if ahead.any(period => period.kind is :rest) { @unused } else { 0 }
-  @countdown() + bonus + ahead.sum(period => Int(period.length))
+  var total = @countdown()
+  if @first_ahead(period => period.kind is :rest) is not none { total += @unused }
+  for index in @next..@plan.periods.size {
+    if not @is_dropped[index] { total += @plan.periods[index].length }
+  }
+
+  total
 }
 
 pub fn Session.totals(self) -> Totals {

@@ -80,3 +80,131 @@ test "the key doesn't end a rest, or work of a fixed length" {
   session.end_early()
   expect session.countdown() == 30
 }
+
+test "a round that has begun is finished, with its rest, however little time there is" {
+  var session = started("rounds 3 (optional)\n work 30s\n rest 10s\nrest 1m")
+  session.wait(40)
+  session.trim_to(0)
+  session.wait(1000)
+  expect session.spent() == [30, 10, 30, 10, 60]
+}
+
+test "a dropped round can come back until the class has passed it" {
+  var session = started("rounds 2\n work 10s\n rounds 1 (optional)\n  work 5s")
+  session.trim_to(20)
+  session.wait(10)
+  session.trim_to(each(none, some(15)))
+  session.wait(1000)
+  expect session.spent() == [10, 10, 5]
+}
+
+test "seconds that are owed to a rest aren't spent on an optional round" {
+  var session = started("work up to 30s\nwork 10s\nrest 10s\nrounds 1 (optional)\n work 20s")
+  session.end_early()
+  session.trim_to(50)
+  session.wait(1000)
+  expect session.spent() == [0, 10, 40]
+}
+
+test "unused seconds aren't set aside for a rest that's dropped" {
+  text = "work up to 30s\nwork 10s\nrounds 1 (optional)\n work 5s\nrounds 1 (optional)\n rest 10s"
+  var session = started(text)
+  session.end_early()
+  session.trim_to(each(15, 54))
+  session.wait(1000)
+  expect session.spent() == [0, 10, 5]
+}
+
+test "an optional rung fits without the optional rest inside it" {
+  lines: List<Line> = [:open(2, 0), :close, :open(3, 1), :open(1, 1), :rest(1)]
+  var session = played(workout_text(lines), [:key])
+  session.trim_to(9)
+  expect run_out(session) == 9
+}
+
+type Few = Int where 1 <= it <= 3
+type Optional = Int where 0 <= it <= 2
+type Budget = Int where -5 <= it <= 100
+type Line = work(Few) | capped(Few) | rest(Few) | open(Few, Optional) | close
+type Step = wait(Few) | pause(Few) | key | trim(Budget)
+
+// Writes a workout of ladders within ladders. Each block begins with work, so that none is empty.
+fn workout_text(lines: [Line]) -> Text {
+  var text = "work up to 3s", depth = 0
+  for line in lines.first_items(12) {
+    margin = "\n{" ".repeat(depth)}"
+    match line {
+      :work(length) => text += "{margin}work {length}s"
+      :capped(length) => text += "{margin}work up to {length}s"
+      :rest(length) => text += "{margin}rest {length}s"
+      :open(count, optional) if depth < 3 => {
+        note = if optional == 0 { "" } else { "(last {min(count, optional)} optional)" }
+        text += "{margin}ladder {count} {note}{margin} work 1s +1s"
+        depth += 1
+      }
+      :open(_, _) | :close => depth = max(depth - 1, 0)
+    }
+  }
+
+  text
+}
+
+fn played(text: Str, steps: [Step]) -> Session {
+  var session = started(text)
+  for step in steps {
+    match step {
+      :wait(count) => session.wait(count)
+      :pause(count) => {
+        session.set_paused(true)
+        session.wait(count)
+        session.set_paused(false)
+      }
+      :key => session.end_early()
+      :trim(budget) => session.trim_to(budget)
+    }
+  }
+
+  session
+}
+
+// Measures the time that's left by running the session out.
+fn run_out(take session: Session) -> Int {
+  var count = 0
+  while not session.is_over() {
+    session.tick()
+    count += 1
+  }
+
+  count
+}
+
+test "a class ends when it says, and on time if it can" (
+  lines: List<Line>,
+  steps: List<Step>,
+  budget: Budget,
+) {
+  var session = played(workout_text(lines), steps)
+  var required = copy session
+  required.trim_to(-1)
+  session.trim_to(budget)
+  expect run_out(session) == session.time_left()
+  expect run_out(session) <= max(budget, run_out(required))
+}
+
+test "no round is dropped that there's time for" (
+  lines: List<Line>,
+  steps: List<Step>,
+  budget: Budget,
+) {
+  var session = played(workout_text(lines), steps)
+  session.trim_to(budget)
+  rounds = session.plan.optional_rounds
+  for round in session.dropped.filter(each => each.start >= session.next) {
+    inner =
+      rounds.filter(each => each != round and round.start <= each.start and each.end <= round.end)
+    var restored = copy session
+    restored.dropped = session.dropped.filter(each => each != round) + inner
+    restored.is_dropped = trim.marks(restored.dropped, session.plan.periods.size)
+    expect run_out(restored) > budget
+  }
+}

@@ -9,10 +9,16 @@ pub spec fn is_covered(rounds: [Span], index: Int) -> Bool {
   any round in rounds { round.start <= index < round.end }
 }
 
-// How long the periods from `first` on take without these rounds.
-pub spec fn time_without(periods: [Period], first: Int, rounds: [Span]) -> Int {
-  range_list(0, periods.size)
+// How long the periods from `first` on take without these rounds. If a rest is left among them, it
+// also gets the seconds that are `owed` for work that ended early.
+spec fn time_without(periods: [Period], first: Int, owed: Int, rounds: [Span]) -> Int {
+  has_rest = any i, period in periods {
+    i >= first and period.kind is :rest and not is_covered(rounds, i)
+  }
+
+  lengths = range_list(0, periods.size)
     .sum(i => if i < first or is_covered(rounds, i) { 0 } else { periods[i].length })
+  lengths + if has_rest { owed } else { 0 }
 }
 
 // The periods from `first` on have `budget` seconds. Among the candidates, a round comes before
@@ -20,6 +26,7 @@ pub spec fn time_without(periods: [Period], first: Int, rounds: [Span]) -> Int {
 pub fn rounds_to_drop(
   periods: [Period],
   first: Size,
+  owed: Size,
   candidates: [Span],
   budget: Int,
 ) -> List<Span> {
@@ -28,8 +35,8 @@ pub fn rounds_to_drop(
   claim every round in result { candidates.has(round) }
 
   // What's left fits if it can, and is otherwise as short as it can be.
-  claim time_without(periods, first, result)
-    <= max(budget, time_without(periods, first, candidates))
+  claim time_without(periods, first, owed, result)
+    <= max(budget, time_without(periods, first, owed, candidates))
 
   var tally = Tally.new(periods, first)
   for at, round in candidates {
@@ -38,40 +45,66 @@ pub fn rounds_to_drop(
     tally.shift(round, 1)
   }
 
-  proof tally_is_exact(tally, periods, first, candidates)
-  allowed = max(budget, tally.kept)
+  proof tally_is_exact(tally, periods, first, owed, candidates)
+  allowed = max(budget, tally.time(owed))
   var dropped = List<Span>()
   for at, round in candidates {
     invariant tally.describes(periods, first, dropped + candidates[at..])
-    invariant tally.kept <= allowed
+    invariant tally.kept + (if tally.rests > 0 { owed } else { 0 }) <= allowed
     invariant every each in dropped { candidates.has(each) }
 
     tally.shift(round, -1)
-    if tally.kept > allowed {
+    if tally.time(owed) > allowed {
       tally.shift(round, 1)
       dropped.push(round)
     }
   }
 
-  proof tally_is_exact(tally, periods, first, dropped)
+  proof tally_is_exact(tally, periods, first, owed, dropped)
   dropped
 }
 
-// One period's length, and the number of dropped rounds that it's in.
-data Slot { length: Size, drops: Int = 0 }
+// Says for each period whether it's in one of these rounds.
+pub fn marks(rounds: [Span], period_count: Size) -> List<Bool> {
+  claim result.size == period_count
+  claim every i, mark in result { mark == is_covered(rounds, i) }
 
-// A running total, so that trying a round only visits that round's periods.
-type Tally { slots: List<Slot>, kept: Int }
+  var marked = List.filled(period_count, false)
+  for at, round in rounds {
+    invariant every i, mark in marked { mark == is_covered(rounds[..at], i) }
+
+    for index in round.start..round.end { marked[index] = true }
+  }
+
+  marked
+}
+
+// One period, and the number of dropped rounds that it's in. A period that's past has an empty
+// slot.
+data Slot { length: Size = 0, is_rest: Bool = false, drops: Int = 0 }
+
+// The seconds and the number of rests that are kept. These are running totals, so that trying a
+// round only visits that round's periods.
+type Tally { slots: List<Slot>, kept: Int, rests: Int }
   claim @kept == @slots.sum(slot => if slot.drops == 0 { slot.length } else { 0 })
+  claim @rests == @slots.count(slot => slot.drops == 0 and slot.is_rest)
 
 fn Tally.new(periods: [Period], first: Size) -> Tally {
   claim result.describes(periods, first, [])
 
-  slots = List.filled_by(periods.size, i => Slot {
-    length: if i < first { 0 } else { periods[i].length },
+  slots = List.filled_by(periods.size, i => {
+    if i < first {
+      Slot {}
+    } else {
+      Slot { length: periods[i].length, is_rest: periods[i].kind is :rest }
+    }
   })
 
-  Tally { kept: slots.sum(slot => slot.length), slots }
+  Tally { kept: slots.sum(slot => slot.length), rests: slots.count(slot => slot.is_rest), slots }
+}
+
+fn Tally.time(self, owed: Size) -> Int {
+  @kept + if @rests > 0 { owed } else { 0 }
 }
 
 // Drops a round if `change` is 1, and puts it back if it's -1.
@@ -81,24 +114,35 @@ fn Tally.shift(edit self, round: Span, change: Int) {
   claim @slots.size == old @slots.size
   claim every i, slot in old @slots {
     @slots[i].length == slot.length
+      and @slots[i].is_rest == slot.is_rest
       and @slots[i].drops == slot.drops + if round.start <= i < round.end { change } else { 0 }
   }
 
   for i in round.start..round.end {
-    if @slots[i].drops == 0 { @kept -= @slots[i].length }
+    slot = @slots[i]
     @slots[i].drops += change
-    if @slots[i].drops == 0 { @kept += @slots[i].length }
+    if slot.drops == 0 {
+      @kept -= slot.length
+      if slot.is_rest { @rests -= 1 }
+    }
+
+    if @slots[i].drops == 0 {
+      @kept += slot.length
+      if slot.is_rest { @rests += 1 }
+    }
   }
 }
 
 spec fn Tally.describes(self, periods: [Period], first: Int, rounds: [Span]) -> Bool {
   @slots.size == periods.size and every i, slot in @slots {
     slot.length == (if i < first { 0 } else { periods[i].length })
+      and slot.is_rest == (i >= first and periods[i].kind is :rest)
       and slot.drops == rounds.count(round => round.start <= i < round.end)
   }
 }
 
-proof fn tally_is_exact(tally: Tally, periods: [Period], first: Int, rounds: [Span]) {
+proof fn tally_is_exact(tally: Tally, periods: [Period], first: Int, owed: Int, rounds: [Span]) {
   require tally.describes(periods, first, rounds)
-  claim tally.kept == time_without(periods, first, rounds)
+  claim tally.kept + (if tally.rests > 0 { owed } else { 0 })
+    == time_without(periods, first, owed, rounds)
 }
