@@ -1,5 +1,7 @@
 // The state of the interface, and what the coach can do to it. There are no ports here, so the
 // caller says what time it is.
+import zone { Zone }
+import ./finish_time
 import ./plan { Plan }
 import ./session { Session }
 
@@ -7,27 +9,53 @@ import ./session { Session }
 pub data Now { wall: Moment, steady: MonotonicTime }
 
 // What the bottom of the screen is asking, if anything.
-pub type Prompt = closed | quit
+pub type Prompt = closed | quit | finish
 
 pub type App {
   pub readonly session: Session,
+  pub readonly local_zone: Frozen<Zone>,
   pub readonly start: Now? = none,
+  pub readonly finish_by: Moment? = none,
+  // The seconds until `finish_by`, which the session was last trimmed to.
+  budget: Int? = none,
   pub prompt: Prompt = :closed,
+  pub typed_time: Text = "",
+  pub readonly typing_problem: finish_time.Problem? = none,
 }
 
-pub fn App.new(take planned: Plan) -> App { App { session: Session.new(planned) } }
+pub fn App.new(take planned: Plan, take local_zone: Zone) -> App {
+  App { session: Session.new(planned), local_zone: Frozen.of(local_zone) }
+}
 
 // Seconds are counted from the start and not from the last call, so late calls can't add up to a
 // drift. Each action calls this first, so that earlier seconds count as what they were.
 pub fn App.catch_up(edit self, now: Now) {
-  start = @start else return
-  due = (now.steady - start.steady).seconds()
-  while @session.elapsed < due and not @session.is_over() { @session.tick() }
+  while @uncounted(now) >= 1s and not @session.is_over() { @session.tick() }
+
+  // Waiting to start and pausing both use up time, so the trimming has to keep up.
+  last_tick = now.wall - @uncounted(now)
+  budget = @finish_by.map(finish => (finish - last_tick).round_down(1s).seconds())
+  if budget != @budget {
+    @budget = budget
+    @session.trim_to(budget)
+  }
 }
 
+// The time that has passed since the last second that the session counted.
+fn App.uncounted(self, now: Now) -> Duration {
+  start = @start else return 0s
+  now.steady - start.steady - 1s * @session.elapsed
+}
+
+// How many seconds before the finishing time the class will end. It's negative if it'll be late.
+pub fn App.time_to_spare(self) -> Int? { @budget.map(budget => budget - @session.time_left()) }
+
+// If every round has been dropped, the coach has to change the finishing time first.
 pub fn App.begin(edit self, now: Now) {
   require @start is none
 
+  @catch_up(now)
+  if @session.time_left() == 0 { return }
   @session.start()
   @start = now
 }
@@ -43,4 +71,25 @@ pub fn App.end_early(edit self, now: Now) {
 
   // A key that was meant for a period that has just run out mustn't end the one after it.
   if @session.current?.index == shown { @session.end_early() }
+}
+
+pub fn App.ask_for_finish(edit self) {
+  @prompt = :finish
+  @typed_time.clear()
+  @typing_problem = none
+}
+
+// An empty answer takes the finishing time away.
+pub fn App.enter_finish(edit self, now: Now) {
+  if @typed_time.is_blank() {
+    @finish_by = none
+  } else {
+    @finish_by = finish_time.parse(@typed_time, now.wall, @local_zone) catch problem {
+      @typing_problem = problem
+      return
+    }
+  }
+
+  @prompt = :closed
+  @catch_up(now)
 }

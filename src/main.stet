@@ -4,7 +4,9 @@
 import cli
 import io
 import screen_io { ScreenIo }
+import system
 import terminal
+import zone
 import extra/term_ui as ui
 import ./app { App, Now }
 import ./plan { Plan }
@@ -52,7 +54,8 @@ fn run_on_screen(edit state: App) -> ui.Ending {
 }
 
 fn run(options: Options) -> ui.Ending {
-  var state = App.new(load(options.workout.path()))
+  local_zone = zone.local(system.time_zone()) catch e { fail Failure { message: "{e}" } }
+  var state = App.new(load(options.workout.path()), local_zone)
   run_on_screen(edit state)
 }
 

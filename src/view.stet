@@ -14,17 +14,19 @@ pub fn show(edit state: App, now: Now) {
   pause_on_suspend(edit state, now)
 
   ui.column(height: :fill, padding: (1, 0), () => {
-    heading(state)
+    heading(state, now)
     if state.session.has_started() {
       clock_face.show(state.session)
     } else {
       overview(state.session)
     }
 
+    finish_status(state)
     totals(state.session)
     match state.prompt {
       :closed => keys(edit state, now)
       :quit => quit_prompt(edit state)
+      :finish => finish_prompt(edit state, now)
     }
   })
 }
@@ -40,10 +42,11 @@ fn pause_on_suspend(edit state: App, now: Now) {
   })
 }
 
-fn heading(state: App) {
+fn heading(state: App, now: Now) {
   ui.row(gap: 2, () => {
     ui.label(state.session.plan.title, style: Style { bold: true }, width: :fill)
     ui.label("{seconds.format(state.session.time_left())} to go")
+    ui.label(state.local_zone.format("%H:%M", now.wall), style: Style { dim: true })
   })
 }
 
@@ -51,13 +54,35 @@ fn overview(class: Session) {
   ui.panel("Plan", padding: (1, 0), () => {
     ui.scroll_list("plan", class.plan.periods.size, index => {
       period = class.plan.periods[index]
-      ui.row(gap: 2, style: Style { color: clock_face.color_of(period.kind) }, () => {
+      is_dropped = class.is_dropped[index]
+      style = Style { color: clock_face.color_of(period.kind), dim: is_dropped, strike: is_dropped }
+      ui.row(gap: 2, style: style, () => {
         ui.label(period.timing(), align: :right, width: :fixed(14))
-        ui.label(period.name)
+        ui.label(if is_dropped { "{period.name} (dropped)" } else { period.name })
         ui.label(period.rounds, style: Style { dim: true }, align: :right, width: :fill)
       })
     })
   })
+}
+
+fn finish_status(state: App) {
+  finish = state.finish_by else return
+  spare = state.time_to_spare() else return
+  if state.session.is_over() { return }
+
+  dropped = state.session.dropped.size.with_noun("optional round", "optional rounds")
+  is_empty = state.session.time_left() == 0
+  outlook: Text = match spare {
+    _ if is_empty => "nothing is left to run"
+    _ if spare < 0 => "will end {seconds.format(-spare)} late"
+    else => "{seconds.format(spare)} to spare"
+  }
+
+  ui.label(
+    "Finish by {state.local_zone.format("%H:%M", finish)} · {dropped} dropped · {outlook}",
+    style: Style { color: if is_empty or spare < 0 { :red } else { :yellow } },
+    align: :center,
+  )
 }
 
 fn totals(class: Session) {
@@ -78,6 +103,10 @@ fn keys(edit state: App, now: Now) {
   }
 
   if state.session.can_end_early() and ui.is_pressed(:enter, help: "done") { state.end_early(now) }
+  if not state.session.is_over() and ui.is_pressed(:char('f'), help: "finishing time") {
+    state.ask_for_finish()
+  }
+
   if ui.is_pressed(:char('q'), help: "quit") {
     if is_running { state.prompt = :quit } else { ui.quit() }
   }
@@ -89,4 +118,20 @@ fn quit_prompt(edit state: App) {
   ui.label("End the class now? (y/n)", style: Style { color: :yellow, bold: true })
   if ui.is_pressed(:char('y')) { ui.quit() }
   if ui.is_pressed(:char('n')) or ui.is_pressed(:escape) { state.prompt = :closed }
+}
+
+// This isn't a dialog, which would cover the digits while the class is reading them.
+fn finish_prompt(edit state: App, now: Now) {
+  if state.typing_problem is some(problem) { ui.label(problem.message, style: ui.theme().error) }
+  ui.row(gap: 1, () => {
+    ui.label("Finish by (HH:MM, or blank for no limit):", style: Style {
+      color: :yellow,
+      bold: true,
+    })
+
+    if ui.text_input("finish", edit state.typed_time) { state.enter_finish(now) }
+  })
+
+  ui.autofocus("finish")
+  if ui.is_pressed(:escape) { state.prompt = :closed }
 }

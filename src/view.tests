@@ -1,4 +1,5 @@
 // These tests run the view with no terminal.
+import zone
 import ./plan
 import ./workout
 
@@ -9,7 +10,7 @@ type Gym { state: App, terminal: ui.Session, now: Now }
 // The program is opened at 18:00.
 fn open(text: Str) -> Gym {
   Gym {
-    state: App.new(plan.expand(workout.parse(text))),
+    state: App.new(plan.expand(workout.parse(text)), zone.Zone.new_utc()),
     terminal: ui.Session.new((80, 24)),
     now: Now { wall: Moment.epoch() + 18h, steady: Clock.monotonic() },
   }
@@ -125,4 +126,73 @@ test "a rest at the start of a turn points to that turn's station" {
   var gym = started("circuit Rower, Bike, Mat\n rest 10s\n work 10s")
   gym.wait(20s)
   expect gym.shows("Everyone: Rower → Bike")
+}
+
+const five_rounds = "rounds 5 (last 3 optional)\n work 40s Squats\n rest 20s"
+
+test "a finishing time drops rounds, and more go while the class waits to start" {
+  var gym = open(five_rounds)
+  gym.press("f18:04\r")
+  expect gym.shows("Finish by 18:04 · 1 optional round dropped · 0:00 to spare")
+  expect gym.shows("Squats Round 4/5") and gym.shows("Squats (dropped) Round 5/5")
+  gym.wait(500ms)
+  expect gym.shows("2 optional rounds dropped · 0:59 to spare")
+  gym.wait(149500ms)
+  expect gym.shows("3 optional rounds dropped · will end 0:30 late")
+}
+
+test "a class that fits exactly loses nothing as it runs" {
+  var gym = started(five_rounds)
+  gym.press("f18:05\r")
+  for _ in 0..42 { gym.wait(7300ms) }
+  expect gym.shows("= 5:00 elapsed")
+}
+
+test "a pause costs rounds, and clearing the finishing time brings them back" {
+  var gym = started(five_rounds)
+  gym.press("f18:05\r ")
+  gym.wait(90s)
+  expect gym.shows("2 optional rounds dropped") and gym.shows("3:00 to go")
+  gym.press("f\r")
+  expect not gym.shows("Finish by") and gym.shows("5:00 to go")
+}
+
+test "a time that's refused leaves the finishing time as it was" {
+  var gym = started(five_rounds)
+  gym.press("f18:04\rf6:03\r")
+  expect gym.shows("That time has passed")
+  gym.press(escape)
+  expect gym.shows("Finish by 18:04") and gym.shows("pause")
+}
+
+test "a class with every round dropped doesn't start" {
+  var gym = open("rounds 1 (optional)\n work 5m")
+  gym.press("f18:01\r ")
+  expect gym.shows("nothing is left to run") and gym.state.start is none
+}
+
+test "nobody is pointed to a round that's dropped" {
+  var gym = started(
+    "work 10s\nrounds 1 (optional)\n circuit Rower\n  work 5m\ncircuit Mat\n work 10s Plank"
+  )
+  gym.press("f18:01\r")
+  expect gym.shows("Next: Plank") and gym.shows("together → Mat")
+}
+
+test "any keys, on a screen of any size, lose no second" (
+  choices: List<u8>,
+  columns: u8,
+  rows: u8,
+) {
+  var gym =
+    started("groups A, B, C\nrounds 3 (optional)\n circuit X, Y\n  work up to 9s\n  rest 3s")
+  gym.press("f18:01\r")
+  gym.terminal.resize((Int(columns), Int(rows)))
+  for step, choice in choices.first_items(20) {
+    events = gym.terminal.active_events()
+    gym.terminal.send_event(events[choice % events.size])
+    gym.wait(3500ms)
+    if gym.state.session.is_over() or gym.terminal.has_quit() { return }
+    expect gym.state.session.elapsed == (step + 1) * 7 / 2
+  }
 }
