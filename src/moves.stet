@@ -32,6 +32,6 @@ fn next_stop(class: Session, here: Turn?) -> Period? {
 
 fn place(planned: Plan, group: Size, at: Turn?) -> Place {
   turn = at else return :together
-  name = planned.circuits[turn.circuit].station(group, turn.number) else return :waiting
+  name = planned.station(group, turn) else return :waiting
   :station(name)
 }

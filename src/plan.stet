@@ -32,6 +32,11 @@ pub data Plan {
   optional_rounds: List<Span> = [],
 }
 
+// Returns none if the group has to wait in that turn.
+pub fn Plan.station(self, group: Size, turn: Turn) -> Text? {
+  @circuits[turn.circuit].station(group, turn.number)
+}
+
 pub table Problem | message: LogLine {
   empty           | "the workout has no work or rest in it"
   too_long        | "the workout lasts more than 24 hours"
