@@ -1,7 +1,9 @@
 // These tests run the real main on a simulated machine, where waiting takes no time.
 import tasks
 import extra/tui
-import server/scenarios { HostProcess, becomes_true, run_command, start_command, write_file }
+import server/scenarios {
+  HostProcess, becomes_true, main_host, read_file, run_command, start_command, write_file,
+}
 
 fn screen(clock: HostProcess) -> Text {
   var pane = tui.Pane.new(80, 24, 0)
@@ -54,5 +56,67 @@ test "it says why it can't start" with scenarios {
     expect refusal("class.txt").contains("line 2: expected a length")
     write_file("class.txt", "work 5s")
     expect refusal("class.txt").contains("can't use the terminal")
+  })
+}
+
+// The path of the record of a class that starts now, without its ending.
+fn record_stem() -> Text { zone.format("records/%Y-%m-%d-%H%M", Clock.now()) }
+
+fn saved(path: Str) -> Text { read_file(path) else panic("{path} wasn't saved") }
+
+test "the record is saved however the class is ended" with scenarios {
+  keys = each("qy", "\x03", "")
+  scenarios.run(main, autostart: false, () => {
+    clock = open("work 1m")
+    path = "{record_stem()}.txt"
+    press(clock, " ", "WORK")
+    _ = tasks.sleep(7200ms)
+    if keys.is_empty() { clock.signal(:term) } else { clock.type_text(keys) }
+    expect clock.wait_for_exit(1s) is not none
+    expect saved(path).contains("= 0:07 elapsed") and clock.stdout().contains("Saved in {path}")
+  })
+}
+
+test "a kill loses only the last few seconds" with scenarios {
+  scenarios.run(main, autostart: false, () => {
+    clock = open("work 1m")
+    path = "{record_stem()}.txt"
+    press(clock, " ", "WORK")
+    _ = tasks.sleep(12s)
+    clock.signal(:kill)
+    expect saved(path).contains("= 0:09 elapsed")
+  })
+}
+
+test "classes that start together each keep their own record" with scenarios {
+  scenarios.run(main, autostart: false, () => {
+    clocks = [open("title Early\nwork 1m"), open("title Late\nwork 1m")]
+    stem = record_stem()
+    write_file("{stem}.txt", "Before")
+    for clock in clocks { clock.type_text(" qy") }
+    for clock in clocks { expect clock.wait_for_exit(1s) == 0 }
+    titles = ["", "-2", "-3"].map(ending => "{saved("{stem}{ending}.txt").lines()[0]}")
+    expect titles.sorted() == ["Before", "Early", "Late"]
+  })
+}
+
+test "a class that never began leaves no record" with scenarios {
+  scenarios.run(main, autostart: false, () => {
+    clock = open("work 1m")
+    _ = tasks.sleep(6s)
+    clock.type_text("q")
+    expect clock.wait_for_exit(1s) == 0 and read_file("{record_stem()}.txt") is none
+  })
+}
+
+test "on a full disk the clock runs on, and the record is printed" with scenarios {
+  scenarios.run(main, autostart: false, () => {
+    clock = open("work 8s")
+    main_host().edit_disk(disk => disk.free_bytes = 0)
+    press(clock, " ", "WORK")
+    _ = tasks.sleep(9s)
+    expect screen(clock).contains("Not saved") and screen(clock).contains("FINISHED")
+    clock.type_text("q")
+    expect clock.wait_for_exit(1s) == 1 and clock.stdout().contains("Planned  Done")
   })
 }
