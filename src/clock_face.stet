@@ -28,7 +28,7 @@ pub fn show(class: Session) {
   banner(unicode.upper(period.name), period.rounds, hint(class), color)
   large_time(class.countdown(), if is_ending { :red } else { color })
   ui.progress_bar(entry.spent, entry.length + entry.bonus, style: Style { color })
-  ui.label(coming_up(class), style: Style { bold: true }, align: :center)
+  ui.label(coming_up(class), style: Style { color }, align: :center)
   move_board(moves.list(class))
 }
 
@@ -67,7 +67,6 @@ fn move_board(all: [Move]) {
   cells = all.map(describe)
   width = (cells.map(cell => unicode.display_width(cell)).max() else panic("there's a cell")) + 3
   ui.with_size(height: :fit, (columns, _) => {
-    ui.separator()
     row_count = cells.size.ceil_div(max(columns / width, 1))
     per_row = cells.size.ceil_div(row_count)
     for row in cells.chunks(per_row) {
@@ -77,8 +76,6 @@ fn move_board(all: [Move]) {
         }
       })
     }
-
-    ui.separator()
   })
 }
 

@@ -36,13 +36,13 @@ test "the record has what was done, what was dropped and who was where" {
     Finished
     Work 1:45 + rest 0:35 + paused 0:10 = 2:30 elapsed
 
-      At  Period     Planned  Done  Paused  Rounds     Notes
-    0:00  Run     up to 1:00  0:45          Round 1/2
-    0:45  Rest          0:20  0:35    0:10  Round 1/2  gained 0:15
-          Run     up to 1:00     -          Round 2/2  dropped
-          Rest          0:20     -          Round 2/2  dropped
-    1:30  Work          0:30  0:30          Turn 1/2   Red: Rower, Blue: waited
-    2:00  Work          0:30  0:30          Turn 2/2   Red: waited, Blue: Rower
+      At  Period       Planned  Done  Paused  Rounds     Notes
+    0:00  Run       up to 1:00  0:45          Round 1/2
+    0:45  Rest            0:20  0:35    0:10  Round 1/2  gained 0:15
+          Run       up to 1:00     -          Round 2/2  dropped
+          Rest            0:20     -          Round 2/2  dropped
+    1:30  Stations        0:30  0:30          Turn 1/2   Red: Rower, Blue: waited
+    2:00  Stations        0:30  0:30          Turn 2/2   Red: waited, Blue: Rower
 
     """
 }

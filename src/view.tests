@@ -196,3 +196,9 @@ test "any keys, on a screen of any size, lose no second" (
     expect gym.state.session.elapsed == (step + 1) * 7 / 2
   }
 }
+
+test "four groups leave room for large digits on a small screen" {
+  var gym = started("groups Red, Blue, Green, Gold\ncircuit Rower, Kettlebells\n work 30s")
+  gym.terminal.resize((44, 16))
+  expect gym.shows("STATIONS") and gym.shows("▀▀") and gym.shows("Gold: wait → Rower")
+}

@@ -151,9 +151,10 @@ fn parse_activity(line: Line, kind: Kind, scope: Scope) -> Activity {
     words.remove(0)
   }
 
+  unnamed = if kind is :work and scope.is_in_circuit { "Stations" } else { kind.title }
   Activity {
     kind,
-    name: if words.is_empty() { kind.title } else { words.join(" ") },
+    name: if words.is_empty() { unnamed } else { words.join(" ") },
     length,
     growth,
     ends_on_key,
