@@ -1,22 +1,18 @@
 // Types into the built program, PROGRAM, on a terminal of its own, and checks what it draws.
-//
-// Keep this to starting, a key or two and quitting. Test whole screens with a ui.Session.
 import exec
 import io
-import net
 import settings
+import system
 import tasks
+import zone
 import extra/tui
 
-// Plays the program's output on `screen`, which is a terminal emulator, until that shows `text`.
-fn wait_for(terminal: net.Conn, edit screen: tui.Pane, text: Str) {
-  while not screen.frame(0).text().contains(text) {
-    output = tasks.limit_waits(10s, () => terminal.next()) catch _ { none }
-    _ = screen.push(output else panic("it didn't show {text}, but {screen.frame(0).text()}"))
-  }
-}
+// `screen` is a terminal emulator, which the program's output is played on.
+type Run { child: exec.Child, screen: tui.Pane }
 
-fn main() {
+const patience = 30s
+
+fn start(workout: Str) -> Run {
   program = settings.program("PROGRAM") else panic("PROGRAM isn't set")
   options = exec.Start {
     input: :terminal,
@@ -26,14 +22,59 @@ fn main() {
     input_permit: exec.any_input(),
   }
 
-  io.save("class.txt", "work 45s Squats")
+  io.save("class.txt", workout)
   :started(child) = exec.start("{program} class.txt", options) else panic("it didn't start")
-  terminal = Exec.stream(child, :input) else panic("it has no terminal")
-  var screen = tui.Pane.new(80, 24, 0)
-  wait_for(terminal, edit screen, "Squats")
-  terminal.add("q".bytes)
+  var run = Run { child, screen: tui.Pane.new(80, 24, 0) }
+  run.press("", "space start")
+  run
+}
+
+// Types the keys, and waits for the screen to show the text.
+fn Run.press(edit self, keys: Str, text: Str) {
+  terminal = Exec.stream(@child, :input) else panic("it has no terminal")
+  terminal.add(keys.bytes)
+  deadline = Clock.monotonic() + patience
+  while not @screen.frame(0).text().contains(text) {
+    output = tasks.limit_waits(deadline - Clock.monotonic(), () => terminal.next()) catch _ { none }
+    _ = @screen.push(output else panic("it didn't show {text}, but {@screen.frame(0).text()}"))
+  }
+}
+
+// Quits with these keys, and takes the record out of its folder.
+fn Run.finish(take self, keys: Str) -> Text {
+  terminal = Exec.stream(@child, :input) else panic("it has no terminal")
+  terminal.add(keys.bytes)
 
   // Read to the end, since it can't end while the terminal's buffer is full.
-  while tasks.limit_waits(10s, () => terminal.next()) is not none {}
-  if not exec.wait_for_end(child) is :exited(0) { panic("it didn't end cleanly") }
+  while tasks.limit_waits(patience, () => terminal.next()) is not none {}
+  if not exec.wait_for_end(@child) is :exited(0) { panic("it didn't end cleanly") }
+  [name] = io.list_names("records") else panic("there should be one record")
+  record = io.read_text("records/{name}")
+  io.remove("records/{name}")
+  record
+}
+
+fn short_class() {
+  var run = start("work up to 3s Squats\nrest 1s")
+  run.press(" \r", "includes 0:03")
+  run.press("", "FINISHED")
+  record = run.finish("q")
+  if not record.contains("Work 0:00 + rest 0:04 + paused 0:00 = 0:04") {
+    panic("it saved {record}")
+  }
+}
+
+// A whole day, nearly all of it in optional rounds of one second.
+fn longest_class() {
+  var run = start("rounds 860 (optional)\n rounds 100 (optional)\n  work 1s\nwork 400s Stretch")
+  soon = zone.local(system.time_zone()).format("%H:%M", Clock.now() + 3m)
+  run.press("f{soon}\r", "late")
+  run.press(" ", "STRETCH")
+  dropped = run.finish("qy").count("dropped")
+  if dropped != 86_000 { panic("it recorded {dropped} periods as dropped") }
+}
+
+fn main() {
+  short_class()
+  longest_class()
 }
