@@ -11,6 +11,8 @@ import ./workout { Kind }
 // The digits turn red for this many seconds at the end of a period.
 const warning_seconds = 3
 
+const seconds_per_page = 3
+
 pub table color_of(kind: Kind) -> Color {
   :work => :green
   :rest => :cyan
@@ -26,10 +28,12 @@ pub fn show(class: Session) {
   color: Color = if class.is_paused { :yellow } else { color_of(period.kind) }
   is_ending = class.countdown() <= warning_seconds and not class.is_paused
   banner(unicode.upper(period.name), period.rounds, hint(class), color)
-  large_time(class.countdown(), if is_ending { :red } else { color })
-  ui.progress_bar(entry.spent, entry.length + entry.bonus, style: Style { color })
-  ui.label(coming_up(class), style: Style { color }, align: :center)
-  move_board(moves.list(class))
+  ui.with_size((columns, rows) => {
+    large_time(class.countdown(), if is_ending { :red } else { color })
+    ui.progress_bar(entry.spent, entry.length + entry.bonus, style: Style { color })
+    ui.label(coming_up(class), style: Style { color }, align: :center)
+    move_board(class, columns, max_rows: max(rows * 2 / 5, 1))
+  })
 }
 
 fn banner(title: Str, above: Str, below: Str, color: Color) {
@@ -61,19 +65,21 @@ fn coming_up(class: Session) -> Text {
   "Next: {period.name}, {period.timing()}"
 }
 
-// Puts as many groups side by side as there's room for, which leaves more rows for the digits.
-fn move_board(all: [Move]) {
-  if all.is_empty() { return }
-  cells = all.map(describe)
-  width = (cells.map(cell => unicode.display_width(cell)).max() else panic("there's a cell")) + 3
-  ui.with_size(height: :fit, (columns, _) => {
-    row_count = cells.size.ceil_div(max(columns / width, 1))
-    per_row = cells.size.ceil_div(row_count)
-    for row in cells.chunks(per_row) {
-      ui.row(padding: (max(columns - per_row * width, 0) / 2, 0), () => {
-        for cell in row {
-          ui.label(cell, style: Style { bold: true }, width: :fixed(width))
-        }
+// Puts as many groups side by side as there's room for, which leaves more rows for the digits. If
+// they still don't fit, they're shown a page at a time.
+fn move_board(class: Session, columns: Size, max_rows: Size) {
+  cells = moves.list(class).map(describe)
+  widest = cells.map(cell => unicode.display_width(cell)).max() else return
+  width = widest + 3
+  row_count = cells.size.ceil_div(max(columns / width, 1))
+  per_row = cells.size.ceil_div(row_count)
+  height = min(row_count, max_rows)
+  pages = cells.chunks(per_row * height).list()
+  margin = max(columns - per_row * width, 0) / 2
+  ui.column(height: :fixed(height), padding: (margin, 0), style: Style { bold: true }, () => {
+    for row in pages[class.elapsed / seconds_per_page % pages.size].chunks(per_row) {
+      ui.row(() => {
+        for cell in row { ui.label(cell, width: :fixed(width)) }
       })
     }
   })

@@ -202,3 +202,11 @@ test "four groups leave room for large digits on a small screen" {
   gym.terminal.resize((44, 16))
   expect gym.shows("STATIONS") and gym.shows("▀▀") and gym.shows("Gold: wait → Rower")
 }
+
+test "too many groups for the screen take turns on it, and the digits stay" {
+  names = List.filled_by(40, index => "Team {index + 1}").join(", ")
+  var gym = started("groups {names}\ncircuit Rower\n work 30s")
+  expect gym.shows("████") and gym.shows("Team 1: Rower") and not gym.shows("Team 40")
+  gym.wait(3s)
+  expect gym.shows("████") and gym.shows("Team 40: wait → Rower")
+}
