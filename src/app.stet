@@ -70,7 +70,7 @@ pub fn App.end_early(edit self, now: Now) {
   @catch_up(now)
 
   // A key that was meant for a period that has just run out mustn't end the one after it.
-  if @session.current?.index == shown { @session.end_early() }
+  if @session.current?.index == shown { @session.end_early(@budget) }
 }
 
 pub fn App.ask_for_finish(edit self) {

@@ -118,12 +118,15 @@ pub fn Session.can_end_early(self) -> Bool {
   entry.kind is :work and @plan.periods[entry.index].ends_on_key
 }
 
-// Ends the current period if it's one that ends on a key press.
-pub fn Session.end_early(edit self) {
+// Ends the current period if it's one that ends on a key press. `budget` is as for `trim_to`.
+pub fn Session.end_early(edit self, budget: Int?) {
   if not @can_end_early() { return }
   entry = @current.take() else panic("a period is under way")
   @unused += entry.seconds_left()
   @done.push(entry)
+
+  // If no rest is left to take the saved time, it may bring back the very next round.
+  @trim_to(budget)
   @begin_next()
 }
 

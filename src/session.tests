@@ -45,7 +45,7 @@ test "a pause holds the countdown, and is counted apart" {
 test "work that ends on a key gives its unused seconds to the following rest" {
   var session = started("work up to 1m\nrest 20s\nrest 5s")
   session.wait(45)
-  session.end_early()
+  session.end_early(none)
   expect session.countdown() == 35 and session.time_left() == 40
   session.wait(40)
   expect session.spent() == [45, 35, 5]
@@ -61,7 +61,7 @@ test "unused seconds wait through more work for the next rest" {
   var session = started("work up to 30s\nwork up to 30s\nwork 10s\nrest 20s")
   for _ in 0..2 {
     session.wait(25)
-    session.end_early()
+    session.end_early(none)
   }
 
   expect session.time_left() == 40
@@ -71,13 +71,13 @@ test "unused seconds wait through more work for the next rest" {
 
 test "with no rest to come, the workout ends sooner" {
   var session = started("work up to 30s\nwork 10s")
-  session.end_early()
+  session.end_early(none)
   expect session.time_left() == 10
 }
 
 test "the key doesn't end a rest, or work of a fixed length" {
   var session = started(each("work 30s", "rest 30s"))
-  session.end_early()
+  session.end_early(none)
   expect session.countdown() == 30
 }
 
@@ -100,7 +100,7 @@ test "a dropped round can come back until the class has passed it" {
 
 test "seconds that are owed to a rest aren't spent on an optional round" {
   var session = started("work up to 30s\nwork 10s\nrest 10s\nrounds 1 (optional)\n work 20s")
-  session.end_early()
+  session.end_early(none)
   session.trim_to(50)
   session.wait(1000)
   expect session.spent() == [0, 10, 40]
@@ -109,7 +109,7 @@ test "seconds that are owed to a rest aren't spent on an optional round" {
 test "unused seconds aren't set aside for a rest that's dropped" {
   text = "work up to 30s\nwork 10s\nrounds 1 (optional)\n work 5s\nrounds 1 (optional)\n rest 10s"
   var session = started(text)
-  session.end_early()
+  session.end_early(none)
   session.trim_to(each(15, 54))
   session.wait(1000)
   expect session.spent() == [0, 10, 5]
@@ -117,7 +117,7 @@ test "unused seconds aren't set aside for a rest that's dropped" {
 
 test "an optional rung fits without the optional rest inside it" {
   lines: List<Line> = [:open(2, 0), :close, :open(3, 1), :open(1, 1), :rest(1)]
-  var session = played(workout_text(lines), [:key])
+  var session = played(workout_text(lines), [:key(none)])
   session.trim_to(9)
   expect run_out(session) == 9
 }
@@ -126,7 +126,7 @@ type Few = Int where 1 <= it <= 3
 type Optional = Int where 0 <= it <= 2
 type Budget = Int where -5 <= it <= 100
 type Line = work(Few) | capped(Few) | rest(Few) | open(Few, Optional) | close
-type Step = wait(Few) | pause(Few) | key | trim(Budget)
+type Step = wait(Few) | pause(Few) | key(Budget?) | trim(Budget)
 
 // Writes a workout of ladders within ladders. Each block begins with work, so that none is empty.
 fn workout_text(lines: [Line]) -> Text {
@@ -159,7 +159,7 @@ fn played(text: Str, steps: [Step]) -> Session {
         session.wait(count)
         session.set_paused(false)
       }
-      :key => session.end_early()
+      :key(budget) => session.end_early(budget)
       :trim(budget) => session.trim_to(budget)
     }
   }

@@ -157,6 +157,15 @@ test "a pause costs rounds, and clearing the finishing time brings them back" {
   expect not gym.shows("Finish by") and gym.shows("5:00 to go")
 }
 
+test "finishing early brings back the next round, if no rest takes the time" {
+  var gym = started("rounds 2 (last 1 optional)\n work up to 2m")
+  gym.press("f18:03\r")
+  gym.wait(1m)
+  expect gym.shows("Last one!")
+  gym.press("\r")
+  expect gym.shows("Round 2/2") and gym.shows("0:00 to spare")
+}
+
 test "a time that's refused leaves the finishing time as it was" {
   var gym = started(five_rounds)
   gym.press("f18:04\rf6:03\r")
