@@ -76,6 +76,7 @@ fn run_on_screen(edit state: State, folder: Path) -> ui.Ending {
 
 fn save_at_end(edit state: State, folder: Path) {
   start = state.app.start else return
+  state.app.catch_up(now())
   path = state.file.save(folder, state.app, start.wall) catch e {
     Console.print(record.text(state.app, start.wall))
     fail Failure { message: "can't save the record, so it's printed above: {e}" }

@@ -120,3 +120,13 @@ test "on a full disk the clock runs on, and the record is printed" with scenario
     expect clock.wait_for_exit(1s) == 1 and clock.stdout().contains("Planned  Done")
   })
 }
+
+test "--records chooses the folder" with scenarios {
+  scenarios.run(main, autostart: false, () => {
+    write_file("class.txt", "work 1m")
+    clock = start_command("class.txt --records gym/records", has_terminal: true)
+    press(clock, " ", "WORK")
+    clock.type_text("qy")
+    expect clock.wait_for_exit(1s) == 0 and saved("gym/{record_stem()}.txt").contains("Stopped")
+  })
+}
