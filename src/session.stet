@@ -78,6 +78,11 @@ spec fn is_complete(entry: Entry, period: Period) -> Bool {
   }
 }
 
+// The clock doesn't stop while there's a period that it hasn't reached.
+spec fn Session.goes_on_to_the_end(self) -> Bool {
+  @current is not none or @next == @plan.periods.size
+}
+
 pub fn Session.new(take planned: Plan) -> Session {
   Session { is_dropped: List.filled(planned.periods.size, false), plan: Frozen.of(planned) }
 }
@@ -87,6 +92,8 @@ pub fn Session.has_started(self) -> Bool { @next > 0 }
 pub fn Session.is_over(self) -> Bool { @has_started() and @current is none }
 
 pub fn Session.start(edit self) {
+  claim if old @next == 0 { @goes_on_to_the_end() }
+
   if not @has_started() { @begin_next() }
 }
 
@@ -95,6 +102,7 @@ pub fn Session.set_paused(edit self, is_paused: Bool) { @is_paused = is_paused }
 // Lets one second pass.
 pub fn Session.tick(edit self) {
   claim @elapsed == old @elapsed + if old @current is none { 0 } else { 1 }
+  claim if old @current is not none { @goes_on_to_the_end() }
 
   // A paused second brings the workout no nearer to its end.
   claim if old @is_paused and old @current is some(before) {
@@ -120,6 +128,8 @@ pub fn Session.can_end_early(self) -> Bool {
 
 // Ends the current period if it's one that ends on a key press. `budget` is as for `trim_to`.
 pub fn Session.end_early(edit self, budget: Int?) {
+  claim if old @current is not none { @goes_on_to_the_end() }
+
   if not @can_end_early() { return }
   entry = @current.take() else panic("a period is under way")
   @unused += entry.seconds_left()
