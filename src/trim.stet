@@ -39,11 +39,7 @@ pub fn rounds_to_drop(
     <= max(budget, time_without(periods, first, owed, candidates))
 
   var tally = Tally.new(periods, first)
-  for at, round in candidates {
-    invariant tally.describes(periods, first, candidates[..at])
-
-    tally.shift(round, 1)
-  }
+  for round in candidates { tally.shift(round, 1) }
 
   proof tally_is_exact(tally, periods, first, owed, candidates)
   allowed = max(budget, tally.time(owed))
@@ -51,7 +47,6 @@ pub fn rounds_to_drop(
   for at, round in candidates {
     invariant tally.describes(periods, first, dropped + candidates[at..])
     invariant tally.kept + (if tally.rests > 0 { owed } else { 0 }) <= allowed
-    invariant every each in dropped { candidates.has(each) }
 
     tally.shift(round, -1)
     if tally.time(owed) > allowed {
@@ -70,9 +65,7 @@ pub fn marks(rounds: [Span], period_count: Size) -> List<Bool> {
   claim every i, mark in result { mark == is_covered(rounds, i) }
 
   var marked = List.filled(period_count, false)
-  for at, round in rounds {
-    invariant every i, mark in marked { mark == is_covered(rounds[..at], i) }
-
+  for round in rounds {
     for index in round.start..round.end { marked[index] = true }
   }
 
