@@ -14,3 +14,16 @@
 5. Work, rest and paused seconds add up exactly to the time elapsed.
 6. Every second that we save by finishing early goes to the following rest.
 7. The record says what we really did, and never replaces another class's record.
+
+## Other rules
+- Optional rounds are kept in the order that they're written, each if there's still time for it. So a short one may be kept after a long one is dropped. A circuit's turns aren't optional by themselves.
+- The finishing time goes on applying. Waiting to start or pausing may drop more rounds, and a later time brings back those that the class hasn't passed.
+- If every round would be dropped, the class doesn't start.
+- A finishing time is local, on the 24-hour clock. One that has passed today means tomorrow if that's within 12 hours, and is otherwise refused.
+- Time is counted in whole seconds from the start. Each counts as whatever the clock was doing when it ended, so the second in which a key is pressed goes to what follows the key.
+- The clock runs on while it asks a question. Ctrl-Z pauses it. Setting the computer's clock moves the finishing time nearer or further, but changes no period. Time for which the computer is asleep may not be counted.
+- A period grows with the nearest ladder around it. A rest may grow too.
+- Names of groups, and of one circuit's stations, have to differ by more than case. A circuit can't be inside another.
+- A workout is refused if it lasts over 24 hours, since a finishing time is a time of day, or is nested over 32 deep.
+- The bell rings at the end of each period, and the digits are red for its last three seconds. Groups that don't fit on the screen are shown a page at a time.
+- The record is saved every five seconds once the class has begun, and at any quit, Ctrl-C or hangup. It's named for the minute of the start, with -2, -3 and so on if that's taken. If the last save fails, the record is printed and the exit code is 1.
