@@ -57,6 +57,13 @@ pub type Session {
   claim every i, mark in @is_dropped { mark == trim.is_covered(@dropped, i) }
   // Of the periods that have been reached, exactly those that aren't dropped have been run.
   claim every i in 0..@next { @is_dropped[i] != was_run(@done, @current, i) }
+  // Only a tick counts a second, and nothing moves one to another heading afterward.
+  claim every method except [tick] {
+    @elapsed == old @elapsed
+      and @seconds_of(:work) == (old self).seconds_of(:work)
+      and @seconds_of(:rest) == (old self).seconds_of(:rest)
+      and @seconds_paused() == (old self).seconds_paused()
+  }
 
 spec fn was_run(done: [Entry], current: Entry?, index: Int) -> Bool {
   (current is some(entry) and entry.index == index) or any each in done { each.index == index }
@@ -83,6 +90,16 @@ spec fn Session.goes_on_to_the_end(self) -> Bool {
   @current is not none or @next == @plan.periods.size
 }
 
+// The seconds for which the clock has run in periods of this kind.
+pub spec fn Session.seconds_of(self, kind: Kind) -> Int {
+  @done.sum(entry => if entry.kind == kind { entry.spent } else { 0 })
+    + if @current is some(entry) and entry.kind == kind { entry.spent } else { 0 }
+}
+
+pub spec fn Session.seconds_paused(self) -> Int {
+  @done.sum(entry => entry.paused) + if @current is some(entry) { entry.paused } else { 0 }
+}
+
 pub fn Session.new(take planned: Plan) -> Session {
   Session { is_dropped: List.filled(planned.periods.size, false), plan: Frozen.of(planned) }
 }
@@ -103,6 +120,13 @@ pub fn Session.set_paused(edit self, is_paused: Bool) { @is_paused = is_paused }
 pub fn Session.tick(edit self) {
   claim @elapsed == old @elapsed + if old @current is none { 0 } else { 1 }
   claim if old @current is not none { @goes_on_to_the_end() }
+
+  // The second goes under the heading of what the class was doing, and under no other.
+  spec running = if old @is_paused { none } else { (old @current)?.kind }
+  claim @seconds_of(:work) == (old self).seconds_of(:work) + if running == :work { 1 } else { 0 }
+  claim @seconds_of(:rest) == (old self).seconds_of(:rest) + if running == :rest { 1 } else { 0 }
+  claim @seconds_paused()
+    == (old self).seconds_paused() + if old @is_paused and old @current is not none { 1 } else { 0 }
 
   // A paused second brings the workout no nearer to its end.
   claim if old @is_paused and old @current is some(before) {
@@ -207,11 +231,18 @@ pub fn Session.time_left(self) -> Int {
 pub fn Session.totals(self) -> Totals {
   // Work, rest and paused seconds add up exactly to the time elapsed.
   claim result.work + result.rest + result.paused == @elapsed
+  claim result.work == @seconds_of(:work) and result.rest == @seconds_of(:rest)
+  claim result.paused == @seconds_paused()
 
   var totals = Totals {}
   for at, entry in @done {
     invariant totals.work + totals.rest + totals.paused
       == @done[..at].sum(each => each.spent + each.paused)
+    invariant totals.work
+      == @done[..at].sum(each => if each.kind == :work { each.spent } else { 0 })
+    invariant totals.rest
+      == @done[..at].sum(each => if each.kind == :rest { each.spent } else { 0 })
+    invariant totals.paused == @done[..at].sum(each => each.paused)
 
     totals.add(entry)
   }
