@@ -22,6 +22,26 @@ pub type App {
   pub typed_time: Text = "",
   pub readonly typing_problem: finish_time.Problem? = none,
 }
+  claim (@start is not none) == @session.has_started()
+  claim if @start is none { @session.elapsed == 0 }
+  claim every method {
+    if old @start is not none { @start == old @start }
+  }
+
+// Every whole second from the start until `now` has been counted, and no more, unless the class
+// ended first. A `now` that's out of date takes back none of the seconds that were `counted`
+// before.
+spec fn App.has_counted_to(self, now: Now, counted: Int) -> Bool {
+  start = @start else return @session.elapsed == 0
+  passed = max((now.steady - start.steady).seconds(), counted)
+  if @session.is_over() { @session.elapsed <= passed } else { @session.elapsed == passed }
+}
+
+// The seconds between the two are all paused ones if the class was paused, and otherwise none is.
+spec fn keeps_pauses_apart(before: Session, after: Session) -> Bool {
+  after.seconds_paused() - before.seconds_paused()
+    == if before.is_paused { after.elapsed - before.elapsed } else { 0 }
+}
 
 pub fn App.new(take planned: Plan, take local_zone: Zone) -> App {
   App { session: Session.new(planned), local_zone: Frozen.of(local_zone) }
@@ -30,6 +50,8 @@ pub fn App.new(take planned: Plan, take local_zone: Zone) -> App {
 // Seconds are counted from the start and not from the last call, so late calls can't add up to a
 // drift. Each action calls this first, so that earlier seconds count as what they were.
 pub fn App.catch_up(edit self, now: Now) {
+  claim @has_counted_to(now, old @session.elapsed) and keeps_pauses_apart(old @session, @session)
+
   while @uncounted(now) >= 1s and not @session.is_over() { @session.tick() }
 
   // Waiting to start and pausing both use up time, so the trimming has to keep up.
@@ -53,6 +75,7 @@ pub fn App.time_to_spare(self) -> Int? { @budget.map(budget => budget - @session
 // If every round has been dropped, the coach has to change the finishing time first.
 pub fn App.begin(edit self, now: Now) {
   require @start is none
+  claim @session.elapsed == 0 and (@start is none or @start == now)
 
   @catch_up(now)
   if @session.time_left() == 0 { return }
@@ -61,11 +84,16 @@ pub fn App.begin(edit self, now: Now) {
 }
 
 pub fn App.set_paused(edit self, is_paused: Bool, now: Now) {
+  claim @has_counted_to(now, old @session.elapsed) and keeps_pauses_apart(old @session, @session)
+  claim @session.is_paused == is_paused
+
   @catch_up(now)
   @session.set_paused(is_paused)
 }
 
 pub fn App.end_early(edit self, now: Now) {
+  claim @has_counted_to(now, old @session.elapsed) and keeps_pauses_apart(old @session, @session)
+
   shown = @session.current?.index
   @catch_up(now)
 
@@ -81,6 +109,11 @@ pub fn App.ask_for_finish(edit self) {
 
 // An empty answer takes the finishing time away.
 pub fn App.enter_finish(edit self, now: Now) {
+  // An answer that's refused leaves the counting to the next call.
+  claim @has_counted_to(now, old @session.elapsed)
+    or (@typing_problem is not none and identical(@session, old @session))
+  claim keeps_pauses_apart(old @session, @session)
+
   if @typed_time.is_blank() {
     @finish_by = none
   } else {
