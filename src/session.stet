@@ -100,6 +100,12 @@ pub spec fn Session.seconds_paused(self) -> Int {
   @done.sum(entry => entry.paused) + if @current is some(entry) { entry.paused } else { 0 }
 }
 
+// What `time_left` works out. `tick` proves that the class really does take this long.
+pub spec fn Session.seconds_to_go(self) -> Int {
+  (if @current is some(entry) { entry.length + entry.bonus - entry.spent } else { 0 })
+    + trim.time_without(@plan.periods, @next, @unused, @dropped)
+}
+
 pub fn Session.new(take planned: Plan) -> Session {
   Session { is_dropped: List.filled(planned.periods.size, false), plan: Frozen.of(planned) }
 }
@@ -127,6 +133,9 @@ pub fn Session.tick(edit self) {
   claim @seconds_of(:rest) == (old self).seconds_of(:rest) + if running == :rest { 1 } else { 0 }
   claim @seconds_paused()
     == (old self).seconds_paused() + if old @is_paused and old @current is not none { 1 } else { 0 }
+
+  // A running second brings the end exactly one second nearer.
+  claim @seconds_to_go() == (old self).seconds_to_go() - if running is none { 0 } else { 1 }
 
   // A paused second brings the workout no nearer to its end.
   claim if old @is_paused and old @current is some(before) {
@@ -166,9 +175,18 @@ pub fn Session.end_early(edit self, budget: Int?) {
 
 fn Session.begin_next(edit self) {
   require @current is none
+  claim @seconds_to_go() == (old self).seconds_to_go()
 
-  while @is_dropped.get(@next) == true { @next += 1 }
+  while @is_dropped.get(@next) == true {
+    invariant trim.time_without(@plan.periods, @next, @unused, @dropped)
+      == (old self).seconds_to_go()
+
+    proof trim.passing_a_period(@plan.periods, @next, @unused, @dropped)
+    @next += 1
+  }
+
   period = @plan.periods.get(@next) else return
+  proof trim.passing_a_period(@plan.periods, @next, @unused, @dropped)
   bonus = if period.kind is :rest { replace(edit @unused, 0) } else { 0 }
   @current = Entry { index: @next, kind: period.kind, length: period.length, bonus }
   @next += 1
@@ -219,6 +237,12 @@ pub fn Session.latest_work(self) -> Period? {
 
 // The seconds until the workout ends, if it isn't paused again.
 pub fn Session.time_left(self) -> Int {
+  claim result == @seconds_to_go()
+
+  // It reaches zero just as the class ends.
+  claim if @is_over() and @goes_on_to_the_end() { result == 0 }
+  claim if @current is not none { result > 0 }
+
   var total = @countdown()
   if @first_ahead(period => period.kind is :rest) is not none { total += @unused }
   for index in @next..@plan.periods.size {

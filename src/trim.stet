@@ -11,7 +11,7 @@ pub spec fn is_covered(rounds: [Span], index: Int) -> Bool {
 
 // How long the periods from `first` on take without these rounds. If a rest is left among them, it
 // also gets the seconds that are `owed` for work that ended early.
-spec fn time_without(periods: [Period], first: Int, owed: Int, rounds: [Span]) -> Int {
+pub spec fn time_without(periods: [Period], first: Int, owed: Int, rounds: [Span]) -> Int {
   has_rest = any i, period in periods {
     i >= first and period.kind is :rest and not is_covered(rounds, i)
   }
@@ -138,4 +138,18 @@ proof fn tally_is_exact(tally: Tally, periods: [Period], first: Int, owed: Int, 
   require tally.describes(periods, first, rounds)
   claim tally.kept + (if tally.rests > 0 { owed } else { 0 })
     == time_without(periods, first, owed, rounds)
+}
+
+// What the period at `first` adds to the time. If it's a rest that's kept, it takes all that's
+// owed.
+pub proof fn passing_a_period(periods: [Period], first: Int, owed: Int, rounds: [Span]) {
+  require 0 <= first < periods.size
+  claim time_without(periods, first, owed, rounds)
+    == if is_covered(rounds, first) {
+      time_without(periods, first + 1, owed, rounds)
+    } else if periods[first].kind is :rest {
+      periods[first].length + owed + time_without(periods, first + 1, 0, rounds)
+    } else {
+      periods[first].length + time_without(periods, first + 1, owed, rounds)
+    }
 }
