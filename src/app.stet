@@ -24,6 +24,10 @@ pub type App {
 }
   claim (@start is not none) == @session.has_started()
   claim if @start is none { @session.elapsed == 0 }
+  claim if @start is not none { @session.goes_on_to_the_end() }
+  // Whatever the coach does, the class stays trimmed to the finishing time.
+  claim if @budget is none { @session.runs_in_full() }
+  claim if @budget is some(budget) { @session.fits_if_it_can(budget) }
   claim every method {
     if old @start is not none { @start == old @start }
   }
@@ -35,6 +39,20 @@ spec fn App.has_counted_to(self, now: Now, counted: Int) -> Bool {
   start = @start else return @session.elapsed == 0
   passed = max((now.steady - start.steady).seconds(), counted)
   if @session.is_over() { @session.elapsed <= passed } else { @session.elapsed == passed }
+}
+
+// The budget is the whole seconds from the end of the last second counted to the finishing time.
+spec fn App.has_budget_for(self, now: Now) -> Bool {
+  finish = @finish_by else return @budget is none
+  budget = @budget else return false
+  since_tick = if @start is some(start) {
+    now.steady - start.steady - 1s * @session.elapsed
+  } else {
+    0s
+  }
+
+  available = finish - (now.wall - since_tick)
+  if available < 0s { budget < 0 } else { budget == available.seconds() }
 }
 
 // The seconds between the two are all paused ones if the class was paused, and otherwise none is.
@@ -51,6 +69,7 @@ pub fn App.new(take planned: Plan, take local_zone: Zone) -> App {
 // drift. Each action calls this first, so that earlier seconds count as what they were.
 pub fn App.catch_up(edit self, now: Now) {
   claim @has_counted_to(now, old @session.elapsed) and keeps_pauses_apart(old @session, @session)
+  claim @has_budget_for(now)
 
   while @uncounted(now) >= 1s and not @session.is_over() { @session.tick() }
 
@@ -76,6 +95,7 @@ pub fn App.time_to_spare(self) -> Int? { @budget.map(budget => budget - @session
 pub fn App.begin(edit self, now: Now) {
   require @start is none
   claim @session.elapsed == 0 and (@start is none or @start == now)
+  claim @has_budget_for(now)
 
   @catch_up(now)
   if @session.time_left() == 0 { return }
@@ -110,7 +130,7 @@ pub fn App.ask_for_finish(edit self) {
 // An empty answer takes the finishing time away.
 pub fn App.enter_finish(edit self, now: Now) {
   // An answer that's refused leaves the counting to the next call.
-  claim @has_counted_to(now, old @session.elapsed)
+  claim (@has_counted_to(now, old @session.elapsed) and @has_budget_for(now))
     or (@typing_problem is not none and identical(@session, old @session))
   claim keeps_pauses_apart(old @session, @session)
 

@@ -53,10 +53,15 @@ pub type Session {
   claim if @current is some(entry) and entry.kind is :rest { @unused == 0 }
   // What's dropped is made of whole optional rounds.
   claim every round in @dropped { @plan.optional_rounds.has(round) }
+  // The class is never partway through one of them.
+  claim every round in @dropped {
+    round.end <= @next or (@next <= round.start and round.end <= @plan.periods.size)
+  }
   claim @is_dropped.size == @plan.periods.size
   claim every i, mark in @is_dropped { mark == trim.is_covered(@dropped, i) }
   // Of the periods that have been reached, exactly those that aren't dropped have been run.
   claim every i in 0..@next { @is_dropped[i] != was_run(@done, @current, i) }
+  claim every method { identical(@plan, old @plan) }
   // Only a tick counts a second, and nothing moves one to another heading afterward.
   claim every method except [tick] {
     @elapsed == old @elapsed
@@ -86,7 +91,7 @@ spec fn is_complete(entry: Entry, period: Period) -> Bool {
 }
 
 // The clock doesn't stop while there's a period that it hasn't reached.
-spec fn Session.goes_on_to_the_end(self) -> Bool {
+pub spec fn Session.goes_on_to_the_end(self) -> Bool {
   @current is not none or @next == @plan.periods.size
 }
 
@@ -104,6 +109,17 @@ pub spec fn Session.seconds_paused(self) -> Int {
 pub spec fn Session.seconds_to_go(self) -> Int {
   (if @current is some(entry) { entry.length + entry.bonus - entry.spent } else { 0 })
     + trim.time_without(@plan.periods, @next, @unused, @dropped)
+}
+
+// The class ends in time, or else nothing is left of the optional rounds that haven't begun.
+pub spec fn Session.fits_if_it_can(self, budget: Int) -> Bool {
+  @seconds_to_go() <= budget or every round in @plan.optional_rounds {
+    round.start < @next or every i in round.start..round.end { trim.is_covered(@dropped, i) }
+  }
+}
+
+pub spec fn Session.runs_in_full(self) -> Bool {
+  every i in @next..@plan.periods.size { not trim.is_covered(@dropped, i) }
 }
 
 pub fn Session.new(take planned: Plan) -> Session {
@@ -162,6 +178,7 @@ pub fn Session.can_end_early(self) -> Bool {
 // Ends the current period if it's one that ends on a key press. `budget` is as for `trim_to`.
 pub fn Session.end_early(edit self, budget: Int?) {
   claim if old @current is not none { @goes_on_to_the_end() }
+  claim if (old self).can_end_early() and budget is some(available) { @fits_if_it_can(available) }
 
   if not @can_end_early() { return }
   entry = @current.take() else panic("a period is under way")
@@ -197,12 +214,18 @@ fn Session.begin_next(edit self) {
 pub fn Session.trim_to(edit self, budget: Int?) {
   // Trimming doesn't touch the period that's under way, or the seconds that are owed to a rest.
   claim @current == old @current and @done == old @done and @unused == old @unused
+  claim if budget is some(available) { @fits_if_it_can(available) }
+  claim if budget is none { @runs_in_full() }
 
   var dropped = @dropped.filter(round => round.start < @next)
   if budget is some(available) {
     candidates = @plan.optional_rounds.filter(round => round.start >= @next)
     after_current = available - @countdown()
-    dropped += trim.rounds_to_drop(@plan.periods, @next, @unused, candidates, after_current)
+    chosen = trim.rounds_to_drop(@plan.periods, @next, @unused, candidates, after_current)
+    dropped += chosen
+
+    proof trim.dropping_saves_time(@plan.periods, @next, @unused, chosen, dropped)
+    proof trim.dropping_saves_time(@plan.periods, @next, @unused, chosen, candidates)
   }
 
   @is_dropped = trim.marks(dropped, @plan.periods.size)

@@ -153,3 +153,21 @@ pub proof fn passing_a_period(periods: [Period], first: Int, owed: Int, rounds: 
       periods[first].length + time_without(periods, first + 1, owed, rounds)
     }
 }
+
+// Each period from `first` on that's in one of the `rounds` is in one of the `others` too.
+pub spec fn is_within(periods: [Period], first: Int, rounds: [Span], others: [Span]) -> Bool {
+  every i in first..periods.size { not is_covered(rounds, i) or is_covered(others, i) }
+}
+
+pub proof fn dropping_saves_time(
+  periods: [Period],
+  first: Size,
+  owed: Size,
+  fewer: [Span],
+  more: [Span],
+) {
+  require is_within(periods, first, fewer, more)
+  claim time_without(periods, first, owed, more) <= time_without(periods, first, owed, fewer)
+  claim time_without(periods, first, owed, more) < time_without(periods, first, owed, fewer)
+    or is_within(periods, first, more, fewer)
+}
