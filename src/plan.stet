@@ -23,6 +23,19 @@ pub fn Period.timing(self) -> Text {
 // A round, as the periods from `start` up to but not including `end`.
 pub data Span { start: Size, end: Size } where start < end
 
+pub spec fn Span.is_inside(self, outer: Span) -> Bool {
+  self != outer and outer.start <= @start and @end <= outer.end
+}
+
+// Rounds are in the order that they begin, and each comes before the ones inside it.
+pub spec fn are_in_order(rounds: [Span]) -> Bool {
+  every j in 0..rounds.size {
+    every i in 0..j {
+      rounds[i].start <= rounds[j].start and not rounds[i].is_inside(rounds[j])
+    }
+  }
+}
+
 pub data Plan {
   title: Text,
   groups: List<Text>,
@@ -43,6 +56,8 @@ pub table Problem | message: LogLine {
 }
 
 pub fn expand(written: Workout) -> Plan {
+  claim if succeeds { are_in_order(result.optional_rounds) }
+
   if written.items.is_empty() { fail Problem.empty }
   var builder = Builder { plan: Plan { title: written.title, groups: written.groups } }
   builder.add_items(written.items, Position {})

@@ -35,6 +35,7 @@ pub type Session {
   // For each period, whether it's in one of those rounds.
   pub readonly is_dropped: List<Bool>,
 }
+  claim plan.are_in_order(@plan.optional_rounds)
   claim @next <= @plan.periods.size
   claim every entry in @done {
     entry.index < @next and is_complete(entry, @plan.periods[entry.index])
@@ -106,9 +107,15 @@ pub spec fn Session.seconds_paused(self) -> Int {
 }
 
 // What `time_left` works out. `tick` proves that the class really does take this long.
-pub spec fn Session.seconds_to_go(self) -> Int {
+pub spec fn Session.seconds_to_go(self) -> Int { @seconds_without(@dropped) }
+
+spec fn Session.seconds_to_go_with(self, round: Span) -> Int {
+  @seconds_without(trim.put_back(round, @dropped, @plan.optional_rounds))
+}
+
+spec fn Session.seconds_without(self, rounds: [Span]) -> Int {
   (if @current is some(entry) { entry.length + entry.bonus - entry.spent } else { 0 })
-    + trim.time_without(@plan.periods, @next, @unused, @dropped)
+    + trim.time_without(@plan.periods, @next, @unused, rounds)
 }
 
 // The class ends in time, or else nothing is left of the optional rounds that haven't begun.
@@ -123,6 +130,8 @@ pub spec fn Session.runs_in_full(self) -> Bool {
 }
 
 pub fn Session.new(take planned: Plan) -> Session {
+  proved require plan.are_in_order(planned.optional_rounds)
+
   Session { is_dropped: List.filled(planned.periods.size, false), plan: Frozen.of(planned) }
 }
 
@@ -217,6 +226,13 @@ pub fn Session.trim_to(edit self, budget: Int?) {
   claim if budget is some(available) { @fits_if_it_can(available) }
   claim if budget is none { @runs_in_full() }
 
+  // Putting back any round that's dropped and still ahead would make the class late.
+  claim if budget is some(available) {
+    every round in @dropped {
+      round.start < @next or @seconds_to_go_with(round) > available
+    }
+  }
+
   var dropped = @dropped.filter(round => round.start < @next)
   if budget is some(available) {
     candidates = @plan.optional_rounds.filter(round => round.start >= @next)
@@ -226,6 +242,22 @@ pub fn Session.trim_to(edit self, budget: Int?) {
 
     proof trim.dropping_saves_time(@plan.periods, @next, @unused, chosen, dropped)
     proof trim.dropping_saves_time(@plan.periods, @next, @unused, chosen, candidates)
+    prove every round in chosen {
+      trim.time_without(
+        @plan.periods,
+        @next,
+        @unused,
+        trim.put_back(round, dropped, @plan.optional_rounds),
+      ) > after_current
+    } by {
+      trim.dropping_saves_time(
+        @plan.periods,
+        @next,
+        @unused,
+        trim.put_back(round, dropped, @plan.optional_rounds),
+        trim.put_back(round, chosen, candidates),
+      )
+    }
   }
 
   @is_dropped = trim.marks(dropped, @plan.periods.size)

@@ -21,6 +21,11 @@ pub spec fn time_without(periods: [Period], first: Int, owed: Int, rounds: [Span
   lengths + if has_rest { owed } else { 0 }
 }
 
+// What would be dropped if `round` were put back at its shortest, with no optional round inside it.
+pub spec fn put_back(round: Span, dropped: [Span], optional: [Span]) -> [Span] {
+  dropped.filter(each => each != round) + optional.filter(each => each.is_inside(round))
+}
+
 // The periods from `first` on have `budget` seconds. Among the candidates, a round comes before
 // the ones inside it. Those go with it if it's dropped, and aren't listed in the result.
 pub fn rounds_to_drop(
@@ -31,12 +36,18 @@ pub fn rounds_to_drop(
   budget: Int,
 ) -> List<Span> {
   require every round in candidates { round.end <= periods.size }
+  proved require plan.are_in_order(candidates)
 
   claim every round in result { candidates.has(round) }
 
   // What's left fits if it can, and is otherwise as short as it can be.
   claim time_without(periods, first, owed, result)
     <= max(budget, time_without(periods, first, owed, candidates))
+
+  // No round is dropped that there's time for.
+  claim every round in result {
+    time_without(periods, first, owed, put_back(round, result, candidates)) > budget
+  }
 
   var tally = Tally.new(periods, first)
   for round in candidates { tally.shift(round, 1) }
@@ -47,11 +58,32 @@ pub fn rounds_to_drop(
   for at, round in candidates {
     invariant tally.describes(periods, first, dropped + candidates[at..])
     invariant tally.kept + (if tally.rests > 0 { owed } else { 0 }) <= allowed
+    invariant every gone in dropped {
+      time_without(periods, first, owed, put_back(gone, dropped + candidates[at..], candidates))
+        > budget
+    }
 
+    spec before = dropped + candidates[at..]
+    spec others = dropped + candidates[at + 1..]
     tally.shift(round, -1)
+    proof tally_is_exact(tally, periods, first, owed, others)
+    proof dropping_saves_time(periods, first, owed, put_back(round, before, candidates), others)
+    prove every gone in dropped {
+      time_without(periods, first, owed, put_back(gone, others, candidates)) > budget
+    } by {
+      dropping_saves_time(
+        periods,
+        first,
+        owed,
+        put_back(gone, others, candidates),
+        put_back(gone, before, candidates),
+      )
+    }
+
     if tally.time(owed) > allowed {
       tally.shift(round, 1)
       dropped.push(round)
+      prove dropped + candidates[at + 1..] == before
     }
   }
 
