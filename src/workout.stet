@@ -50,6 +50,7 @@ pub table Problem | message: LogLine {
   capped_rest     | "only work can end on a key press, since a rest is never shortened"
   bad_names       | "expected one or more names, with commas between them"
   repeated_name   | "two of these names are the same"
+  not_a_station   | "a station can't be called wait, waited or together"
   nested_circuit  | "a circuit can't be inside another circuit"
 }
 
@@ -118,7 +119,7 @@ fn parse_items(edit lines: Deque<Line>, indent: Str, scope: Scope) -> List<Item>
       "circuit" => {
         if scope.is_in_circuit { fail line.mistake(:nested_circuit) }
         inner = Scope { ..scope, is_in_circuit: true }
-        :circuit(parse_names(line), parse_block(edit lines, line, inner))
+        :circuit(parse_stations(line), parse_block(edit lines, line, inner))
       }
       "title" | "groups" => fail line.mistake(:late_heading)
       else => fail line.mistake(:unknown_word)
@@ -191,6 +192,19 @@ fn parse_names(line: Line) -> Set<Text> {
     if name.is_empty() { fail line.mistake(:bad_names) }
     if not keys.add(unicode.name_key(name)) { fail line.mistake(:repeated_name) }
     _ = names.add(name)
+  }
+
+  names
+}
+
+// The screen and the record use these words for groups that have no station. If one were a
+// station's name too, those groups would seem to be sent there.
+const reserved_names: List<Text> = ["wait", "waited", "together"]
+
+fn parse_stations(line: Line) -> Set<Text> {
+  names = parse_names(line)
+  if names.any(name => reserved_names.has(unicode.name_key(name))) {
+    fail line.mistake(:not_a_station)
   }
 
   names

@@ -49,6 +49,12 @@ test "groups and stations need names of their own" {
   expect mistake_in("{keyword} Box jump, Mat, box  JUMP\n  work 5s") == (1, :repeated_name)
 }
 
+test "a station can't have the name that's shown for groups without one" {
+  expect mistake_in("circuit Rower, {each("wait", "Waited", "TOGETHER")}\n work 5s")
+    == (1, :not_a_station)
+  expect mistake_in("groups Together\ncircuit Waiter's walk\n work 5s Wait") is none
+}
+
 expect mistake_in("circuit A\n rounds 2\n  circuit B\n   work 5s") == (3, :nested_circuit)
 
 fn nested(depth: Size) -> Text {
