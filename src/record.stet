@@ -29,13 +29,47 @@ pub fn text(state: App, start: Moment) -> Text {
   "{lines.join("\n")}\n\n{unicode.format_table(rows(class), alignments)}"
 }
 
+// Positions among the headings.
+const name_column = 1
+const done_column = 3
+const notes_column = 6
+
 // There's a row for each period that the class has reached, whether it was run or dropped.
 fn rows(class: Session) -> List<List<Text>> {
+  claim result.size == class.next + 1 and every row in result { row.size == headings.size }
+  claim every index in 0..class.next {
+    result[index + 1][name_column] == class.plan.periods[index].name
+      and if class.is_dropped[index] {
+        result[index + 1][done_column] == "-" and result[index + 1][notes_column] == "dropped"
+      }
+  }
+
+  // A period that was run has the seconds that were really spent on it, and its own stations.
+  claim every entry in class.entries() {
+    result[entry.index + 1][done_column] == seconds.format(entry.spent)
+      and if entry.kind is :work {
+        result[entry.index + 1][notes_column]
+          == who_was_where(class.plan, class.plan.periods[entry.index]).join(", ")
+      }
+  }
+
   var entries = Map.of(class.done, entry => (entry.index, entry))
   if class.current is some(entry) { entries[entry.index] = entry }
+  prove every entry in class.entries() { entries.get(entry.index) == entry }
 
   var all: List<List<Text>> = [headings], offset = 0
   for index, period in class.plan.periods[..class.next] {
+    invariant all.size == index + 1 and every row in all { row.size == headings.size }
+    invariant every at in 0..index {
+      if entries.get(at) is some(run) {
+        all[at + 1][done_column] == seconds.format(run.spent)
+          and if run.kind is :work {
+            all[at + 1][notes_column]
+              == who_was_where(class.plan, class.plan.periods[at]).join(", ")
+          }
+      }
+    }
+
     entry = entries.get(index) else {
       all.push(["", period.name, period.timing(), "-", "", period.rounds, "dropped"])
       continue
@@ -58,18 +92,33 @@ fn rows(class: Session) -> List<List<Text>> {
 
 fn note(planned: Plan, period: Period, entry: Entry) -> Text {
   match period.kind {
-    :work => who_was_where(planned, period)
+    :work => who_was_where(planned, period).join(", ")
     :rest if entry.bonus > 0 => "gained {seconds.format(entry.bonus)}"
     :rest => ""
   }
 }
 
-fn who_was_where(planned: Plan, period: Period) -> Text {
-  turn = period.turn else return ""
+fn who_was_where(planned: Plan, period: Period) -> List<Text> {
+  claim result.size == if period.turn is none { 0 } else { planned.groups.size }
+  claim if period.turn is some(turn) {
+    every group, name in planned.groups {
+      result[group] == "{name}: {planned.station(group, turn) else "waited"}"
+    }
+  }
+
+  // No two groups have the same words after their names, unless both waited.
+  claim every j in 0..result.size {
+    every i in 0..j {
+      result[i][planned.groups[i].size..] != result[j][planned.groups[j].size..]
+        or result[i] == "{planned.groups[i]}: waited"
+    }
+  }
+
+  turn = period.turn else return []
   var parts = List<Text>()
   for index, group in planned.groups {
     parts.push("{group}: {planned.station(index, turn) else "waited"}")
   }
 
-  parts.join(", ")
+  parts
 }

@@ -43,6 +43,13 @@ pub type Session {
   claim if @current is some(entry) {
     entry.index + 1 == @next and is_under_way(entry, @plan.periods[entry.index])
   }
+  // Periods are run in order, and none twice.
+  claim every j in 0..@done.size {
+    every i in 0..j { @done[i].index < @done[j].index }
+  }
+  claim if @current is some(entry) {
+    every each in @done { each.index < entry.index }
+  }
   // Each second that has passed is in exactly one entry.
   claim @elapsed
     == @done.sum(entry => entry.spent + entry.paused)
@@ -94,6 +101,10 @@ spec fn is_complete(entry: Entry, period: Period) -> Bool {
 // The clock doesn't stop while there's a period that it hasn't reached.
 pub spec fn Session.goes_on_to_the_end(self) -> Bool {
   @current is not none or @next == @plan.periods.size
+}
+
+pub spec fn Session.entries(self) -> [Entry] {
+  if @current is some(entry) { @done + [entry] } else { @done }
 }
 
 // The seconds for which the clock has run in periods of this kind.
