@@ -1,4 +1,5 @@
 // A workout with its rounds and ladders written out, as one list of periods.
+import ./outline { Outline, Setting }
 import ./seconds { Length }
 import ./stations { Circuit }
 import ./workout { Activity, Item, Kind, Repeat, Workout }
@@ -50,6 +51,35 @@ pub fn Plan.station(self, group: Size, turn: Turn) -> Text? {
   @circuits[turn.circuit].station(group, turn.number)
 }
 
+spec fn Span.bounds(self) -> (Int, Int) { (@start, @end) }
+
+spec fn is_same_turn(circuits: [Circuit], turn: Turn?, written: outline.Turn?) -> Bool {
+  at = turn else return written is none
+  written is some(meant)
+    and at.number == meant.number
+    and at.circuit < circuits.size
+    and circuits[at.circuit].stations == meant.stations
+}
+
+spec fn Period.is_as_written(self, circuits: [Circuit], written: outline.Period) -> Bool {
+  @kind == written.kind
+    and @name == written.name
+    and @length == written.length
+    and @ends_on_key == written.ends_on_key
+    and is_same_turn(circuits, @turn, written.turn)
+}
+
+// The plan has the periods that the coach wrote, in order. Each of its spans is exactly one round
+// that's marked optional, and each such round has a span.
+pub spec fn Plan.is_as_written(self, written: Workout) -> Bool {
+  meant = outline.of(written)
+  @groups == written.groups
+    and (every circuit in @circuits { circuit.group_count == @groups.size })
+    and @periods.size == meant.periods.size
+    and (every i, period in @periods { period.is_as_written(@circuits, meant.periods[i]) })
+    and is_permutation(@optional_rounds.map(round => round.bounds()), meant.optional_rounds)
+}
+
 pub table Problem | message: LogLine {
   empty           | "the workout has no work or rest in it"
   too_long        | "the workout lasts more than 24 hours"
@@ -57,6 +87,7 @@ pub table Problem | message: LogLine {
 
 pub fn expand(written: Workout) -> Plan {
   claim if succeeds { are_in_order(result.optional_rounds) }
+  claim if succeeds { result.is_as_written(written) }
 
   if written.items.is_empty() { fail Problem.empty }
   var builder = Builder { plan: Plan { title: written.title, groups: written.groups } }
@@ -76,8 +107,44 @@ fn Position.inside(self, unit: Str, index: Int, count: Int) -> Position {
 // Every round adds at least a second to `total`, so its limit also stops a count of billions.
 type Builder { plan: Plan, total: Int = 0 }
 
+spec fn Plan.has_turn(self, turn: Turn?) -> Bool {
+  if turn is some(at) { at.circuit < @circuits.size } else { true }
+}
+
+spec fn Plan.setting(self, position: Position) -> Setting {
+  setting = Setting { group_count: @groups.size, rung: position.rung }
+  turn = position.turn else return setting
+  circuit = @circuits.get(turn.circuit) else return setting
+  Setting { ..setting, turn: outline.Turn { stations: circuit.stations, number: turn.number } }
+}
+
+// This plan is the `earlier` one, followed by what's `added`.
+spec fn Plan.extends(self, earlier: Plan, added: Outline) -> Bool {
+  @groups == earlier.groups
+    and earlier.circuits.is_prefix_of(@circuits)
+    and (every i in earlier.circuits.size..@circuits.size {
+      @circuits[i].group_count == @groups.size
+    })
+    and earlier.periods.is_prefix_of(@periods)
+    and @periods.size == earlier.periods.size + added.periods.size
+    and (every i, written in added.periods {
+      @periods[earlier.periods.size + i].is_as_written(@circuits, written)
+    })
+    and @optional_rounds.map(round => round.bounds())
+      == earlier.optional_rounds.map(round => round.bounds()) + added.optional_rounds
+}
+
 fn Builder.add_items(edit self, items: [Item], position: Position) {
-  for item in items {
+  proved require @plan.has_turn(position.turn)
+  spec before = old @plan
+  spec setting = before.setting(position)
+  claim if succeeds {
+    @plan.extends(before, outline.of_items(items, setting, before.periods.size))
+  }
+
+  for at, item in items {
+    invariant @plan.extends(before, outline.of_items(items[..at], setting, before.periods.size))
+
     match item {
       :activity(activity) => @add_period(activity, position)
       :repeat(repeat, body) => @add_rounds(repeat, body, position)
@@ -102,7 +169,22 @@ fn Builder.add_period(edit self, activity: Activity, position: Position) {
 }
 
 fn Builder.add_rounds(edit self, repeat: Repeat, body: [Item], position: Position) {
+  proved require @plan.has_turn(position.turn)
+  spec before = old @plan
+  spec setting = before.setting(position)
+  claim if succeeds {
+    @plan.extends(
+      before,
+      outline.of_rounds(body, repeat, repeat.count, setting, before.periods.size),
+    )
+  }
+
   for index in 0..repeat.count {
+    invariant @plan.extends(
+      before,
+      outline.of_rounds(body, repeat, index, setting, before.periods.size),
+    )
+
     var inner = position.inside(repeat.pattern.unit, index, repeat.count)
     if repeat.pattern is :ladder { inner.rung = index }
     start = @plan.periods.size
@@ -114,9 +196,25 @@ fn Builder.add_rounds(edit self, repeat: Repeat, body: [Item], position: Positio
 }
 
 fn Builder.add_circuit(edit self, circuit: Circuit, body: [Item], position: Position) {
+  proved require circuit.group_count == @plan.groups.size
+  spec before = old @plan
+  spec setting = before.setting(position)
+  claim if succeeds {
+    @plan.extends(
+      before,
+      outline.of_turns(body, circuit.stations, circuit.turn_count(), setting, before.periods.size),
+    )
+  }
+
   index = @plan.circuits.size
   @plan.circuits.push(circuit)
   for number in 0..circuit.turn_count() {
+    invariant @plan.extends(
+      before,
+      outline.of_turns(body, circuit.stations, number, setting, before.periods.size),
+    )
+    invariant @plan.circuits.get(index) == circuit
+
     var inner = position.inside("Turn", number, circuit.turn_count())
     inner.turn = Turn { circuit: index, number }
     @add_items(body, inner)
