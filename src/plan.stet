@@ -80,6 +80,19 @@ pub spec fn Plan.is_as_written(self, written: Workout) -> Bool {
     and is_permutation(@optional_rounds.map(round => round.bounds()), meant.optional_rounds)
 }
 
+// A period is in no span if it's required, and otherwise it's in one.
+pub proof fn spans_are_optional(written: Workout, planned: Plan, index: Size) {
+  require planned.is_as_written(written)
+
+  spec is_required = outline.required(written.items, written.groups.size)
+  claim is_required.size == planned.periods.size
+  claim if index < is_required.size {
+    is_required[index] != any round in planned.optional_rounds { round.start <= index < round.end }
+  }
+
+  outline.items_are_spared(written.items, Setting { group_count: written.groups.size }, 0)
+}
+
 pub table Problem | message: LogLine {
   empty           | "the workout has no work or rest in it"
   too_long        | "the workout lasts more than 24 hours"

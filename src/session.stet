@@ -1,9 +1,10 @@
 // One run through a plan, a second at a time. There are no ports here, so the caller says when a
 // second has passed.
+import ./outline
 import ./plan { Period, Plan, Span }
 import ./seconds { Length }
 import ./trim
-import ./workout { Kind }
+import ./workout { Kind, Workout }
 
 // What has happened in the period at `index`, in seconds. A rest is longer than it was written by
 // its `bonus`, which is what was saved by finishing work early.
@@ -354,4 +355,24 @@ fn Totals.add(edit self, entry: Entry) {
   }
 
   @paused += entry.paused
+}
+
+// This goes from what the coach wrote to any state that a class can be in.
+pub proof fn required_periods_are_run(written: Workout, class: Session, index: Size) {
+  require class.plan.is_as_written(written)
+  require outline.required(written.items, written.groups.size).get(index) == true
+
+  claim class.is_dropped.get(index) == false
+
+  // Once the class is past a required rest, it has rested for at least as long as was written.
+  claim if outline.of(written).periods.get(index) is some(period)
+      and period.kind is :rest
+      and index < class.next
+      and class.current?.index != index {
+    any entry in class.done {
+      entry.index == index and entry.kind is :rest and entry.spent >= period.length
+    }
+  }
+
+  plan.spans_are_optional(written, class.plan, index)
 }
