@@ -23,6 +23,9 @@ data Options {
 
 Options is cli.Cli { workout as "WORKOUT", records as "--records FOLDER" }
 
+// No file is written except by saving the record.
+claim never uses files except [files.read, RecordFile.save]
+
 // How long the program has to finish after a signal such as SIGTERM.
 const time_to_stop = 5s
 

@@ -100,6 +100,45 @@ test "classes that start together each keep their own record" with scenarios {
   })
 }
 
+test "classes that run side by side go on saving to their own files, until a hangup"
+    with scenarios {
+  scenarios.run(main, autostart: false, () => {
+    clocks = [open("title Early\nwork 1m"), open("title Late\nwork 1m")]
+    stem = record_stem()
+    write_file("{stem}.txt", "Before")
+    for clock in clocks { clock.type_text(" ") }
+    _ = tasks.sleep(12500ms)
+    for clock in clocks { clock.signal(:hup) }
+    for clock in clocks { expect clock.wait_for_exit(1s) is not none }
+    records = ["-2", "-3"].map(ending => saved("{stem}{ending}.txt")).sorted()
+    expect records[0].starts_with("Early") and records[1].starts_with("Late")
+    expect records.all(text => text.contains("= 0:12 elapsed"))
+    expect saved("{stem}.txt") == "Before" and read_file("{stem}-4.txt") is none
+  })
+}
+
+test "whatever fails, an older record is left alone and the new one is never torn" with scenarios {
+  scenarios.run(main, autostart: false, () => {
+    clock = open("work 1s Jump")
+    stem = record_stem()
+    write_file("{stem}.txt", "Before")
+    press(clock, " ", "JUMP")
+
+    // The last save creates the file if it comes before the first autosave, and else replaces it.
+    has_saved = each(false, true)
+    _ = tasks.sleep(if has_saved { 6s } else { 2s })
+    simulate(() => {
+      clock.type_text("q")
+      _ = clock.wait_for_exit(1m)
+    })
+
+    expect saved("{stem}.txt") == "Before"
+    if has_saved or clock.exit_code() == 0 or read_file("{stem}-2.txt") is not none {
+      expect saved("{stem}-2.txt").ends_with("0:00  Jump       0:01  0:01\n")
+    }
+  })
+}
+
 test "a class that never began leaves no record" with scenarios {
   scenarios.run(main, autostart: false, () => {
     clock = open("work 1m")
@@ -118,6 +157,20 @@ test "on a full disk the clock runs on, and the record is printed" with scenario
     expect screen(clock).contains("Not saved") and screen(clock).contains("FINISHED")
     clock.type_text("q")
     expect clock.wait_for_exit(1s) == 1 and clock.stdout().contains("Planned  Done")
+  })
+}
+
+test "saving starts again once the disk has room" with scenarios {
+  scenarios.run(main, autostart: false, () => {
+    clock = open("work 8s")
+    path = "{record_stem()}.txt"
+    main_host().edit_disk(disk => disk.free_bytes = 0)
+    press(clock, " ", "WORK")
+    _ = tasks.sleep(6s)
+    expect screen(clock).contains("Not saved")
+    main_host().edit_disk(disk => disk.free_bytes = 1_000_000)
+    _ = tasks.sleep(5s)
+    expect not screen(clock).contains("Not saved") and saved(path).contains("= 0:08 elapsed")
   })
 }
 
