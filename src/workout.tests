@@ -65,3 +65,66 @@ expect mistake_in(nested(32)) is none
 expect mistake_in(nested(33)) == (33, :too_deep)
 
 test "any text is read or refused" (text: Text) { _ = mistake_in(text) }
+
+test "(optional) marks every round, and a bare count marks none" {
+  count = each(1, 4, 1000)
+  (note, optional) = each(("", 0), ("(last 1 optional)", 1), ("(optional)", count))
+  expect parse("rounds {count} {note}\n work 5s").items[0] is :repeat(repeat, _)
+    and repeat == Repeat { pattern: :rounds, count, optional }
+}
+
+type Draft =
+  | work(Length, growth: Length?, ends_on_key: Bool)
+  | rest(Length, growth: Length?)
+  | block(Pattern, required: u8, optional: u8, body: List<Draft>)
+
+// Adds the drafts' lines to the text, and returns the items that those lines stand for. Every block
+// ends with a rest, so that none is empty.
+fn write(edit text: Text, drafts: [Draft], depth: Size, is_in_ladder: Bool) -> List<Item> {
+  var items = List<Item>()
+  for draft in drafts + [Draft.rest(1, none)] {
+    text += "\n{" ".repeat(depth)}"
+    match draft {
+      :work(length, growth, ends_on_key) => {
+        text += "work {if ends_on_key { "up to " } else { "" }}{length}s"
+        step = write_growth(edit text, growth, is_in_ladder)
+        items.push(:activity(Activity {
+          kind: :work,
+          name: "Work",
+          length,
+          growth: step,
+          ends_on_key,
+        }))
+      }
+      :rest(length, growth) => {
+        text += "rest {length}s"
+        step = write_growth(edit text, growth, is_in_ladder)
+        items.push(:activity(Activity { kind: :rest, name: "Rest", length, growth: step }))
+      }
+      :block(pattern, required, optional, body) => if depth < 32 {
+        count = max(Int(required) + optional, 1)
+        text += "{pattern.name} {count}"
+        if optional > 0 { text += " (last {optional} optional)" }
+        inner = write(edit text, body, depth + 1, is_in_ladder or pattern is :ladder)
+        items.push(:repeat(Repeat { pattern, count, optional }, inner))
+      }
+    }
+  }
+
+  items
+}
+
+fn write_growth(edit text: Text, growth: Length?, is_in_ladder: Bool) -> Length? {
+  if not is_in_ladder { return none }
+  step = try growth
+  text += " +{step}s"
+  step
+}
+
+// The proofs start from these items, so only a test can see a line that's read into the wrong
+// round.
+test "each line is read into the round that it's written under" (drafts: List<Draft>) {
+  var text = ""
+  items = write(edit text, drafts, 0, false)
+  expect parse(text).items == items
+}
