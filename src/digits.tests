@@ -19,6 +19,14 @@ test "the digits grow with the frame" {
   ]
 }
 
+test "each digit has its own shape" {
+  expect drawn("0123456789", 39, 3) == [
+    "█▀█ ▀█  ▀▀█ ▀▀█ █ █ █▀▀ █▀▀ ▀▀█ █▀█ █▀█",
+    "█ █  █  █▀▀ ▀▀█ ▀▀█ ▀▀█ █▀█   █ █▀█ ▀▀█",
+    "▀▀▀ ▀▀▀ ▀▀▀ ▀▀▀   ▀ ▀▀▀ ▀▀▀   ▀ ▀▀▀ ▀▀▀",
+  ]
+}
+
 test "a tiny frame still shows the time" { expect drawn("1:05", 8, 1) == ["  1:05"] }
 
 test "a frame of any size can be drawn on" (columns: u8, rows: u8) {

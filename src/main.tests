@@ -77,6 +77,22 @@ test "the record is saved however the class is ended" with scenarios {
   })
 }
 
+test "a class that starts late ends by its finishing time, with its required rest" with scenarios {
+  (late, work, dropped) = each((9500ms, "0:40", 1), (10500ms, "0:30", 2))
+  scenarios.run(main, autostart: false, () => {
+    finish = Moment.epoch() + (Clock.now() - Moment.epoch()).round_up(1m) + 1m
+    _ = tasks.sleep(finish - 1m + late - Clock.now())
+    clock = open("rounds 5 (last 4 optional)\n work 10s\nrest 10s")
+    path = "{record_stem()}.txt"
+    press(clock, "f{zone.format("%H:%M", finish)}\r ", "WORK")
+    _ = tasks.sleep(finish - Clock.now())
+    clock.type_text("q")
+    expect clock.wait_for_exit(1s) == 0
+    expect saved(path).contains("Finished\nWork {work} + rest 0:10 + paused 0:00")
+    expect saved(path).count("dropped") == dropped
+  })
+}
+
 test "a kill loses only the last few seconds" with scenarios {
   scenarios.run(main, autostart: false, () => {
     clock = open("work 1m")

@@ -52,3 +52,8 @@ test "a class that's stopped is recorded only as far as it got" {
   expect record.contains("Stopped with 0:53 to go\nWork 0:52 + rest 0:35 + paused 0:10 = 1:37")
   expect record.ends_with("0:30  0:07          Turn 1/2   Red: Rower, Blue: waited\n")
 }
+
+test "a class isn't recorded as finished until its last second" {
+  expect record_after(149s).contains("\nStopped with 0:01 to go\n")
+  expect record_after(150s).contains("\nFinished\n")
+}

@@ -1,5 +1,6 @@
 // These tests run the view with no terminal.
 import zone
+import ./digits
 import ./plan
 import ./workout
 
@@ -22,11 +23,11 @@ fn started(text: Str) -> Gym {
   gym
 }
 
-fn Gym.screen(edit self) -> Text {
-  frame =
-    @terminal.render((edit provider) => with ui.View = edit provider { show(edit @state, @now) })
-  frame.text()
+fn Gym.frame(edit self) -> tui.Frame {
+  @terminal.render((edit provider) => with ui.View = edit provider { show(edit @state, @now) })
 }
+
+fn Gym.screen(edit self) -> Text { @frame().text() }
 
 fn Gym.shows(edit self, text: Str) -> Bool { @screen().words().list().join(" ").contains(text) }
 
@@ -47,6 +48,40 @@ test "the plan is listed until Space starts it" {
   expect gym.shows("0:30 Burpees Rung 2/2") and gym.shows("0:50 to go")
   gym.press(" ")
   expect gym.shows("Rung 1/2 BURPEES") and gym.shows("████") and gym.shows("Next: Burpees, 0:30")
+}
+
+// The digits take whatever rows the rest of the screen leaves them, so this tries each height.
+fn Gym.shows_large(edit self, time: Str) -> Bool {
+  screen = @screen().lines().map(line => "{line.trim_end()}\n").join("")
+  for rows in 5..24 {
+    var frame = tui.Frame.new((78, rows))
+    digits.draw(edit frame, time, Style {})
+    drawn =
+      frame.text().lines().filter(line => not line.is_blank()).map(line => " {line.trim_end()}\n")
+    if screen.contains(drawn.join("")) { return true }
+  }
+
+  false
+}
+
+fn Gym.has_red_digits(edit self) -> Bool {
+  @frame().runs().any(row => row.any(run => run.text.contains("█") and run.style.color == :red))
+}
+
+test "the large digits count each period down, and then show the time elapsed" {
+  var gym = started("work up to 1m\nrest 20s")
+  gym.wait(45s)
+  expect gym.shows_large("0:15")
+  gym.press("\r ")
+  gym.wait(7s)
+  expect gym.shows_large("0:35")
+  gym.press(" ")
+  gym.wait(31s)
+  expect gym.shows_large("0:04") and not gym.has_red_digits()
+  gym.wait(1s)
+  expect gym.shows_large("0:03") and gym.has_red_digits()
+  gym.wait(1m)
+  expect gym.shows_large("1:27")
 }
 
 test "Space pauses and resumes" {
@@ -81,9 +116,9 @@ test "uneven refreshes and a change to the computer's clock don't move the count
   expect gym.state.session.elapsed == 73
 }
 
-test "Ctrl-Z pauses" {
+test "Ctrl-Z pauses, and never resumes" {
   var gym = started("work 10m")
-  gym.press("\x1a")
+  gym.press(each("\x1a", " \x1a"))
   expect gym.shows("PAUSED")
 }
 
@@ -164,6 +199,25 @@ test "finishing early brings back the next round, if no rest takes the time" {
   expect gym.shows("Last one!")
   gym.press("\r")
   expect gym.shows("Round 2/2") and gym.shows("0:00 to spare")
+}
+
+test "finishing early brings back no round that there's still no time for" {
+  var gym = started("rounds 2 (last 1 optional)\n work up to 2m")
+  gym.press("f18:03\r")
+  gym.wait(61s)
+  gym.press("\r")
+  expect gym.shows("FINISHED")
+}
+
+test "setting the computer's clock moves the finishing time, and not the countdown" {
+  var gym = started(five_rounds)
+  gym.press("f18:05\r")
+  gym.now.wall += 1h
+  gym.wait(1s)
+  expect gym.shows("3 optional rounds dropped · will end 57:00 late") and gym.shows_large("0:39")
+  gym.now.wall -= 1h
+  gym.wait(1s)
+  expect gym.shows("0 optional rounds dropped · 0:00 to spare") and gym.shows_large("0:38")
 }
 
 test "a time that's refused leaves the finishing time as it was" {
