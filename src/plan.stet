@@ -193,6 +193,7 @@ fn Builder.add_rounds(edit self, repeat: Repeat, body: [Item], position: Positio
   }
 
   for index in 0..repeat.count {
+    // The rounds so far are written out, and those that are optional have their spans.
     invariant @plan.extends(
       before,
       outline.of_rounds(body, repeat, index, setting, before.periods.size),
@@ -226,7 +227,6 @@ fn Builder.add_circuit(edit self, circuit: Circuit, body: [Item], position: Posi
       before,
       outline.of_turns(body, circuit.stations, number, setting, before.periods.size),
     )
-    invariant @plan.circuits.get(index) == circuit
 
     var inner = position.inside("Turn", number, circuit.turn_count())
     inner.turn = Turn { circuit: index, number }

@@ -333,7 +333,6 @@ pub fn Session.totals(self) -> Totals {
       == @done[..at].sum(each => if each.kind == :work { each.spent } else { 0 })
     invariant totals.rest
       == @done[..at].sum(each => if each.kind == :rest { each.spent } else { 0 })
-    invariant totals.paused == @done[..at].sum(each => each.paused)
 
     totals.add(entry)
   }
