@@ -63,6 +63,7 @@ spec fn keeps_pauses_apart(before: Session, after: Session) -> Bool {
 
 pub fn App.new(take planned: Plan, take local_zone: Zone) -> App {
   proved require plan.are_in_order(planned.optional_rounds)
+  claim identical(result.session.plan, Frozen.of(planned)) and result.start is none
 
   App { session: Session.new(planned), local_zone: Frozen.of(local_zone) }
 }
