@@ -49,11 +49,38 @@ Each class's record is a text file in `records/`, or in the folder that `--recor
 | `# …` | A comment |
 
 ## What's proved
-- A period is skipped only along with the whole of an optional round, none of which has been run. The clock doesn't finish until it has run all the others.
-- A rest that the clock has finished lasted for at least its planned length. Each second that's saved by ending work early goes to the next rest that's run, if there is one.
-- The rounds that are chosen for dropping make the remaining periods fit the seconds available, if dropping every round that may go would.
+The proofs start from the workout once its file has been read, and from the times that the computer's clocks give. They don't rule out a crash.
+
+**The plan**
+- It has the periods that were written, in order, each with its name, its length on that rung and its turn of a circuit. What it lists as optional rounds are exactly the rounds that were marked so.
+- A period that's in no optional round is never dropped. Any other is skipped only along with the whole of an optional round, none of which has been run. The clock doesn't finish until it has run all the others, in order and once each.
+- A rest that the clock has finished lasted for at least its written length. Each second that's saved by ending work early goes to the next rest that's run, if there is one.
+
+**The finishing time**
+- The time to go is how long the class will take if nothing changes. It falls by one with each second that the clock runs, and reaches zero as the class ends.
+- At each update of the clock, the time to go fits the whole seconds from the last one counted to the finishing time, or else every optional round that hasn't begun is dropped. With no finishing time, nothing that's still ahead is dropped.
+- When rounds are chosen to fit some number of seconds, none is dropped that could be put back within them, even without the optional rounds inside it.
+
+**Stations**
 - In any turn of a circuit, no two groups have the same station, and over the circuit each group gets every station.
-- Work, rest and paused seconds add up exactly to the seconds that the clock has counted.
+- In the list of moves that the screen is drawn from, no two groups are at one station, or will be once they've moved or stayed as they're told. That list has each group's own station during a circuit's work, and points it to its own station in the turn that's coming.
+- No row of the record has two groups at one station.
+
+**Seconds**
+- Work, rest and paused seconds add up exactly to the time elapsed. At each update until the class ends, that's the whole seconds that have passed since the start.
+- Each second counts as paused if the clock was paused, and otherwise as work or rest according to its period. It never moves to another heading.
+
+**The record**
+- Its table has a row for each period that was reached, with the period's name, and either the seconds spent on it or the word "dropped".
+- The only file that a class ever replaces is the one whose name it took when that name was free.
 
 ## What's only tested
-The proofs start from the expanded list of periods. Reading the file and expanding it, which includes finding each optional round's periods, are only tested. So are counting seconds from the computer's clock, turning a finishing time into the seconds available, dropping no round that there's time for, all that the screen shows, and writing and saving the record.
+- Reading the file, which includes seeing which lines are in which round, and refusing stations whose names could be confused.
+- Reading a finishing time, reading the computer's clocks, updating often enough, and what each key does.
+- Which optional rounds are preferred, that they're chosen for all of the time that's available and no less, and that a later finishing time brings them back.
+- All that the screen draws, including the digits, the words for each move and the labels such as "Round 2/3".
+- Writing seconds as M:SS, the record's heading, its other columns and its layout.
+- That the record does get saved: every few seconds, at a quit or a signal, beside another class, and whole or not at all if the disk or the power fails.
+
+## What's checked as it runs
+Indexes and sums are checked, as is that a group and a turn belong to their circuit. Only a bug could fail one of those checks.
