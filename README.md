@@ -64,7 +64,7 @@ The proofs start from the workout once its file has been read, and from the time
 **Stations**
 - In any turn of a circuit, no two groups have the same station, and over the circuit each group gets every station.
 - In the list of moves that the screen is drawn from, no two groups are at one station, or will be once they've moved or stayed as they're told. That list has each group's own station during a circuit's work, and points it to its own station in the turn that's coming.
-- No row of the record has two groups at one station.
+- The record's note on a circuit's work has each group's own station, and no station twice.
 
 **Seconds**
 - Work, rest and paused seconds add up exactly to the time elapsed. At each update until the class ends, that's the whole seconds that have passed since the start.
