@@ -133,6 +133,22 @@ test "classes that run side by side go on saving to their own files, until a han
   })
 }
 
+test "a note that's added to the record isn't lost while the clock is still open" with scenarios {
+  scenarios.run(main, autostart: false, () => {
+    clock = open("work 2s")
+    stem = record_stem()
+    press(clock, " ", "WORK")
+    _ = tasks.sleep(6s)
+    original = saved("{stem}.txt")
+    write_file("{stem}.txt", "{original}Sam hurt a knee\n")
+    _ = tasks.sleep(11s)
+    clock.type_text("q")
+    expect clock.wait_for_exit(1s) == 0
+    expect saved("{stem}.txt") == "{original}Sam hurt a knee\n"
+    expect saved("{stem}-2.txt") == original and read_file("{stem}-3.txt") is none
+  })
+}
+
 test "whatever fails, an older record is left alone and the new one is never torn" with scenarios {
   scenarios.run(main, autostart: false, () => {
     clock = open("work 1s Jump")
