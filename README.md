@@ -81,6 +81,7 @@ The proofs start from the workout once its file has been read, and from the time
 - All that the screen draws, including the digits, the words for each move and the labels such as "Round 2/3".
 - Writing seconds as M:SS, the record's heading, its other columns and its layout.
 - That the record does get saved: every few seconds, at a quit or a signal, beside another class, and whole or not at all if the disk or the power fails.
+- That a class stops replacing its file once someone else has changed it.
 
 ## What's checked as it runs
 Indexes and sums are checked, as is that a group and a turn belong to their circuit. Only a bug could fail one of those checks.

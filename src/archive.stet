@@ -3,32 +3,57 @@ import io
 import ./app { App }
 import ./record
 
-// `name` is set once this class has a file.
-pub type RecordFile { name: Text? = none }
+pub type RecordFile {
+  // This is set once the class has a file.
+  name: Text? = none,
+  // What the class left in that file. A save that failed may have left the old text or the new.
+  versions: List<Frozen<List<u8>>> = [],
+}
+
+type ChangedByOthers {}
 
 pub fn RecordFile.new() -> RecordFile { RecordFile {} }
 
 fn path_in(folder: Path, name: Str) -> Path { "{folder}/{name}" }
 
-// Returns where the record is.
+// Returns where the record is. If someone else has changed the class's file, that's a new one.
 pub fn RecordFile.save(edit self, folder: Path, state: App, start: Moment) -> Path {
   // The only file that's ever replaced is the one that this class created.
-  claim never uses files except [io.make_folders, io.save_new, io.save]
-  claim before io.save(path, _, _) { old @name is some(own) and path == path_in(folder, own) }
+  claim never uses files except [io.make_folders, io.save_new, io.update]
+  claim before io.update(path, _, _, _) { old @name is some(own) and path == path_in(folder, own) }
   claim @name == old @name or (last create returned fresh and @name == fresh)
 
-  claim if succeeds { io.save returned _ or create returned _ }
+  claim if succeeds { io.update returned _ or create returned _ }
 
   text = record.text(state, start)
   io.make_folders(folder)
-  if @name is some(name) {
-    io.save(path_in(folder, name), text)
+  if @name is some(name) and replace_own(path_in(folder, name), text.bytes, edit @versions) {
     return path_in(folder, name)
   }
 
   created = create(folder, state.local_zone.format("%Y-%m-%d-%H%M", start), text)
   @name = created
+  @versions = [Frozen.of(copy text.bytes)]
   path_in(folder, created)
+}
+
+// Returns false, and leaves the file alone, if it holds anything but one of these versions.
+fn replace_own(path: Path, latest: [u8], edit versions: List<Frozen<List<u8>>>) -> Bool {
+  io.update(path, had => {
+    if had is some(bytes) {
+      own = versions.first_where(version => version[..] == bytes) else fail ChangedByOthers {}
+      versions = [own]
+    } else {
+      versions.clear()
+    }
+
+    versions.push(Frozen.of(copy latest))
+    copy latest
+  }) catch ChangedByOthers(_) {
+    return false
+  }
+
+  true
 }
 
 // Saves the text under a name that no other class has, and returns that name.

@@ -59,3 +59,16 @@ test "a save changes no file that someone else wrote last" (steps: List<Step>) {
     for name, (_, text) in files { expect io.read_text("records/{name}") == text }
   }
 }
+
+test "a class keeps its file through saves that fail" {
+  var class = started("Early")
+  first = class.run_and_save().display()
+  simulate(() => {
+    for _ in 0..2 {
+      _ = class.run_and_save() catch _ { continue }
+    }
+  })
+
+  expect class.run_and_save().display() == first
+  expect io.read_text("records/1970-01-01-0000.txt") == class.text()
+}
