@@ -24,6 +24,11 @@ test "a mistake is reported with its line" {
   expect mistake_in("work 5s \x1b[2J") == (1, :unprintable)
 }
 
+test "the end of a length isn't taken for the period's name" {
+  line = each("rest 1m 30s", "rest 2m 30 Seconds", "work 1m 30s +5s Row", "work 20s +1m 30s Row")
+  expect mistake_in("ladder 2\n {line}") is some((2, _))
+}
+
 test "a block needs a count, and lines that line up" {
   expect mistake_in("rounds {each("", "0", "-1", "two")}\n  work 5s") == (1, :bad_count)
   expect mistake_in(each("rounds 2", "ladder 2\nwork 5s")) == (1, :empty_block)
