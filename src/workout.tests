@@ -133,3 +133,44 @@ test "each line is read into the round that it's written under" (drafts: List<Dr
   items = write(edit text, drafts, 0, false)
   expect parse(text).items == items
 }
+
+type Hours = Int where 0 <= it <= 23
+type Sixtieths = Int where 0 <= it <= 59
+
+// Writes a length such as "1h5m", "1h 5m" or "1hour 5 minutes".
+fn write_length(parts: [(Int, Str)], gap: Str, unit_gap: Str) -> Text {
+  var text = ""
+  for (count, unit) in parts.filter(part => part.0 > 0) {
+    text += if text.is_empty() { "{count}{unit}" } else { "{gap}{count}{unit_gap}{unit}" }
+  }
+
+  text
+}
+
+test "however a length is spelled, it's read in full or refused" (
+  hours: Hours,
+  minutes: Sixtieths,
+  secs: Sixtieths,
+) {
+  total = hours * 3600 + minutes * 60 + secs
+  if total == 0 { return }
+  (h, m, s) = each(("h", "m", "s"), ("hr", "min", "sec"), ("hours", "minutes", "seconds"))
+  (gap, unit_gap) = each(("", ""), (" ", ""), (" ", " "))
+  length = write_length([(hours, h), (minutes, m), (secs, s)], gap, unit_gap)
+  (line, expected) = each(
+    ("rest {length} Walk", Activity { kind: :rest, name: "Walk", length: total }),
+    ("rest 5s +{length} Walk", Activity { kind: :rest, name: "Walk", length: 5, growth: total }),
+  )
+
+  written = parse("ladder 2\n {line}") catch _ {
+    expect length.contains(" ")
+    return
+  }
+
+  expect written.items[0] is :repeat(_, body) and body == [:activity(expected)]
+}
+
+test "a name may begin with a number or a distance" {
+  name = each("400m run", "30 squats", "10 single-leg hops", "5k")
+  expect parse("work 2m {name}").items == [:activity(Activity { kind: :work, name, length: 120 })]
+}
