@@ -22,6 +22,7 @@
 - A finishing time is local, on the 24-hour clock. One that has passed today means tomorrow if that's within 12 hours, and is otherwise refused.
 - Time is counted in whole seconds from the start. Each counts as whatever the clock was doing when it ended, so the second in which a key is pressed goes to what follows the key.
 - The clock runs on while it asks a question. Ctrl-Z pauses it. Setting the computer's clock moves the finishing time nearer or further, but changes no period. Time for which the computer is asleep may not be counted.
+- A length is one word. A name that could be more of it, as in `rest 1m 30s` or `work 5m 30s sprints`, is refused.
 - A period grows with the nearest ladder around it. A rest may grow too.
 - Names of groups, and of one circuit's stations, have to differ by more than case. A station can't be called wait, waited or together, which are what's shown for groups that have none. A circuit can't be inside another.
 - A workout is refused if it lasts over 24 hours, since a finishing time is a time of day, or is nested over 32 deep.

@@ -39,6 +39,7 @@ pub table Problem | message: LogLine {
   unknown_word    | "a line has to begin with title, groups, work, rest, rounds, ladder or circuit"
   unprintable     | "this line has a control character in it"
   bad_length      | "expected a length in whole seconds, from 1s to 24h, such as 45s or 1m30s"
+  split_length    | "write a length as one word, such as 1m30s, and don't begin a name with more of it"
   late_heading    | "the title and then the groups go at the top, once each"
   bad_count       | "expected a count of 1 or more, as in: rounds 4"
   bad_optional    | "after the count, expected (optional), (last N optional) or nothing"
@@ -143,13 +144,13 @@ fn parse_activity(line: Line, kind: Kind, scope: Scope) -> Activity {
   if ends_on_key and kind is :rest { fail line.mistake(:capped_rest) }
 
   var words = line.details.trim_prefix("up to ").words().list()
-  length = take_length(edit words) else fail line.mistake(:bad_length)
+  length = take_length(edit words, line)
 
   var growth: Length? = none
   if words.first() is some(word) and word.strip_prefix("+") is some(step) {
     if not scope.is_in_ladder { fail line.mistake(:no_ladder) }
-    growth = some(seconds.parse(step) else fail line.mistake(:bad_length))
-    words.remove(0)
+    words[0] = step
+    growth = take_length(edit words, line)
   }
 
   unnamed = if kind is :work and scope.is_in_circuit { "Stations" } else { kind.title }
@@ -162,8 +163,16 @@ fn parse_activity(line: Line, kind: Kind, scope: Scope) -> Activity {
   }
 }
 
-fn take_length(edit words: List<Str>) -> Length? {
-  length = try seconds.parse(try words.first())
+// "5m 30s sprints" could be five minutes of short sprints, or five and a half, so it's refused.
+fn take_length(edit words: List<Str>, line: Line) -> Length {
+  length = seconds.parse(words.first() else "") else fail line.mistake(:bad_length)
+
+  // The next part is one word if it's like "30s", and two if it's like "30 seconds".
+  for count in 2..=min(words.size, 3) {
+    longer = words[..count].join(" ").lower_ascii()
+    if seconds.parse(longer) is not none { fail line.mistake(:split_length) }
+  }
+
   words.remove(0)
   length
 }

@@ -26,7 +26,7 @@ test "a mistake is reported with its line" {
 
 test "the end of a length isn't taken for the period's name" {
   line = each("rest 1m 30s", "rest 2m 30 Seconds", "work 1m 30s +5s Row", "work 20s +1m 30s Row")
-  expect mistake_in("ladder 2\n {line}") is some((2, _))
+  expect mistake_in("ladder 2\n {line}") == (2, :split_length)
 }
 
 test "a block needs a count, and lines that line up" {
