@@ -16,6 +16,10 @@ test "comments, blank lines, spacing and a Windows editor's marks make no differ
   expect parse("\u{feff}# Easy\r\n\r\nwork \t 5s  Rower  #2 \r\n") == parse("work 5s Rower #2")
 }
 
+test "a line after a lone carriage return isn't swallowed" {
+  expect parse("work 30s Squats\rrest 10s") == parse("work 30s Squats\nrest 10s")
+}
+
 test "a mistake is reported with its line" {
   expect mistake_in("work 5s\n\njog 5s") == (3, :unknown_word)
   expect mistake_in(each("work", "work Squats", "rest 0s", "work 25h")) == (1, :bad_length)
