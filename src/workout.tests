@@ -138,6 +138,14 @@ test "each line is read into the round that it's written under" (drafts: List<Dr
   expect parse(text).items == items
 }
 
+test "every kind of line break ends a line, even in a comment" (drafts: List<Draft>) {
+  var text = "# Easy"
+  items = write(edit text, drafts, 0, false)
+  ending = each("\r\n", "\r", "\x0b", "\x0c", "\u{85}", "\u{2028}", "\u{2029}")
+  expect parse(text.replace("\n", ending)).items == items
+  expect mistake_in("{text}\njog".replace("\n", ending)) == mistake_in("{text}\njog")
+}
+
 type Hours = Int where 0 <= it <= 23
 type Sixtieths = Int where 0 <= it <= 59
 
