@@ -80,7 +80,8 @@ pub fn parse(text: Str) -> Workout {
 // Leaves out blank lines and comments, and puts single spaces between words.
 fn split_lines(text: Str) -> Deque<Line> {
   var lines = Deque<Line>()
-  for index, line in text.trim_prefix("\u{feff}").lines() {
+  plain = text.trim_prefix("\u{feff}").replace("\r\n", "\n")
+  for index, line in unicode.split_where(plain, is_line_break) {
     words = line.words().list().join(" ")
     if words.is_empty() or words.starts_with("#") { continue }
     if words.chars.any(char => char.is_unsafe_to_print()) {
@@ -93,6 +94,11 @@ fn split_lines(text: Str) -> Deque<Line> {
   }
 
   lines
+}
+
+// An editor may show any of these as the end of a line.
+fn is_line_break(char: Char) -> Bool {
+  char is '\n' | '\r' | '\x0b' | '\x0c' | '\u{85}' | '\u{2028}' | '\u{2029}'
 }
 
 fn first_word(text: Str) -> (Str, Str) {
