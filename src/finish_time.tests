@@ -17,6 +17,14 @@ expect time_until(
   evening,
 ) fails Problem.not_a_time
 
+test "minutes with no hour aren't taken for just after midnight" {
+  expect time_until(":45", evening) fails Problem.not_a_time
+}
+
+test "7:45 for 19:45 is still refused on the evening before the clocks go forward" {
+  expect time_until("7:45", "2027-03-27T19:00:00+01:00") fails Problem.past
+}
+
 test "the time is real time on the nights that the clocks change" {
   expect time_until(each("3:10", "2:10"), "2027-03-28T01:50:00+01:00") == 20m
   expect time_until("2:10", "2027-10-31T01:50:00+02:00") == 20m
