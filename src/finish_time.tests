@@ -30,3 +30,23 @@ test "the time is real time on the nights that the clocks change" {
   expect time_until("2:10", "2027-10-31T01:50:00+02:00") == 20m
   expect time_until("2:10", "2027-10-31T02:50:00+02:00") == 20m
 }
+
+type MinuteOfDay = Int where 0 <= it < 1440
+
+test "a time later today is read as typed, and a slip in it is never taken for tomorrow" (
+  a: MinuteOfDay,
+  b: MinuteOfDay,
+) {
+  (from, to) = (min(a, b), max(a, b))
+  if from == to { return }
+  (date, offset) =
+    each(("2027-01-06", "+01:00"), ("2027-03-27", "+01:00"), ("2027-10-30", "+02:00"))
+  now = "{date}T{(from / 60).zero_pad(2)}:{(from % 60).zero_pad(2)}:00{offset}"
+  (hour, minute) = (to / 60, (to % 60).zero_pad(2))
+  expect time_until("{hour}:{minute}", now) == 1m * (to - from)
+
+  // The hour is left out, or is on the 12-hour clock, or the colon is left out.
+  slip = each(":{minute}", "{hour % 12}:{minute}", "{hour}{minute}", "{minute}")
+  wait = time_until(slip, now) catch _ { return }
+  expect wait < 1m * (1440 - from)
+}
