@@ -19,7 +19,7 @@
 - Optional rounds are kept in the order that they're written, each if there's still time for it. So a short one may be kept after a long one is dropped. A circuit's turns aren't optional by themselves.
 - The finishing time goes on applying. Waiting to start or pausing may drop more rounds, and a later time brings back those that the class hasn't passed.
 - If every round would be dropped, the class doesn't start.
-- A finishing time is local, on the 24-hour clock. One that has passed today means tomorrow if that's within 12 hours, and is otherwise refused.
+- A finishing time is local, on the 24-hour clock. One that has passed today means tomorrow if that's within 12 hours by the wall clock, and is otherwise refused.
 - Time is counted in whole seconds from the start. Each counts as whatever the clock was doing when it ended, so the second in which a key is pressed goes to what follows the key.
 - The clock runs on while it asks a question. Ctrl-Z pauses it. Setting the computer's clock moves the finishing time nearer or further, but changes no period. Time for which the computer is asleep may not be counted.
 - A length is one word. A name that could be more of it, as in `rest 1m 30s` or `work 5m 30s sprints`, is refused.
