@@ -273,3 +273,10 @@ test "too many groups for the screen take turns on it, and the digits stay" {
   gym.wait(3s)
   expect gym.shows("████") and gym.shows("Team 40: wait → Rower")
 }
+
+test "two groups aren't shown the same cut-off station" {
+  var gym = started("groups Green, Gold\ncircuit Kettlebells 16kg, Kettlebells 24kg\n work 30s")
+  gym.terminal.resize((40, 20))
+  expect gym.shows("Green: Kettlebells 16kg → Kettlebells 24kg")
+  expect gym.shows("Gold: Kettlebells 24kg → Kettlebells 16kg")
+}
