@@ -280,3 +280,37 @@ test "two groups aren't shown the same cut-off station" {
   expect gym.shows("Green: Kettlebells 16kg → Kettlebells 24kg")
   expect gym.shows("Gold: Kettlebells 24kg → Kettlebells 16kg")
 }
+
+type GroupCount = Int where 2 <= it <= 6
+type Columns = Int where 30 <= it <= 100
+type Rows = Int where 16 <= it <= 30
+
+test "each group gets to see all of its move, and the countdown stays" (
+  count: GroupCount,
+  columns: Columns,
+  rows: Rows,
+) {
+  groups = List.filled_by(count, index => "Team {index}")
+  name = each("Mat", "Heavy 壺鈴 swings left", "Kettlebellschwingen")
+  stations = List.filled_by(count, index => "{name} #{index}")
+  var gym = started("groups {groups.join(",")}\ncircuit {stations.join(",")}\n work 1m")
+  gym.terminal.resize((columns, rows))
+
+  var seen = ""
+  for _ in 0..count {
+    screen = gym.screen()
+    left = seconds.format(gym.state.session.countdown())
+    expect screen.contains("▀")
+      or screen.contains("██ ")
+      or screen.lines().any(line => line.trim() == left)
+    seen += without_spaces(screen)
+    gym.wait(3s)
+  }
+
+  for index, group in groups {
+    move = "{group}: {stations[index]} → {stations[(index + 1) % count]}"
+    expect seen.contains(without_spaces(move))
+  }
+}
+
+fn without_spaces(text: Str) -> Text { text.words().list().join("") }
