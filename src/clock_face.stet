@@ -65,21 +65,25 @@ fn coming_up(class: Session) -> Text {
   "Next: {period.name}, {period.timing()}"
 }
 
-// Puts as many groups side by side as there's room for, which leaves more rows for the digits. If
-// they still don't fit, they're shown a page at a time.
+// Puts as many groups side by side as there's room for, which leaves more rows for the digits. A
+// move that's wider than the screen is wrapped, since its end says where to go. If the groups still
+// don't fit, they're shown a page at a time.
 fn move_board(class: Session, columns: Size, max_rows: Size) {
   cells = moves.list(class).map(describe)
   widest = cells.map(cell => unicode.display_width(cell)).max() else return
-  width = widest + 3
+  width = min(widest + 3, max(columns, 1))
+  tallest = cells.map(cell => tui.wrap([tui.Run { text: cell }], width).size).max() else return
+  row_height = min(tallest, max_rows)
   row_count = cells.size.ceil_div(max(columns / width, 1))
   per_row = cells.size.ceil_div(row_count)
-  height = min(row_count, max_rows)
-  pages = cells.chunks(per_row * height).list()
+  rows_per_page = min(row_count, max_rows / row_height)
+  pages = cells.chunks(per_row * rows_per_page).list()
+  height = rows_per_page * row_height
   margin = max(columns - per_row * width, 0) / 2
   ui.column(height: :fixed(height), padding: (margin, 0), style: Style { bold: true }, () => {
     for row in pages[class.elapsed / seconds_per_page % pages.size].chunks(per_row) {
-      ui.row(() => {
-        for cell in row { ui.label(cell, width: :fixed(width)) }
+      ui.row(height: :fixed(row_height), () => {
+        for cell in row { ui.text(cell, width: :fixed(width)) }
       })
     }
   })
