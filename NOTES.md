@@ -4,7 +4,13 @@
 - **Which rests are "required"?** Taken to be every rest, except one that's part of an optional round, which goes when that round does. Keeping it would leave part of a round behind. A rest that has to survive trimming belongs outside the optional rounds.
 - **What if the required rounds alone don't fit?** They're all run in full, and the screen says how late the class will end.
 - **What does "staggers" mean?** Taken to be that each group starts at a different station, and all of them move on together. If there are more groups than stations, the spare groups wait their turn.
-- **Which is "the following rest" if more work comes first?** The next rest that's run. If there isn't one, the class ends that much sooner.
+- **Which is "the following rest" if more work comes first?** The next rest that's run. If there isn't one, the class ends that much sooner. An optional round needs time for those seconds too if it has that rest, so it may stay dropped when its written length would fit.
+- **Is time for which the computer sleeps "elapsed"?** It may not be counted, and the period then carries on where it was. The finishing time still applies. It could count as paused instead.
+- **Should Enter be ignored just after a period begins?** It isn't. A double press, or one that's a moment late, also ends the next `up to` period, and that can't be undone.
+- **Should trimming keep a workout balanced?** It only goes by the order. If all of a turn's work is optional, the groups may miss a station. If all of a round's work is, its rest may be run alone.
+- **Should a name that looks like an instruction be refused?** It's taken as a name. So `Burpees +10s` and `-10s Burpees` don't change at each rung, `rest 1m 30` lasts a minute, `(optional)` does nothing after a period or a circuit, and `#` only begins a comment at the start of a line. Names that differ only by an invisible character count as different.
+- **Should groups see their first stations before the start?** They don't, so a workout that opens with a circuit needs a rest or a warm-up before it.
+- **How small a screen has to work?** With groups and a finishing time, there's no room for the countdown in 10 rows or fewer.
 
 ## Rules that must always hold
 1. Trimming takes away only whole optional rounds, and never one that we've begun.
@@ -21,7 +27,7 @@
 - If every round would be dropped, the class doesn't start.
 - A finishing time is local, on the 24-hour clock. One that has passed today means tomorrow if that's within 12 hours by the wall clock, and is otherwise refused.
 - Time is counted in whole seconds from the start. Each counts as whatever the clock was doing when it ended, so the second in which a key is pressed goes to what follows the key.
-- The clock runs on while it asks a question. Ctrl-Z pauses it. Setting the computer's clock moves the finishing time nearer or further, but changes no period. Time for which the computer is asleep may not be counted.
+- The clock runs on while it asks a question. Ctrl-Z pauses it. Setting the computer's clock moves the finishing time nearer or further, but changes no period.
 - A length is one word. A name that could be more of it, as in `rest 1m 30s` or `work 5m 30s sprints`, is refused.
 - A period grows with the nearest ladder around it. A rest may grow too.
 - Names of groups, and of one circuit's stations, have to differ by more than case. A station can't be called wait, waited or together, which are what's shown for groups that have none. A circuit can't be inside another.

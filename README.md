@@ -62,12 +62,12 @@ The proofs start from the workout once its file has been read, and from the time
 - When rounds are chosen to fit some number of seconds, none is dropped that could be put back within them, even without the optional rounds inside it.
 
 **Stations**
-- In any turn of a circuit, no two groups have the same station, and over the circuit each group gets every station.
+- In any turn of a circuit, no two groups have the same station, and over the circuit the plan gives each group every station. Dropping optional rounds inside a circuit can still cost a group a station.
 - In the list of moves that the screen is drawn from, no two groups are at one station, or will be once they've moved or stayed as they're told. That list has each group's own station during a circuit's work, and points it to its own station in the turn that's coming.
 - The record's note on a circuit's work has each group's own station, and no station twice.
 
 **Seconds**
-- Work, rest and paused seconds add up exactly to the time elapsed. At each update until the class ends, that's the whole seconds that have passed since the start.
+- Work, rest and paused seconds add up exactly to the time elapsed. At each update until the class ends, that's the whole seconds that have passed since the start, which may leave out time for which the computer was asleep.
 - Each second counts as paused if the clock was paused, and otherwise as work or rest according to its period. It never moves to another heading.
 
 **The record**
