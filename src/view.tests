@@ -2,6 +2,7 @@
 import zone
 import ./digits
 import ./plan
+import ./record
 import ./workout
 
 const escape = "\x1b"
@@ -107,6 +108,41 @@ test "an Enter that's a moment too late doesn't end the next period" {
   gym.now.steady += 10s
   gym.press("\r")
   expect gym.shows("RUN")
+}
+
+// Presses the keys this long after the start.
+fn Gym.press_at(edit self, time: Duration, keys: Str) {
+  start = @state.start else panic("the class hasn't started")
+  @wait(start.steady + time - @now.steady)
+  @press(keys)
+}
+
+fn Gym.has_recorded(self, text: Str) -> Bool {
+  record.text(@state, Moment.epoch()).words().list().join(" ").contains(text)
+}
+
+test "a second Enter doesn't throw away the next exercise" {
+  var gym = started("work up to 20s Run\nwork up to 20s Row\nrest 5s")
+  for time in [2200ms, 2400ms, 3500ms] {
+    gym.press_at(time, "\r")
+    expect gym.shows("ROW")
+  }
+
+  gym.press_at(4500ms, "\r")
+  gym.wait(1m)
+  expect gym.has_recorded("Run up to 0:20 0:02 0:02 Row up to 0:20 0:02")
+  expect gym.has_recorded("Rest 0:05 0:41 gained 0:36")
+}
+
+test "a late Enter does nothing, then or later, and a pause doesn't count toward the wait" {
+  var gym = started("work up to 3s Run\nwork up to 20s Row\nrest 5s")
+  gym.press_at(3300ms, "\r")
+  gym.press_at(3500ms, " ")
+  gym.press_at(7500ms, "\r")
+  gym.press_at(8500ms, " ")
+  gym.wait(1m)
+  expect gym.has_recorded("Run up to 0:03 0:03 0:03 Row up to 0:20 0:20 0:05 0:28 Rest 0:05 0:05")
+  expect gym.has_recorded("Work 0:23 + rest 0:05 + paused 0:05 = 0:33 elapsed")
 }
 
 test "uneven refreshes and a change to the computer's clock don't move the countdown" {
