@@ -90,11 +90,12 @@ spec fn is_under_way(entry: Entry, period: Period) -> Bool {
     and (entry.kind is :rest or entry.bonus == 0)
 }
 
-// A rest lasts for all of its length and its bonus. Only work that ends on a key can be cut short.
+// A rest lasts for all of its length and its bonus. Only work that ends on a key can be cut short,
+// and never to less than two seconds.
 spec fn is_complete(entry: Entry, period: Period) -> Bool {
   entry.kind == period.kind and entry.length == period.length and match period.kind {
     :rest => entry.spent == period.length + entry.bonus
-    :work if period.ends_on_key => entry.spent <= period.length
+    :work if period.ends_on_key => min(2, period.length) <= entry.spent <= period.length
     :work => entry.spent == period.length
   }
 }
