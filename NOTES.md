@@ -6,7 +6,6 @@
 - **What does "staggers" mean?** Taken to be that each group starts at a different station, and all of them move on together. If there are more groups than stations, the spare groups wait their turn.
 - **Which is "the following rest" if more work comes first?** The next rest that's run. If there isn't one, the class ends that much sooner. An optional round needs time for those seconds too if it has that rest, so it may stay dropped when its written length would fit.
 - **Is time for which the computer sleeps "elapsed"?** It may not be counted, and the period then carries on where it was. The finishing time still applies. It could count as paused instead.
-- **Should Enter be ignored just after a period begins?** It isn't. A double press, or one that's a moment late, also ends the next `up to` period, and that can't be undone.
 - **Should trimming keep a workout balanced?** It only goes by the order. If all of a turn's work is optional, the groups may miss a station. If all of a round's work is, its rest may be run alone.
 - **Should a name that looks like an instruction be refused?** It's taken as a name. So `Burpees +10s` and `-10s Burpees` don't change at each rung, `rest 1m 30` lasts a minute, `(optional)` does nothing after a period or a circuit, and `#` only begins a comment at the start of a line. Names that differ only by an invisible character count as different.
 - **Should groups see their first stations before the start?** They don't, so a workout that opens with a circuit needs a rest or a warm-up before it.
@@ -20,6 +19,7 @@
 5. Work, rest and paused seconds add up exactly to the time elapsed.
 6. Every second that we save by finishing early goes to the following rest.
 7. The record says what we really did, and never replaces another class's record.
+8. Enter never ends a period that has run for less than two seconds.
 
 ## Other rules
 - Optional rounds are kept in the order that they're written, each if there's still time for it. So a short one may be kept after a long one is dropped. A circuit's turns aren't optional by themselves.
@@ -27,6 +27,7 @@
 - If every round would be dropped, the class doesn't start.
 - A finishing time is local, on the 24-hour clock. One that has passed today means tomorrow if that's within 12 hours by the wall clock, and is otherwise refused.
 - Time is counted in whole seconds from the start. Each counts as whatever the clock was doing when it ended, so the second in which a key is pressed goes to what follows the key.
+- The two seconds before Enter works are those of the record's Done column, so paused time doesn't count. A press that's ignored isn't remembered, and a period of `up to 2s` or less always runs in full.
 - The clock runs on while it asks a question. Ctrl-Z pauses it. Setting the computer's clock moves the finishing time nearer or further, but changes no period.
 - A length is one word. A name that could be more of it, as in `rest 1m 30s` or `work 5m 30s sprints`, is refused.
 - A period grows with the nearest ladder around it. A rest may grow too.

@@ -8,7 +8,7 @@ A large exercise timer for the terminal. It expands nested rounds and ladders, s
 | Key | What it does |
 |-|-|
 | Space | Starts, pauses and resumes. Before the start, the arrows scroll the plan |
-| Enter | Ends an `up to` period, and gives its unused seconds to the following rest |
+| Enter | Ends an `up to` period, and gives its unused seconds to the following rest. It does nothing until the period has run for two seconds |
 | f | Asks for a finishing time, such as 18:45. A blank answer takes it away |
 | q | Quits, and asks first if the class is still going |
 
@@ -55,6 +55,7 @@ The proofs start from the workout once its file has been read, and from the time
 - It has the periods that were written, in order, each with its name, its length on that rung and its turn of a circuit. What it lists as optional rounds are exactly the rounds that were marked so.
 - A period that's in no optional round is never dropped. Any other is skipped only along with the whole of an optional round, none of which has been run. The clock doesn't finish until it has run all the others, in order and once each.
 - A rest that the clock has finished lasted for at least its written length. Each second that's saved by ending work early goes to the next rest that's run, if there is one.
+- No period is ended early before it has run for two seconds, as the record's Done column counts them. A request to end it sooner changes nothing.
 
 **The finishing time**
 - The time to go is how long the class will take if nothing changes. It falls by one with each second that the clock runs, and reaches zero as the class ends.

@@ -52,7 +52,7 @@ fn large_time(count: Int, color: Color) {
 
 fn hint(class: Session) -> Text {
   if class.is_paused { return "PAUSED" }
-  if class.can_end_early() { return "Press Enter when it's done" }
+  if class.ends_on_key() { return "Press Enter when it's done" }
   if class.current is some(entry) and entry.bonus > 0 {
     return "includes {seconds.format(entry.bonus)} for finishing early"
   }

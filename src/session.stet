@@ -6,6 +6,9 @@ import ./seconds { Length }
 import ./trim
 import ./workout { Kind, Workout }
 
+// A key that comes sooner than this into a period was probably meant for the one before.
+const seconds_before_key = 2
+
 // What has happened in the period at `index`, in seconds. A rest is longer than it was written by
 // its `bonus`, which is what was saved by finishing work early.
 pub data Entry {
@@ -192,18 +195,26 @@ pub fn Session.tick(edit self) {
   }
 }
 
-pub fn Session.can_end_early(self) -> Bool {
+pub fn Session.ends_on_key(self) -> Bool {
   entry = @current else return false
   entry.kind is :work and @plan.periods[entry.index].ends_on_key
 }
 
-// Ends the current period if it's one that ends on a key press. `budget` is as for `trim_to`.
+// Ends the current period if it's one that ends on a key press, and has run for long enough.
+// `budget` is as for `trim_to`.
 pub fn Session.end_early(edit self, budget: Int?) {
   claim if old @current is not none { @goes_on_to_the_end() }
-  claim if (old self).can_end_early() and budget is some(available) { @fits_if_it_can(available) }
 
-  if not @can_end_early() { return }
-  entry = @current.take() else panic("a period is under way")
+  // From two seconds on, the key always works. A press that's ignored leaves no trace.
+  claim if old @current is some(entry) and (old self).ends_on_key() and entry.spent >= 2 {
+    @done == old @done + [entry] and if budget is some(available) { @fits_if_it_can(available) }
+  } else {
+    identical(self, old self)
+  }
+
+  entry = @current else return
+  if not @ends_on_key() or entry.spent < seconds_before_key { return }
+  @current = none
   @unused += entry.seconds_left()
   @done.push(entry)
 

@@ -71,14 +71,27 @@ test "unused seconds wait through more work for the next rest" {
 
 test "with no rest to come, the workout ends sooner" {
   var session = started("work up to 30s\nwork 10s")
+  session.wait(2)
   session.end_early(none)
   expect session.time_left() == 10
 }
 
+test "work of up to two seconds always runs in full" {
+  (cap, spent) = each((1, 1), (2, 2), (3, 2))
+  var session = started("work up to {cap}s")
+  while not session.is_over() {
+    session.end_early(none)
+    session.tick()
+  }
+
+  expect session.spent() == [spent]
+}
+
 test "the key doesn't end a rest, or work of a fixed length" {
   var session = started(each("work 30s", "rest 30s"))
+  session.wait(2)
   session.end_early(none)
-  expect session.countdown() == 30
+  expect session.countdown() == 28
 }
 
 test "a round that has begun is finished, with its rest, however little time there is" {
@@ -99,25 +112,27 @@ test "a dropped round can come back until the class has passed it" {
 }
 
 test "seconds that are owed to a rest aren't spent on an optional round" {
-  var session = started("work up to 30s\nwork 10s\nrest 10s\nrounds 1 (optional)\n work 20s")
+  var session = started("work up to 32s\nwork 10s\nrest 10s\nrounds 1 (optional)\n work 20s")
+  session.wait(2)
   session.end_early(none)
   session.trim_to(50)
   session.wait(1000)
-  expect session.spent() == [0, 10, 40]
+  expect session.spent() == [2, 10, 40]
 }
 
 test "unused seconds aren't set aside for a rest that's dropped" {
-  text = "work up to 30s\nwork 10s\nrounds 1 (optional)\n work 5s\nrounds 1 (optional)\n rest 10s"
+  text = "work up to 32s\nwork 10s\nrounds 1 (optional)\n work 5s\nrounds 1 (optional)\n rest 10s"
   var session = started(text)
+  session.wait(2)
   session.end_early(none)
   session.trim_to(each(15, 54))
   session.wait(1000)
-  expect session.spent() == [0, 10, 5]
+  expect session.spent() == [2, 10, 5]
 }
 
 test "an optional rung fits without the optional rest inside it" {
   lines: List<Line> = [:open(2, 0), :close, :open(3, 1), :open(1, 1), :rest(1)]
-  var session = played(workout_text(lines), [:key(none)])
+  var session = played(workout_text(lines), [:wait(2), :key(none)])
   session.trim_to(9)
   expect run_out(session) == 9
 }
@@ -129,13 +144,14 @@ type Line = work(Few) | capped(Few) | rest(Few) | open(Few, Optional) | close
 type Step = wait(Few) | pause(Few) | key(Budget?) | trim(Budget)
 
 // Writes a workout of ladders within ladders. Each block begins with work, so that none is empty.
+// Capped work has two seconds more, in which the key does nothing.
 fn workout_text(lines: [Line]) -> Text {
-  var text = "work up to 3s", depth = 0
+  var text = "work up to 5s", depth = 0
   for line in lines.first_items(12) {
     margin = "\n{" ".repeat(depth)}"
     match line {
       :work(length) => text += "{margin}work {length}s"
-      :capped(length) => text += "{margin}work up to {length}s"
+      :capped(length) => text += "{margin}work up to {length + 2}s"
       :rest(length) => text += "{margin}rest {length}s"
       :open(count, optional) if depth < 3 => {
         note = if optional == 0 { "" } else { "(last {min(count, optional)} optional)" }

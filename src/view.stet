@@ -102,7 +102,7 @@ fn keys(edit state: App, now: Now) {
     }
   }
 
-  if state.session.can_end_early() and ui.is_pressed(:enter, help: "done") { state.end_early(now) }
+  if state.session.ends_on_key() and ui.is_pressed(:enter, help: "done") { state.end_early(now) }
   if not state.session.is_over() and ui.is_pressed(:char('f'), help: "finishing time") {
     state.ask_for_finish()
   }

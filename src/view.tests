@@ -105,7 +105,7 @@ test "Enter ends capped work, and the rest says what it gained" {
 
 test "an Enter that's a moment too late doesn't end the next period" {
   var gym = started("work up to 10s Row\nwork up to 10s Run")
-  gym.now.steady += 10s
+  gym.now.steady += each(10s, 13s)
   gym.press("\r")
   expect gym.shows("RUN")
 }

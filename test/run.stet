@@ -55,11 +55,17 @@ fn Run.finish(take self, keys: Str) -> Text {
 }
 
 fn short_class() {
-  var run = start("work up to 3s Squats\nrest 1s")
-  run.press(" \r", "includes 0:03")
+  var run = start("work up to 8s Squats\nrest 1s")
+  run.press(" \r", "Work 0:02")
+  run.press("\r", "for finishing early")
+
+  // On a busy machine, the second Enter may take a while to arrive.
+  screen = run.screen.frame(0).text()
+  work = [2, 3, 4, 5, 6, 7].first_where(count => screen.contains("includes 0:0{8 - count}"))
+    else panic("it showed {screen}")
   run.press("", "FINISHED")
   record = run.finish("q")
-  if not record.contains("Work 0:00 + rest 0:04 + paused 0:00 = 0:04") {
+  if not record.contains("Work 0:0{work} + rest 0:0{9 - work} + paused 0:00 = 0:09") {
     panic("it saved {record}")
   }
 }
