@@ -33,6 +33,32 @@ test "the end of a length isn't taken for the period's name" {
   expect mistake_in("ladder 2\n {line}") == (2, :split_length)
 }
 
+test "an instruction isn't taken for a name" {
+  expect mistake_in("ladder 3\n work {each("20s Burpees +10s", "40s -10s Burpees")}")?.0 == 2
+  line = each(
+    "work 20s Burpees +10s",
+    "rest 1m 30",
+    "work 30s Plank (Optional)",
+    "circuit Row, Ski (last 1 optional)\n work 10s",
+  )
+  expect mistake_in(line)?.0 == 1
+}
+
+test "a name that only resembles an instruction is kept" {
+  name = each("10 Squats", "400m Run", "Squat +10kg", "Drill #2", "Push-ups (knees optional)")
+  expect parse("work 1m {name}").items == [:activity(Activity { kind: :work, name, length: 60 })]
+}
+
+test "a comment at the end of a line isn't taken for names" {
+  commented = """
+    groups Red, Blue # Gold, Pink away
+    rounds 2 # was 3
+      circuit Row, Ski # corner, by door
+        work 10s Go # +5s (optional)
+    """
+  expect parse(commented) == parse("groups Red, Blue\nrounds 2\n circuit Row, Ski\n  work 10s Go")
+}
+
 test "a block needs a count, and lines that line up" {
   expect mistake_in("rounds {each("", "0", "-1", "two")}\n  work 5s") == (1, :bad_count)
   expect mistake_in(each("rounds 2", "ladder 2\nwork 5s")) == (1, :empty_block)
