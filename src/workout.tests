@@ -212,3 +212,73 @@ test "a name may begin with a number or a distance" {
   name = each("400m run", "30 squats", "10 single-leg hops", "5k")
   expect parse("work 2m {name}").items == [:activity(Activity { kind: :work, name, length: 120 })]
 }
+
+type Word = squats | ten | distance | weight | dash | drill | aside | last_set
+
+table spelling(word: Word) -> Str {
+  :squats   => "Squats"
+  :ten      => "x 10"
+  :distance => "Run 400m"
+  :weight   => "Bar +10kg"
+  :dash     => "Left - right"
+  :drill    => "Drill #2"
+  :aside    => "(knees optional)"
+  :last_set => "(last set optional)"
+}
+
+fn phrase(words: [Word]) -> Text { words.map(word => " {spelling(word)}").join("") }
+
+// The line is the second one, and may be in a ladder.
+fn inside(pattern: Pattern, line: Str) -> Text { "{pattern.name} 2\n {line}" }
+
+const period_openings: List<Text> = ["work 20s", "work up to 20s", "rest 20s"]
+
+test "a change of length works or is refused, wherever it's written" (
+  before: List<Word>,
+  after: List<Word>,
+  step: Length,
+  pattern: Pattern,
+) {
+  (opening, sign) = (each(period_openings), each("+", "-"))
+  length = each("{step}s", "{step / 60}m{step % 60}s")
+  text = inside(pattern, "{opening}{phrase(before)} {sign}{length}{phrase(after)}")
+  if pattern is :ladder and sign == "+" and before.is_empty() {
+    expect parse(text).items is [:repeat(_, [:activity(period)])] and period.growth == step
+  } else {
+    expect mistake_in(text)?.0 == 2
+  }
+}
+
+test "a bare number after a length is refused" (number: u64) {
+  opening = each(period_openings + ["work 20s +5s"])
+  digits = each("{number}", "0{number}{number}")
+  expect mistake_in(inside(:ladder, "{opening} {digits}{each("", " # seconds")}"))?.0 == 2
+}
+
+test "only rounds and ladders can be marked optional" (
+  before: List<Word>,
+  after: List<Word>,
+  count: u64,
+) {
+  mark = each("(optional)", "(OPTIONAL)", "(last {count} optional)", "(Last  +{count}\tOptional)")
+  name = "{phrase(before)}{each(" ", " Row")}{mark}{phrase(after)}"
+  line = each("work 20s{name}", "rest 20s{name}", "circuit{name}, Ski\n  work 5s")
+  expect mistake_in(inside(:rounds, line))?.0 == 2
+}
+
+test "any other name is read as it's written" (first: Word, others: List<Word>, pattern: Pattern) {
+  name = "{spelling(first)}{phrase(others)}"
+  expect parse(inside(pattern, "{each(period_openings)} {name}")).items
+      is [:repeat(_, [:activity(period)])]
+    and period.name == name
+    and period.length == 20
+    and period.growth is none
+}
+
+test "a comment at the end of any line changes nothing" (drafts: List<Draft>, remark: Text) {
+  var text = "title Drill #2\ngroups Red, Blue\ncircuit Row, Ski\n work 5s Go"
+  _ = write(edit text, drafts, 0, false)
+  one_line = unicode.split_where(remark, is_line_break).join(" ")
+  comment = each(" #", "\t#\t{one_line}", " # , Gold +5s (optional) # 30")
+  expect parse("{text}\n".replace("\n", "{comment}\n")) == parse(text)
+}
