@@ -7,7 +7,7 @@
 - **Which is "the following rest" if more work comes first?** The next rest that's run. If there isn't one, the class ends that much sooner. An optional round needs time for those seconds too if it has that rest, so it may stay dropped when its written length would fit.
 - **Is time for which the computer sleeps "elapsed"?** It may not be counted, and the period then carries on where it was. The finishing time still applies. It could count as paused instead.
 - **Should trimming keep a workout balanced?** It only goes by the order. If all of a turn's work is optional, the groups may miss a station. If all of a round's work is, its rest may be run alone.
-- **Should a name that looks like an instruction be refused?** It's taken as a name. So `Burpees +10s` and `-10s Burpees` don't change at each rung, `rest 1m 30` lasts a minute, `(optional)` does nothing after a period or a circuit, and `#` only begins a comment at the start of a line. Names that differ only by an invisible character count as different.
+- **Should invisible characters in names matter?** Names that differ only by an invisible character count as different.
 - **Should groups see their first stations before the start?** They don't, so a workout that opens with a circuit needs a rest or a warm-up before it.
 - **How small a screen has to work?** With groups and a finishing time, there's no room for the countdown in 10 rows or fewer.
 
@@ -30,6 +30,7 @@
 - The two seconds before Enter works are those of the record's Done column, so paused time doesn't count. A press that's ignored isn't remembered, and a period of `up to 2s` or less always runs in full.
 - The clock runs on while it asks a question. Ctrl-Z pauses it. Setting the computer's clock moves the finishing time nearer or further, but changes no period.
 - A length is one word. A name that could be more of it, as in `rest 1m 30s` or `work 5m 30s sprints`, is refused.
+- `(optional)` and `(last N optional)` are refused on a period or a circuit even if they're joined to a name. N is a number in digits, so `(last set optional)` is a name.
 - A period grows with the nearest ladder around it. A rest may grow too.
 - Names of groups, and of one circuit's stations, have to differ by more than case. A station can't be called wait, waited or together, which are what's shown for groups that have none. A circuit can't be inside another.
 - A workout is refused if it lasts over 24 hours, since a finishing time is a time of day, or is nested over 32 deep.

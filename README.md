@@ -46,7 +46,14 @@ Each class's record is a text file in `records/`, or in the folder that `--recor
 | `ladder 4` | The same, and a period such as `work 20s +10s` grows at each rung |
 | `rounds 4 (last 2 optional)`, `ladder 4 (optional)` | The last two, or all of them, may be dropped |
 | `circuit A, B, C` | Repeats the lines below it until each group has been to each station |
-| `# …` | A comment |
+| `# …` | A comment. It can also end any line, if the `#` is a word by itself, so `Drill #2` is a name |
+
+A mistake is refused with its line number. That includes these, which would do nothing as names:
+- A word such as `+10s` or `-10s` in a period's name, as in `work 20s Burpees +10s`.
+- A period's name that's only digits, as in `rest 1m 30`.
+- `(optional)` or `(last 2 optional)`, in any case of letters, on a `work`, `rest` or `circuit` line.
+
+The clock can't tell `work 1m 30 Plank` from `work 1m 10 Squats`, so both last a minute. For a minute and a half, write `1m30s`.
 
 ## What's proved
 The proofs start from the workout once its file has been read, and from the times that the computer's clocks give. They don't rule out a crash.
@@ -76,7 +83,7 @@ The proofs start from the workout once its file has been read, and from the time
 - The only file that a class ever replaces is the one whose name it took when that name was free.
 
 ## What's only tested
-- Reading the file, which includes seeing which lines are in which round, and refusing stations whose names could be confused.
+- Reading the file, which includes seeing which lines are in which round, leaving out comments, and refusing names that look like instructions and stations whose names could be confused.
 - Reading a finishing time, reading the computer's clocks, updating often enough, and what each key does.
 - Which optional rounds are preferred, that they're chosen for all of the time that's available and no less, and that a later finishing time brings them back.
 - All that the screen draws, including the digits, the words for each move and the labels such as "Round 2/3".

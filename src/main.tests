@@ -54,6 +54,8 @@ test "it says why it can't start" with scenarios {
     expect refusal("class.txt").contains("can't read the workout")
     write_file("class.txt", "work 5s\nrest a while")
     expect refusal("class.txt").contains("line 2: expected a length")
+    write_file("class.txt", "ladder 3\n work 20s Burpees +10s")
+    expect refusal("class.txt").contains("line 2: only one +length can go in a period, right after")
     write_file("class.txt", "work 5s")
     expect refusal("class.txt").contains("can't use the terminal")
   })

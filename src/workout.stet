@@ -48,6 +48,10 @@ pub table Problem | message: LogLine {
   empty_block     | "expected indented lines below this one"
   too_deep        | "rounds can't be nested more than 32 deep"
   no_ladder       | "a period can only grow inside a ladder"
+  stray_growth    | "only one +length can go in a period, right after its length and inside a ladder, as in: work 20s +10s Burpees"
+  shrinking       | "a period can't get shorter at each rung, so write each length on a line of its own"
+  bare_number     | "a name can't be just a number, so write a length as one word, such as 1m30s, or add the exercise, as in 30 Squats"
+  stray_optional  | "only rounds and ladders can be optional, so indent what may be dropped below a line such as: rounds 1 (optional)"
   capped_rest     | "only work can end on a key press, since a rest is never shortened"
   bad_names       | "expected one or more names, with commas between them"
   repeated_name   | "two of these names are the same"
@@ -82,7 +86,8 @@ fn split_lines(text: Str) -> Deque<Line> {
   var lines = Deque<Line>()
   plain = text.trim_prefix("\u{feff}").replace("\r\n", "\n")
   for index, line in unicode.split_where(plain, is_line_break) {
-    words = line.words().list().join(" ")
+    all_words = line.words().list()
+    words = all_words[..(all_words.find("#") else all_words.size)].join(" ")
     if words.is_empty() or words.starts_with("#") { continue }
     if words.chars.any(char => char.is_unsafe_to_print()) {
       fail Mistake { line_number: index + 1, problem: :unprintable }
@@ -146,6 +151,7 @@ fn parse_block(edit lines: Deque<Line>, header: Line, scope: Scope) -> List<Item
 
 // Reads "up to 20s +10s Burpees", of which only the first length has to be there.
 fn parse_activity(line: Line, kind: Kind, scope: Scope) -> Activity {
+  if has_optional_mark(line.details) { fail line.mistake(:stray_optional) }
   ends_on_key = line.details.starts_with("up to ")
   if ends_on_key and kind is :rest { fail line.mistake(:capped_rest) }
 
@@ -159,6 +165,7 @@ fn parse_activity(line: Line, kind: Kind, scope: Scope) -> Activity {
     growth = take_length(edit words, line)
   }
 
+  if problem_with_name(words) is some(problem) { fail line.mistake(problem) }
   unnamed = if kind is :work and scope.is_in_circuit { "Stations" } else { kind.title }
   Activity {
     kind,
@@ -181,6 +188,33 @@ fn take_length(edit words: List<Str>, line: Line) -> Length {
 
   words.remove(0)
   length
+}
+
+// These were meant to change the period's length, and as a name they'd silently do nothing.
+fn problem_with_name(words: [Str]) -> Problem? {
+  if words.any(word => is_signed_length(word, "+")) { return :stray_growth }
+  if words.any(word => is_signed_length(word, "-")) { return :shrinking }
+  if words is [only] and is_digits(only) { :bare_number } else { none }
+}
+
+fn is_signed_length(word: Str, sign: Str) -> Bool {
+  word.strip_prefix(sign) is some(length) and seconds.parse(length) is not none
+}
+
+fn is_digits(word: Str) -> Bool {
+  not word.is_empty() and word.bytes.all(byte => byte.is_digit())
+}
+
+// Looks for "(optional)" or "(last 2 optional)" in any case, even if it's joined to a name.
+fn has_optional_mark(text: Str) -> Bool {
+  text.lower_ascii().split('(').list()[1..].any(part => {
+    (note, some(_)) = part.cut(')') else return false
+    match note.split(' ').list() {
+      ["optional"] => true
+      ["last", count, "optional"] => is_digits(count.trim_prefix("+"))
+      else => false
+    }
+  })
 }
 
 fn parse_repeat(line: Line, pattern: Pattern) -> Repeat {
@@ -217,6 +251,7 @@ fn parse_names(line: Line) -> Set<Text> {
 const reserved_names: List<Text> = ["wait", "waited", "together"]
 
 fn parse_stations(line: Line) -> Set<Text> {
+  if has_optional_mark(line.details) { fail line.mistake(:stray_optional) }
   names = parse_names(line)
   if names.any(name => reserved_names.has(unicode.name_key(name))) {
     fail line.mistake(:not_a_station)

@@ -34,14 +34,12 @@ test "the end of a length isn't taken for the period's name" {
 }
 
 test "an instruction isn't taken for a name" {
-  expect mistake_in("ladder 3\n work {each("20s Burpees +10s", "40s -10s Burpees")}")?.0 == 2
-  line = each(
-    "work 20s Burpees +10s",
-    "rest 1m 30",
-    "work 30s Plank (Optional)",
-    "circuit Row, Ski (last 1 optional)\n work 10s",
-  )
-  expect mistake_in(line)?.0 == 1
+  expect mistake_in("ladder 3\n work 20s Burpees +10s") == (2, :stray_growth)
+  expect mistake_in("ladder 3\n work 40s -10s Burpees") == (2, :shrinking)
+  expect mistake_in("work 20s Burpees +10s") == (1, :stray_growth)
+  expect mistake_in("rest 1m 30") == (1, :bare_number)
+  expect mistake_in("work 30s Plank (Optional)") == (1, :stray_optional)
+  expect mistake_in("circuit Row, Ski (last 1 optional)\n work 10s") == (1, :stray_optional)
 }
 
 test "a name that only resembles an instruction is kept" {
