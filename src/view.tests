@@ -278,6 +278,42 @@ test "nobody is pointed to a round that's dropped" {
   expect gym.shows("Next: Plank") and gym.shows("together → Mat")
 }
 
+const opening_circuit = "circuit Row, Ski\n work 10s"
+
+test "groups see their first stations before the start" {
+  warm_up = each("", "rest 10s\n")
+  var gym = open("groups Red, Blue, Green\n{warm_up}{opening_circuit}")
+  expect gym.shows("Red: Row Blue: Ski Green: wait") and gym.shows("0:10 Stations Turn 3/3")
+  gym.press(" ")
+  if not warm_up.is_empty() { gym.wait(10s) }
+  expect gym.shows("Red: Row → Ski Blue: Ski → wait Green: wait → Row")
+}
+
+test "the first stations come and go with the finishing time" {
+  var gym = open("groups Red, Blue, Green\nrounds 1 (optional)\n work 10m Jog\n{opening_circuit}")
+  expect not gym.shows("Red")
+  gym.press("f18:05\r")
+  expect gym.shows("Jog (dropped)") and gym.shows("Red: Row Blue: Ski Green: wait")
+  gym.press("f\r")
+  expect not gym.shows("Red")
+}
+
+test "too many groups for the screen take turns on it before the start too" {
+  names = List.filled_by(40, index => "Team {index + 1}").join(", ")
+  var gym = open("groups {names}\n{opening_circuit}")
+  expect gym.shows("Team 1: Row") and not gym.shows("Team 40")
+  gym.wait(3s)
+  expect gym.shows("Team 40: wait") and gym.shows("0:10 Stations Turn 1/40")
+}
+
+test "the arrows scroll the plan above the stations, even after a question" {
+  var gym = open("circuit Row\n rounds 50\n  work 10s")
+  gym.press(each("", "f\r"))
+  expect gym.shows("Round 1/50")
+  gym.press("{escape}[B")
+  expect not gym.shows("Round 1/50") and gym.shows("Round 2/50") and gym.shows("Everyone: Row")
+}
+
 test "any keys, on a screen of any size, lose no second" (
   choices: List<u8>,
   columns: u8,
