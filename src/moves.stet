@@ -15,17 +15,21 @@ spec fn Place.station_name(self) -> Text? {
 
 spec fn are_one_station(a: Place, b: Place) -> Bool { a is :station(_) and a == b }
 
-// Whether this is the first work to be run after a rest, or else the first in another turn.
+// Whether this is the first work to be run at all or after a rest, or else the first in another
+// turn.
 spec fn is_next_stop(class: Session, index: Int) -> Bool {
   is_stop(class, index) and every earlier in class.next..index { not is_stop(class, earlier) }
 }
 
 spec fn is_stop(class: Session, index: Int) -> Bool {
-  entry = class.current else return false
   period = class.plan.periods.get(index) else return false
   period.kind is :work
     and not class.is_dropped[index]
-    and (entry.kind is :rest or period.turn != class.plan.periods[entry.index].turn)
+    and if class.current is some(entry) {
+      entry.kind is :rest or period.turn != class.plan.periods[entry.index].turn
+    } else {
+      not class.has_started()
+    }
 }
 
 // There are no moves while the class is together and no circuit is coming up.
@@ -56,6 +60,11 @@ pub fn list(class: Session) -> List<Move> {
         move.destination().station_name() == class.plan.station(group, turn)
       }
     }
+  }
+
+  // Before the start, nobody is sent anywhere unless the first work is in a circuit.
+  claim if not class.has_started() and not result.is_empty() {
+    any index, period in class.plan.periods { is_next_stop(class, index) and period.turn is not none }
   }
 
   here = class.latest_work()?.turn

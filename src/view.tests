@@ -298,6 +298,44 @@ test "the first stations come and go with the finishing time" {
   expect not gym.shows("Red")
 }
 
+type Opening = rest | jog | optional_jog | circuit | optional_circuit | optional_sets
+
+table lines_of(opening: Opening) -> Str {
+  :rest             => "rest 20s"
+  :jog              => "work 20s Jog"
+  :optional_jog     => "rounds 1 (optional)\n work 4m Jog"
+  :circuit          => "circuit Row, Ski\n rest 5s\n work 20s"
+  :optional_circuit => "rounds 1 (optional)\n circuit Bike, Mat, Rope\n  work 1m"
+  :optional_sets    => "circuit Bar, Box\n rounds 1 (optional)\n  work 1m"
+}
+
+type Minutes = Int where 1 <= it <= 9
+
+// The word that follows each group's name on the screen.
+fn Gym.places(edit self, groups: [Text]) -> List<Text> {
+  words = @screen().words().map(word => "{word}")
+  groups.filter_map(group => words.find("{group}:").map(at => words[at + 1]))
+}
+
+test "a group first works where it was shown before the start" (
+  openings: List<Opening>,
+  count: GroupCount,
+  minutes: Minutes?,
+) {
+  groups = List.filled_by(count, index => "Team{index}")
+  lines = openings.first_items(4).map(opening => "{lines_of(opening)}\n").join("")
+  var gym = open("groups {groups.join(",")}\n{lines}{opening_circuit}")
+  if minutes is some(minute) { gym.press("f18:0{minute}\r") }
+  shown = gym.places(groups)
+  gym.press(" ")
+  while gym.state.session.current?.kind == :rest { gym.wait(5s) }
+  if gym.shows("JOG") {
+    expect shown.is_empty()
+  } else {
+    expect shown.size == count and shown == gym.places(groups)
+  }
+}
+
 test "too many groups for the screen take turns on it before the start too" {
   names = List.filled_by(40, index => "Team {index + 1}").join(", ")
   var gym = open("groups {names}\n{opening_circuit}")
