@@ -8,7 +8,6 @@
 - **Is time for which the computer sleeps "elapsed"?** It may not be counted, and the period then carries on where it was. The finishing time still applies. It could count as paused instead.
 - **Should trimming keep a workout balanced?** It only goes by the order. If all of a turn's work is optional, the groups may miss a station. If all of a round's work is, its rest may be run alone.
 - **Should invisible characters in names matter?** Names that differ only by an invisible character count as different.
-- **Should groups see their first stations before the start?** They don't, so a workout that opens with a circuit needs a rest or a warm-up before it.
 - **How small a screen has to work?** With groups and a finishing time, there's no room for the countdown in 10 rows or fewer.
 
 ## Rules that must always hold
@@ -20,6 +19,7 @@
 6. Every second that we save by finishing early goes to the following rest.
 7. The record says what we really did, and never replaces another class's record.
 8. Enter never ends a period that has run for less than two seconds.
+9. The station that a group is shown before the start is the one at which it first works, unless the trimming changes meanwhile.
 
 ## Other rules
 - Optional rounds are kept in the order that they're written, each if there's still time for it. So a short one may be kept after a long one is dropped. A circuit's turns aren't optional by themselves.

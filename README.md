@@ -12,6 +12,8 @@ A large exercise timer for the terminal. It expands nested rounds and ladders, s
 | f | Asks for a finishing time, such as 18:45. A blank answer takes it away |
 | q | Quits, and asks first if the class is still going |
 
+Before the start, if the first work that will be run is in a circuit, each group's station for it is shown below the plan, or `wait`. That follows the finishing time, as rounds are dropped or brought back.
+
 Each class's record is a text file in `records/`, or in the folder that `--records FOLDER` names.
 
 ## Writing a workout
@@ -72,6 +74,7 @@ The proofs start from the workout once its file has been read, and from the time
 **Stations**
 - In any turn of a circuit, no two groups have the same station, and over the circuit the plan gives each group every station. Dropping optional rounds inside a circuit can still cost a group a station.
 - In the list of moves that the screen is drawn from, no two groups are at one station, or will be once they've moved or stayed as they're told. That list has each group's own station during a circuit's work, and points it to its own station in the turn that's coming.
+- Before the start, that list points each group to its own station for the first work that isn't dropped, and is empty if that work isn't in a circuit.
 - The record's note on a circuit's work has each group's own station, and no station twice.
 
 **Seconds**

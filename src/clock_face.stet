@@ -32,7 +32,7 @@ pub fn show(class: Session) {
     large_time(class.countdown(), if is_ending { :red } else { color })
     ui.progress_bar(entry.spent, entry.length + entry.bonus, style: Style { color })
     ui.label(coming_up(class), style: Style { color }, align: :center)
-    move_board(class, columns, max_rows: max(rows * 2 / 5, 1))
+    board(moves.list(class).map(describe), columns, rows, class.elapsed)
   })
 }
 
@@ -65,11 +65,16 @@ fn coming_up(class: Session) -> Text {
   "Next: {period.name}, {period.timing()}"
 }
 
+// Where each group should stand before the start, if the first work is in a circuit.
+pub fn first_stations(class: Session) -> List<Text> {
+  moves.list(class).map(move => "{move.group}: {place_name(move.to else move.from)}")
+}
+
 // Puts as many groups side by side as there's room for, which leaves more rows for the digits. A
 // move that's wider than the screen is wrapped, since its end says where to go. If the groups still
-// don't fit, they're shown a page at a time.
-fn move_board(class: Session, columns: Size, max_rows: Size) {
-  cells = moves.list(class).map(describe)
+// don't fit, they're shown a page at a time, which turns as `second` goes up.
+pub fn board(cells: [Text], columns: Size, rows: Size, second: Int) {
+  max_rows = max(rows * 2 / 5, 1)
   widest = cells.map(cell => unicode.display_width(cell)).max() else return
   width = min(widest + 3, max(columns, 1))
   tallest = cells.map(cell => tui.wrap([tui.Run { text: cell }], width).size).max() else return
@@ -81,7 +86,7 @@ fn move_board(class: Session, columns: Size, max_rows: Size) {
   height = rows_per_page * row_height
   margin = max(columns - per_row * width, 0) / 2
   ui.column(height: :fixed(height), padding: (margin, 0), style: Style { bold: true }, () => {
-    for row in pages[class.elapsed / seconds_per_page % pages.size].chunks(per_row) {
+    for row in pages[second / seconds_per_page % pages.size].chunks(per_row) {
       ui.row(height: :fixed(row_height), () => {
         for cell in row { ui.text(cell, width: :fixed(width)) }
       })

@@ -64,7 +64,9 @@ pub fn list(class: Session) -> List<Move> {
 
   // Before the start, nobody is sent anywhere unless the first work is in a circuit.
   claim if not class.has_started() and not result.is_empty() {
-    any index, period in class.plan.periods { is_next_stop(class, index) and period.turn is not none }
+    any index, period in class.plan.periods {
+      is_next_stop(class, index) and period.turn is not none
+    }
   }
 
   here = class.latest_work()?.turn
@@ -81,11 +83,11 @@ pub fn list(class: Session) -> List<Move> {
   moves
 }
 
-// People walk to where the screen points during a rest, so then it has to be the very next work.
-// While they work, it can look ahead to their next change of station.
+// People walk to where the screen points before the start and during a rest, so then it has to be
+// the very next work. While they work, it can look ahead to their next change of station.
 fn next_stop(class: Session, here: Turn?) -> Period? {
-  is_resting = class.current?.kind == :rest
-  class.first_ahead(period => period.kind is :work and (is_resting or period.turn != here))
+  is_working = class.current?.kind == :work
+  class.first_ahead(period => period.kind is :work and (not is_working or period.turn != here))
 }
 
 fn place(planned: Plan, group: Size, at: Turn?) -> Place {

@@ -51,6 +51,13 @@ fn heading(state: App, now: Now) {
 }
 
 fn overview(class: Session) {
+  ui.with_size((columns, rows) => {
+    plan_list(class)
+    clock_face.board(clock_face.first_stations(class), columns, rows, ui.elapsed().seconds())
+  })
+}
+
+fn plan_list(class: Session) {
   ui.panel("Plan", padding: (1, 0), () => {
     ui.scroll_list("plan", class.plan.periods.size, index => {
       period = class.plan.periods[index]
