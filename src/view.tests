@@ -52,10 +52,11 @@ test "the plan is listed until Space starts it" {
 }
 
 // The digits take whatever rows the rest of the screen leaves them, so this tries each height.
-fn Gym.shows_large(edit self, time: Str) -> Bool {
-  screen = @screen().lines().map(line => "{line.trim_end()}\n").join("")
-  for rows in 5..24 {
-    var frame = tui.Frame.new((78, rows))
+fn Gym.shows_large(edit self, time: Str, min_rows: Int = 5) -> Bool {
+  whole = @frame()
+  screen = whole.text().lines().map(line => "{line.trim_end()}\n").join("")
+  for rows in min_rows..whole.rows {
+    var frame = tui.Frame.new((whole.columns - 2, rows))
     digits.draw(edit frame, time, Style {})
     drawn =
       frame.text().lines().filter(line => not line.is_blank()).map(line => " {line.trim_end()}\n")
@@ -424,3 +425,32 @@ test "each group gets to see all of its move, and the countdown stays" (
 }
 
 fn without_spaces(text: Str) -> Text { text.words().list().join("") }
+
+fn Gym.shows_countdown(edit self, time: Str) -> Bool {
+  @screen().lines().any(line => line.trim() == time) or @shows_large(time, min_rows: 3)
+}
+
+fn three_groups(columns: Int, rows: Int) -> Gym {
+  var gym = open("groups Red, Blue, Green\ncircuit Row, Ski, Bike\n work 20s\n rest 5s")
+  gym.terminal.resize((columns, rows))
+  gym.press("f18:30\r ")
+  gym
+}
+
+test "a short screen has the countdown, the exercise and the moves" {
+  var gym = three_groups(80, each(10, 8))
+  expect gym.shows_countdown("0:20") and gym.shows("STATIONS")
+  expect gym.shows("Red: Row → Ski Blue: Ski → Bike Green: Bike → Row")
+}
+
+test "the smallest screen has the countdown and the exercise beside any question" {
+  (keys, text) = each(
+    ("", "Red: Row → Ski"),
+    (" ", "PAUSED"),
+    ("q", "End the class now? (y/n)"),
+    ("f6:03\r", "That time has passed. Use the 24-hour clock. Finish by (HH:MM"),
+  )
+  var gym = three_groups(40, 6)
+  gym.press(keys)
+  expect gym.shows_countdown("0:20") and gym.shows("STATIONS") and gym.shows(text)
+}
