@@ -5,8 +5,8 @@ import server/scenarios {
   HostProcess, becomes_true, main_host, read_file, run_command, start_command, write_file,
 }
 
-fn screen(clock: HostProcess) -> Text {
-  var pane = tui.Pane.new(80, 24, 0)
+fn screen(clock: HostProcess, columns: Int = 80, rows: Int = 24) -> Text {
+  var pane = tui.Pane.new(columns, rows, 0)
   _ = pane.push(clock.terminal_output().bytes)
   pane.frame(0).text()
 }
@@ -191,6 +191,19 @@ test "on a full disk the clock runs on, and the record is printed" with scenario
     expect screen(clock).contains("Not saved") and screen(clock).contains("FINISHED")
     clock.type_text("q")
     expect clock.wait_for_exit(1s) == 1 and clock.stdout().contains("Planned  Done")
+  })
+}
+
+test "a failed save leaves room for the countdown and a question at 40 by 6" with scenarios {
+  scenarios.run(main, autostart: false, () => {
+    clock = open("groups Red, Blue\ncircuit Row\n work 20s Pull")
+    main_host().edit_disk(disk => disk.free_bytes = 0)
+    press(clock, " fsoon\r", "Type a time")
+    clock.resize(40, 6)
+    _ = tasks.sleep(6500ms)
+    for text in ["PULL", "0:14", "Type a time", "): soon", "Not saved"] {
+      expect screen(clock, 40, 6).contains(text)
+    }
   })
 }
 

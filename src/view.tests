@@ -454,3 +454,72 @@ test "the smallest screen has the countdown and the exercise beside any question
   gym.press(keys)
   expect gym.shows_countdown("0:20") and gym.shows("STATIONS") and gym.shows(text)
 }
+
+type Width = Int where 40 <= it <= 100
+type Height = Int where 6 <= it <= 24
+type Crowd = Int where 1 <= it <= 12
+
+test "the countdown, the exercise and any question are on every screen from 40 by 6" (
+  columns: Width,
+  rows: Height,
+  count: Crowd,
+  has_long_names: Bool,
+  has_finish: Bool,
+  is_paused: Bool,
+) {
+  (keys, question) = each(
+    ("", ""),
+    ("q", "End the class now? (y/n)"),
+    ("f18:45", "): 18:45"),
+    ("fsoon\r", "Type a time on the 24-hour clock, such as 18:45. Finish by (HH:MM"),
+  )
+  groups = List.filled_by(count, index => "Team {index}").join(",")
+  station = if has_long_names { "The heavy kettlebells that are by the far door" } else { "Mat" }
+  var gym = started("groups {groups}\ncircuit {station}, Ski\n work up to 20s Swings\n rest 5s")
+  gym.terminal.resize((columns, rows))
+  if has_finish { gym.press("f18:30\r") }
+  if is_paused { gym.press(" ") }
+  gym.press(keys)
+  expect gym.shows_countdown("0:20") and gym.shows("SWINGS") and gym.shows(question)
+  expect gym.shows("PAUSED") == is_paused
+
+  // The moves outlast the totals, and the first of them is whole if it's there at all.
+  if gym.shows("Team 0") or gym.shows("Work 0:00") { expect gym.shows("Team 0: {station} → Ski") }
+}
+
+test "three groups don't have to take turns on a screen that has room for the totals" {
+  var gym = three_groups(each(40, 60, 80), each(6..25))
+  expect gym.shows_countdown("0:20")
+  expect not gym.shows("Work 0:00")
+    or gym.shows("Red: Row → Ski Blue: Ski → Bike Green: Bike → Row")
+}
+
+test "a screen of 80 by 24 has every line" {
+  var gym = three_groups(80, 24)
+  expect gym.screen().lines().map(line => line.trim_end()).join("\n") == """
+     Workout                                                      1:15 to go  18:00
+                                        Turn 1/3
+                                        STATIONS
+
+
+
+     ██████████████████                  ██████████████████      ██████████████████
+     ██████████████████                  ██████████████████      ██████████████████
+     ██████      ██████      ██████                  ██████      ██████      ██████
+     ██████      ██████      ██████                  ██████      ██████      ██████
+     ██████      ██████                  ██████████████████      ██████      ██████
+     ██████      ██████                  ██████████████████      ██████      ██████
+     ██████      ██████      ██████      ██████                  ██████      ██████
+     ██████      ██████      ██████      ██████                  ██████      ██████
+     ██████████████████                  ██████████████████      ██████████████████
+     ██████████████████                  ██████████████████      ██████████████████
+
+
+     ░░░░░░░░░░░░░░░░░░░░░░░░░░░░░░░░░░░░░░░░░░░░░░░░░░░░░░░░░░░░░░░░░░░░░░░░░░░░░░
+                                    Next: Rest, 0:05
+              Red: Row → Ski      Blue: Ski → Bike    Green: Bike → Row
+              Finish by 18:30 · 0 optional rounds dropped · 28:45 to spare
+                   Work 0:00 + rest 0:00 + paused 0:00 = 0:00 elapsed
+     space pause  f finishing time  q quit
+    """
+}
