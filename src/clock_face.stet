@@ -2,6 +2,7 @@
 import unicode
 import extra/term_ui as ui
 import extra/tui { Color, Style }
+import ./board
 import ./digits
 import ./moves { Move, Place }
 import ./seconds
@@ -10,8 +11,6 @@ import ./workout { Kind }
 
 // The digits turn red for this many seconds at the end of a period.
 const warning_seconds = 3
-
-const seconds_per_page = 3
 
 pub table color_of(kind: Kind) -> Color {
   :work => :green
@@ -32,7 +31,10 @@ pub fn show(class: Session) {
     large_time(class.countdown(), if is_ending { :red } else { color })
     ui.progress_bar(entry.spent, entry.length + entry.bonus, style: Style { color })
     ui.label(coming_up(class), style: Style { color }, align: :center)
-    board(moves.list(class).map(describe), columns, rows, class.elapsed)
+    if board.arrange(moves.list(class).map(describe), columns, max(rows * 2 / 5, 1))
+        is some(groups) {
+      groups.show(groups.height, class.elapsed)
+    }
   })
 }
 
@@ -68,30 +70,6 @@ fn coming_up(class: Session) -> Text {
 // Where each group should stand before the start, if the first work is in a circuit.
 pub fn first_stations(class: Session) -> List<Text> {
   moves.list(class).map(move => "{move.group}: {place_name(move.to else move.from)}")
-}
-
-// Puts as many groups side by side as there's room for, which leaves more rows for the digits. A
-// move that's wider than the screen is wrapped, since its end says where to go. If the groups still
-// don't fit, they're shown a page at a time, which turns as `second` goes up.
-pub fn board(cells: [Text], columns: Size, rows: Size, second: Int) {
-  max_rows = max(rows * 2 / 5, 1)
-  widest = cells.map(cell => unicode.display_width(cell)).max() else return
-  width = min(widest + 3, max(columns, 1))
-  tallest = cells.map(cell => tui.wrap([tui.Run { text: cell }], width).size).max() else return
-  row_height = min(tallest, max_rows)
-  row_count = cells.size.ceil_div(max(columns / width, 1))
-  per_row = cells.size.ceil_div(row_count)
-  rows_per_page = min(row_count, max_rows / row_height)
-  pages = cells.chunks(per_row * rows_per_page).list()
-  height = rows_per_page * row_height
-  margin = max(columns - per_row * width, 0) / 2
-  ui.column(height: :fixed(height), padding: (margin, 0), style: Style { bold: true }, () => {
-    for row in pages[second / seconds_per_page % pages.size].chunks(per_row) {
-      ui.row(height: :fixed(row_height), () => {
-        for cell in row { ui.text(cell, width: :fixed(width)) }
-      })
-    }
-  })
 }
 
 fn describe(move: Move) -> Text {

@@ -2,6 +2,7 @@
 import extra/term_ui as ui
 import extra/tui { Style }
 import ./app { App, Now }
+import ./board
 import ./clock_face
 import ./seconds
 import ./session { Session }
@@ -53,7 +54,10 @@ fn heading(state: App, now: Now) {
 fn overview(class: Session) {
   ui.with_size((columns, rows) => {
     plan_list(class)
-    clock_face.board(clock_face.first_stations(class), columns, rows, ui.elapsed().seconds())
+    if board.arrange(clock_face.first_stations(class), columns, max(rows * 2 / 5, 1))
+        is some(groups) {
+      groups.show(groups.height, ui.elapsed().seconds())
+    }
   })
 }
 
