@@ -8,7 +8,6 @@
 - **Is time for which the computer sleeps "elapsed"?** It may not be counted, and the period then carries on where it was. The finishing time still applies. It could count as paused instead.
 - **Should trimming keep a workout balanced?** It only goes by the order. If all of a turn's work is optional, the groups may miss a station. If all of a round's work is, its rest may be run alone.
 - **Should invisible characters in names matter?** Names that differ only by an invisible character count as different.
-- **How small a screen has to work?** With groups and a finishing time, there's no room for the countdown in 10 rows or fewer.
 
 ## Rules that must always hold
 1. Trimming takes away only whole optional rounds, and never one that we've begun.
@@ -20,6 +19,7 @@
 7. The record says what we really did, and never replaces another class's record.
 8. Enter never ends a period that has run for less than two seconds.
 9. The station that a group is shown before the start is the one at which it first works, unless the trimming changes meanwhile.
+10. The countdown is always on a screen of at least 40 by 6 while a period is running or paused.
 
 ## Other rules
 - Optional rounds are kept in the order that they're written, each if there's still time for it. So a short one may be kept after a long one is dropped. A circuit's turns aren't optional by themselves.
@@ -35,5 +35,6 @@
 - Names of groups, and of one circuit's stations, have to differ by more than case. A station can't be called wait, waited or together, which are what's shown for groups that have none. A circuit can't be inside another.
 - A workout is refused if it lasts over 24 hours, since a finishing time is a time of day, or is nested over 32 deep.
 - The bell rings at the end of each period, and the digits are red for its last three seconds. A group's move is wrapped if it's wider than the screen, and groups that don't fit on the screen are shown a page at a time.
+- On a short screen, lines give way in this order: empty ones, the totals, the large digits, the progress bar, the rounds, what's next, the hint, the heading, all but one row of the moves, the keys' help, the finishing time, the last of the moves, and PAUSED. A move that no longer fits is left out whole. On a narrow screen, the question about the finishing time is worded more briefly.
 - The record is saved every five seconds once the class has begun, and at any quit, Ctrl-C or hangup. It's named for the minute of the start, with -2, -3 and so on if that's taken. If the last save fails, the record is printed and the exit code is 1.
 - If someone changes the record while the clock is open, their file is left alone, and the class saves under the next free name. A record that's moved away is saved again.

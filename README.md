@@ -14,6 +14,8 @@ A large exercise timer for the terminal. It expands nested rounds and ladders, s
 
 Before the start, if the first work that will be run is in a circuit, each group's station for it is shown below the plan, or `wait`. That follows the finishing time, as rounds are dropped or brought back.
 
+The smallest screen is 40 columns by 6 rows. From there up, a running or paused class always shows its countdown, as plain text if need be, the exercise and any question. Other lines give way, and the groups' moves outlast the totals. An exercise's name that's wider than the screen is cut short.
+
 Each class's record is a text file in `records/`, or in the folder that `--records FOLDER` names.
 
 ## Writing a workout
@@ -89,7 +91,7 @@ The proofs start from the workout once its file has been read, and from the time
 - Reading the file, which includes seeing which lines are in which round, leaving out comments, and refusing names that look like instructions and stations whose names could be confused.
 - Reading a finishing time, reading the computer's clocks, updating often enough, and what each key does.
 - Which optional rounds are preferred, that they're chosen for all of the time that's available and no less, and that a later finishing time brings them back.
-- All that the screen draws, including the digits, the words for each move and the labels such as "Round 2/3".
+- All that the screen draws, including the digits, the words for each move and the labels such as "Round 2/3". That includes the stations before the start, and what stays on a small screen. Only the arithmetic that shares out its rows is proved.
 - Writing seconds as M:SS, the record's heading, its other columns and its layout.
 - That the record does get saved: every few seconds, at a quit or a signal, beside another class, and whole or not at all if the disk or the power fails.
 - That a class stops replacing its file once someone else has changed it.

@@ -2,8 +2,8 @@
 import unicode
 import extra/term_ui as ui
 import extra/tui { Color, Style }
-import ./board
 import ./digits
+import ./layout { Heights }
 import ./moves { Move, Place }
 import ./seconds
 import ./session { Session }
@@ -17,30 +17,49 @@ pub table color_of(kind: Kind) -> Color {
   :rest => :cyan
 }
 
-pub fn show(class: Session) {
+pub fn rows_wanted(class: Session) -> Heights {
+  entry = class.current else return Heights { exercise: 1, main: 1, blank_above: 1, blank_below: 1 }
+  rounds = if class.plan.periods[entry.index].rounds.is_empty() { 0 } else { 1 }
+  below = if hint(class).is_empty() { 0 } else { 1 }
+  Heights {
+    exercise: 1,
+    main: 1,
+    paused: if class.is_paused { below } else { 0 },
+    hint: if class.is_paused { 0 } else { below },
+    next: 1,
+    rounds,
+    progress: 1,
+    large_digits: digits.min_rows - 1,
+    blank_above: 1 - rounds,
+    blank_below: 1 - below,
+  }
+}
+
+pub fn show(class: Session, rows: Heights) {
   entry = class.current else {
-    banner("FINISHED", "", "", :magenta)
+    banner("FINISHED", "", "", :magenta, rows)
     return large_time(class.elapsed, :magenta)
   }
 
   period = class.plan.periods[entry.index]
   color: Color = if class.is_paused { :yellow } else { color_of(period.kind) }
   is_ending = class.countdown() <= warning_seconds and not class.is_paused
-  banner(unicode.upper(period.name), period.rounds, hint(class), color)
-  ui.with_size((columns, rows) => {
-    large_time(class.countdown(), if is_ending { :red } else { color })
+  banner(unicode.upper(period.name), period.rounds, hint(class), color, rows)
+  large_time(class.countdown(), if is_ending { :red } else { color })
+  if rows.progress > 0 {
     ui.progress_bar(entry.spent, entry.length + entry.bonus, style: Style { color })
+  }
+
+  if rows.next > 0 {
     ui.label(coming_up(class), style: Style { color }, align: :center)
-    if board.arrange(moves.list(class).map(describe), columns, max(rows * 2 / 5, 1))
-        is some(groups) {
-      groups.show(groups.height, class.elapsed)
-    }
-  })
+  }
 }
 
-fn banner(title: Str, above: Str, below: Str, color: Color) {
+fn banner(title: Str, above: Str, below: Str, color: Color, rows: Heights) {
   ui.column(style: Style { color: :black, background: color }, () => {
-    for line in [above, title, below] { ui.label(line, align: :center) }
+    if rows.rounds + rows.blank_above > 0 { ui.label(above, align: :center) }
+    ui.label(title, align: :center)
+    if rows.paused + rows.hint + rows.blank_below > 0 { ui.label(below, align: :center) }
   })
 }
 
@@ -67,8 +86,10 @@ fn coming_up(class: Session) -> Text {
   "Next: {period.name}, {period.timing()}"
 }
 
-// Where each group should stand before the start, if the first work is in a circuit.
-pub fn first_stations(class: Session) -> List<Text> {
+// What each group is told. Before the start, that's just where to stand for the first work.
+pub fn directions(class: Session) -> List<Text> {
+  if class.is_over() { return [] }
+  if class.has_started() { return moves.list(class).map(describe) }
   moves.list(class).map(move => "{move.group}: {place_name(move.to else move.from)}")
 }
 

@@ -3,6 +3,9 @@ import extra/tui { Frame, Style }
 
 const glyph_rows = 5
 
+// The rows of the screen that the smallest digits take.
+pub const min_rows = glyph_rows.ceil_div(2)
+
 table glyph(char: Char) -> [Str; glyph_rows] {
   '0'  => ["###", "# #", "# #", "# #", "###"]
   '1'  => ["## ", " # ", " # ", " # ", "###"]

@@ -4,32 +4,74 @@ import extra/tui { Style }
 import ./app { App, Now }
 import ./board
 import ./clock_face
+import ./layout { Heights }
 import ./seconds
 import ./session { Session }
 
 // A new second is shown at most this late.
 const refresh = 50ms
 
+// This is one period, between the borders.
+const min_plan_rows = 3
+
 pub fn show(edit state: App, now: Now) {
   if ui.every("clock", refresh) { state.catch_up(now) }
   pause_on_suspend(edit state, now)
 
   ui.column(height: :fill, padding: (1, 0), () => {
-    heading(state, now)
-    if state.session.has_started() {
-      clock_face.show(state.session)
-    } else {
-      overview(state.session)
-    }
-
-    finish_status(state)
-    totals(state.session)
-    match state.prompt {
-      :closed => keys(edit state, now)
-      :quit => quit_prompt(edit state)
-      :finish => finish_prompt(edit state, now)
-    }
+    ui.with_size((columns, height) => show_parts(edit state, now, columns, height))
   })
+}
+
+fn show_parts(edit state: App, now: Now, columns: Size, height: Size) {
+  var wanted = rows_wanted(state, columns)
+  directions = clock_face.directions(state.session)
+  groups = board.arrange(directions, columns, layout.board_limit(wanted, height))
+  if groups is some(arranged) {
+    wanted.moves = arranged.row_height
+    wanted.more_moves = arranged.height - arranged.row_height
+  }
+
+  rows = layout.share(wanted, height)
+  has_started = state.session.has_started()
+  if rows.heading > 0 { heading(state, now) }
+  if has_started { clock_face.show(state.session, rows) } else { overview(state.session) }
+  if groups is some(arranged) {
+    second = if has_started { state.session.elapsed } else { ui.elapsed().seconds() }
+    arranged.show(rows.moves + rows.more_moves, second)
+  }
+
+  if rows.finish > 0 { finish_status(state) }
+  if rows.totals > 0 { totals(state.session) }
+  match state.prompt {
+    :closed => {
+      keys(edit state, now)
+
+      // The help may only wrap into rows that are spare.
+      ui.column(height: :at_most(rows.keys + height - rows.sum()), () => ui.key_help())
+    }
+    :quit => quit_prompt(edit state)
+    :finish => finish_prompt(edit state, now, columns)
+  }
+}
+
+// This is for all but the groups' board, whose size depends on what the rest leave.
+fn rows_wanted(state: App, columns: Size) -> Heights {
+  class = state.session
+  var wanted = if class.has_started() {
+    Heights { ..clock_face.rows_wanted(class), totals: 1 }
+  } else {
+    Heights { main: min_plan_rows }
+  }
+
+  wanted.heading = 1
+  if state.finish_by is not none and not class.is_over() { wanted.finish = 1 }
+  if state.prompt is :closed { wanted.keys = 1 } else { wanted.question = 1 }
+  if state.prompt is :finish and state.typing_problem is some(problem) {
+    wanted.question += tui.wrap([tui.Run { text: problem.message }], columns).size
+  }
+
+  wanted
 }
 
 // Nobody can follow a clock that Ctrl-Z has hidden, so that time mustn't count as work.
@@ -52,16 +94,6 @@ fn heading(state: App, now: Now) {
 }
 
 fn overview(class: Session) {
-  ui.with_size((columns, rows) => {
-    plan_list(class)
-    if board.arrange(clock_face.first_stations(class), columns, max(rows * 2 / 5, 1))
-        is some(groups) {
-      groups.show(groups.height, ui.elapsed().seconds())
-    }
-  })
-}
-
-fn plan_list(class: Session) {
   ui.panel("Plan", padding: (1, 0), () => {
     ui.scroll_list("plan", class.plan.periods.size, index => {
       period = class.plan.periods[index]
@@ -79,8 +111,6 @@ fn plan_list(class: Session) {
 fn finish_status(state: App) {
   finish = state.finish_by else return
   spare = state.time_to_spare() else return
-  if state.session.is_over() { return }
-
   dropped = state.session.dropped.size.with_noun("optional round", "optional rounds")
   is_empty = state.session.time_left() == 0
   outlook: Text = match spare {
@@ -97,9 +127,7 @@ fn finish_status(state: App) {
 }
 
 fn totals(class: Session) {
-  if class.has_started() {
-    ui.label(class.summary(), style: Style { dim: true }, align: :center)
-  }
+  ui.label(class.summary(), style: Style { dim: true }, align: :center)
 }
 
 fn keys(edit state: App, now: Now) {
@@ -121,8 +149,6 @@ fn keys(edit state: App, now: Now) {
   if ui.is_pressed(:char('q'), help: "quit") {
     if is_running { state.prompt = :quit } else { ui.quit() }
   }
-
-  ui.key_help()
 }
 
 fn quit_prompt(edit state: App) {
@@ -132,17 +158,19 @@ fn quit_prompt(edit state: App) {
 }
 
 // This isn't a dialog, which would cover the digits while the class is reading them.
-fn finish_prompt(edit state: App, now: Now) {
-  if state.typing_problem is some(problem) { ui.label(problem.message, style: ui.theme().error) }
+fn finish_prompt(edit state: App, now: Now, columns: Size) {
+  if state.typing_problem is some(problem) { ui.text(problem.message, style: ui.theme().error) }
   ui.row(gap: 1, () => {
-    ui.label("Finish by (HH:MM, or blank for no limit):", style: Style {
-      color: :yellow,
-      bold: true,
-    })
-
+    ui.label(finish_question(columns), style: Style { color: :yellow, bold: true })
     if ui.text_input("finish", edit state.typed_time) { state.enter_finish(now) }
   })
 
   ui.autofocus("finish")
   if ui.is_pressed(:escape) { state.prompt = :closed }
+}
+
+// The question has to leave room for a gap, a time and the cursor.
+fn finish_question(columns: Size) -> Text {
+  full = "Finish by (HH:MM, or blank for no limit):"
+  if full.size + " 18:45 ".size <= columns { full } else { "Finish by (HH:MM, or blank):" }
 }

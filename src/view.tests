@@ -494,6 +494,15 @@ test "three groups don't have to take turns on a screen that has room for the to
     or gym.shows("Red: Row → Ski Blue: Ski → Bike Green: Bike → Row")
 }
 
+test "the smallest screen has the plan, and each first station in turn" {
+  var gym = open("groups Red, Blue, Green\n{opening_circuit}")
+  gym.terminal.resize((40, 6))
+  gym.press("f18:30\r")
+  expect gym.shows("0:10 Stations") and gym.shows("Red: Row Blue: Ski") and gym.shows("space start")
+  gym.wait(3s)
+  expect gym.shows("Green: wait")
+}
+
 test "a screen of 80 by 24 has every line" {
   var gym = three_groups(80, 24)
   expect gym.screen().lines().map(line => line.trim_end()).join("\n") == """
