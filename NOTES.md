@@ -1,13 +1,7 @@
 # Notes
 
 ## Open questions about the spec
-- **Which rests are "required"?** Taken to be every rest, except one that's part of an optional round, which goes when that round does. Keeping it would leave part of a round behind. A rest that has to survive trimming belongs outside the optional rounds.
-- **What if the required rounds alone don't fit?** They're all run in full, and the screen says how late the class will end.
-- **What does "staggers" mean?** Taken to be that each group starts at a different station, and all of them move on together. If there are more groups than stations, the spare groups wait their turn.
-- **Which is "the following rest" if more work comes first?** The next rest that's run. If there isn't one, the class ends that much sooner. An optional round needs time for those seconds too if it has that rest, so it may stay dropped when its written length would fit.
-- **Is time for which the computer sleeps "elapsed"?** It may not be counted, and the period then carries on where it was. The finishing time still applies. It could count as paused instead.
-- **Should trimming keep a workout balanced?** It only goes by the order. If all of a turn's work is optional, the groups may miss a station. If all of a round's work is, its rest may be run alone.
-- **Should invisible characters in names matter?** Names that differ only by an invisible character count as different.
+None.
 
 ## Rules that must always hold
 1. Trimming takes away only whole optional rounds, and never one that we've begun.
@@ -22,6 +16,10 @@
 10. The countdown is always on a screen of at least 40 by 6 while a period is running or paused.
 
 ## Other rules
+- Every rest is required, except one that's part of an optional round, which goes when that round does.
+- If the required rounds alone don't fit, they're all run in full, and the screen says how late the class will end.
+- Each group starts a circuit at a different station, and all of them move on together. If there are more groups than stations, the spare groups wait their turn.
+- The following rest is the next one that's run, even if more work comes first. If there isn't one, the class ends that much sooner. An optional round needs time for the saved seconds too if it has that rest, so it may stay dropped when its written length would fit.
 - Optional rounds are kept in the order that they're written, each if there's still time for it. So a short one may be kept after a long one is dropped. A circuit's turns aren't optional by themselves.
 - The finishing time goes on applying. Waiting to start or pausing may drop more rounds, and a later time brings back those that the class hasn't passed.
 - If every round would be dropped, the class doesn't start.

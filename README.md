@@ -59,6 +59,11 @@ A mistake is refused with its line number. That includes these, which would do n
 
 The clock can't tell `work 1m 30 Plank` from `work 1m 10 Squats`, so both last a minute. For a minute and a half, write `1m30s`.
 
+## Limits
+- **Sleep.** Time for which the computer sleeps may not count as elapsed, and the period then carries on where it was. The finishing time still applies.
+- **Balance.** Trimming only goes by the order of the rounds. If all of a turn's work is optional, the groups may miss a station. If all of a round's work is, its rest may be run alone.
+- **Invisible characters.** Names that differ only by one count as different, so two stations or groups can look the same.
+
 ## What's proved
 The proofs start from the workout once its file has been read, and from the times that the computer's clocks give. They don't rule out a crash.
 
