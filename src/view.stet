@@ -1,4 +1,4 @@
-// The parts of the screen that are always there, and what each key does.
+// Puts the screen together, and says what each key does.
 import extra/term_ui as ui
 import extra/tui { Style }
 import ./app { App, Now }
