@@ -6,26 +6,36 @@ None.
 ## Rules that must always hold
 1. Trimming takes away only whole optional rounds, and never one that we've begun.
 2. A rest is never shorter than I wrote it.
-3. If dropping optional rounds can get us out by my finishing time, it does, and it drops none that there's time for.
+3. If dropping optional rounds can get us out by my finishing time, it does. Beyond those that I marked to drop, it drops none that there's time for.
 4. No two groups are sent to the same station at once.
 5. Work, rest and paused seconds add up exactly to the time elapsed.
-6. Every second that we save by finishing early goes to the following rest.
+6. The following rest gets every second that Enter leaves of a period's written length. Cut seconds and unused added ones lapse, and those already owed stay owed.
 7. The record says what we really did, and never replaces another class's record.
-8. Enter never ends a period that has run for less than two seconds.
-9. The station that a group is shown before the start is the one at which it first works, unless the trimming changes meanwhile.
+8. Neither Enter nor `s` ever ends a period that has run for less than two seconds.
+9. The station that a group is shown before the start is the one at which it first works, unless what's dropped changes meanwhile.
 10. The countdown is always on a screen of at least 40 by 6 while a period is running or paused.
+11. A round that's marked to drop is never run.
+12. A preferred round is never trimmed to make time for an optional round, not yet begun, that's neither preferred nor around a preferred one.
+13. Whatever I press, the time to go is how long the class will take if nothing more changes.
 
 ## Other rules
 - Every rest is required, except one that's part of an optional round, which goes when that round does.
 - If the required rounds alone don't fit, they're all run in full, and the screen says how late the class will end.
 - Each group starts a circuit at a different station, and all of them move on together. If there are more groups than stations, the spare groups wait their turn.
 - The following rest is the next one that's run, even if more work comes first. If there isn't one, the class ends that much sooner. An optional round needs time for the saved seconds too if it has that rest, so it may stay dropped when its written length would fit.
-- Optional rounds are kept in the order that they're written, each if there's still time for it. So a short one may be kept after a long one is dropped. A circuit's turns aren't optional by themselves.
+- Preferred rounds are kept first, and then the others, in the order that they're written, each if there's still time for it. So a short one may be kept after a long one is dropped. A circuit's turns aren't optional by themselves.
+- A preferred round inside one that's marked to drop keeps no round on its account.
+- The list calls a round kept if any of its periods will be run. So one that holds nothing but optional rounds is shown as dropped once they all are, even if it's preferred.
+- The count of dropped rounds includes those that the class has passed, and leaves out any that's inside another dropped round.
+- `+` goes to the period that's under way when it arrives, even one that has only just begun. It has no limit, and may make the class late.
+- The list takes the plan's place before the start, and is below the countdown after it. It stays open until I close it or the class ends. `f` and `q` work while it's open, and Escape then closes only the question. The arrows stop at its ends.
+- A round's label in the list begins with the rounds around it, as in "Round 2/2 · Rung 4/5". Where a line is too wide, those go first, then its length, then its own label, and last the end of its name.
+- The help lists the keys that apply just then, so `s` isn't there in a rest, nor `d`, `p` and `u` while the list is closed.
 - The finishing time goes on applying. Waiting to start or pausing may drop more rounds, and a later time brings back those that the class hasn't passed.
 - If every round would be dropped, the class doesn't start.
 - A finishing time is local, on the 24-hour clock. One that has passed today means tomorrow if that's within 12 hours by the wall clock, and is otherwise refused.
 - Time is counted in whole seconds from the start. Each counts as whatever the clock was doing when it ended, so the second in which a key is pressed goes to what follows the key.
-- The two seconds before Enter works are those of the record's Done column, so paused time doesn't count. A press that's ignored isn't remembered, and a period of `up to 2s` or less always runs in full.
+- The two seconds before Enter or `s` works are those of the record's Done column, so paused time doesn't count. A press that's ignored isn't remembered, and a period of two seconds or less runs in full unless I add to it.
 - The clock runs on while it asks a question. Ctrl-Z pauses it. Setting the computer's clock moves the finishing time nearer or further, but changes no period.
 - A length is one word. A name that could be more of it, as in `rest 1m 30s` or `work 5m 30s sprints`, is refused.
 - `(optional)` and `(last N optional)` are refused on a period or a circuit even if they're joined to a name. N is a number in digits, so `(last set optional)` is a name.
@@ -33,6 +43,6 @@ None.
 - Names of groups, and of one circuit's stations, have to differ by more than case. A station can't be called wait, waited or together, which are what's shown for groups that have none. A circuit can't be inside another.
 - A workout is refused if it lasts over 24 hours, since a finishing time is a time of day, or is nested over 32 deep.
 - The bell rings at the end of each period, and the digits are red for its last three seconds. A group's move is wrapped if it's wider than the screen, and groups that don't fit on the screen are shown a page at a time.
-- On a short screen, lines give way in this order: empty ones, the totals, the large digits, the progress bar, the rounds, what's next, the hint, the heading, all but one row of the moves, the keys' help, the finishing time, the last of the moves, and PAUSED. A move that no longer fits is left out whole. On a narrow screen, the question about the finishing time is worded more briefly.
+- On a short screen, lines give way in this order: empty ones, the totals, the large digits, the progress bar, the rounds, what's next, the hint, the list's title, the help's second row, the heading, all but one row of the moves, all but one row of the list, the keys' help, the finishing time and the count of dropped rounds, the last of the moves, PAUSED, and the picked round. A move that no longer fits is left out whole. On a narrow screen, the question about the finishing time is worded more briefly.
 - The record is saved every five seconds once the class has begun, and at any quit, Ctrl-C or hangup. It's named for the minute of the start, with -2, -3 and so on if that's taken. If the last save fails, the record is printed and the exit code is 1.
 - If someone changes the record while the clock is open, their file is left alone, and the class saves under the next free name. A record that's moved away is saved again.
