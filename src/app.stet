@@ -114,6 +114,13 @@ pub fn App.set_paused(edit self, is_paused: Bool, now: Now) {
   @session.set_paused(is_paused)
 }
 
+pub fn App.add_time(edit self, now: Now) {
+  claim @has_counted_to(now, old @session.elapsed) and keeps_pauses_apart(old @session, @session)
+
+  @catch_up(now)
+  @session.add_time(@budget)
+}
+
 pub fn App.end_early(edit self, now: Now) {
   claim @has_counted_to(now, old @session.elapsed) and keeps_pauses_apart(old @session, @session)
 

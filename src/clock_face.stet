@@ -47,7 +47,7 @@ pub fn show(class: Session, rows: Heights) {
   banner(unicode.upper(period.name), period.rounds, hint(class), color, rows)
   large_time(class.countdown(), if is_ending { :red } else { color })
   if rows.progress > 0 {
-    ui.progress_bar(entry.spent, entry.length + entry.bonus, style: Style { color })
+    ui.progress_bar(entry.spent, entry.full_length(), style: Style { color })
   }
 
   if rows.next > 0 {

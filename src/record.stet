@@ -49,7 +49,7 @@ fn rows(class: Session) -> List<List<Text>> {
     result[entry.index + 1][done_column] == seconds.format(entry.spent)
       and if entry.kind is :work {
         result[entry.index + 1][notes_column]
-          == who_was_where(class.plan, class.plan.periods[entry.index]).join(", ")
+          == with_changes(stations_note(class.plan, class.plan.periods[entry.index]), entry)
       }
   }
 
@@ -65,7 +65,7 @@ fn rows(class: Session) -> List<List<Text>> {
         all[at + 1][done_column] == seconds.format(run.spent)
           and if run.kind is :work {
             all[at + 1][notes_column]
-              == who_was_where(class.plan, class.plan.periods[at]).join(", ")
+              == with_changes(stations_note(class.plan, class.plan.periods[at]), run)
           }
       }
     }
@@ -82,7 +82,7 @@ fn rows(class: Session) -> List<List<Text>> {
       seconds.format(entry.spent),
       if entry.paused > 0 { seconds.format(entry.paused) } else { "" },
       period.rounds,
-      note(class.plan, period, entry),
+      with_changes(note(class.plan, period, entry), entry),
     ])
     offset += entry.spent + entry.paused
   }
@@ -92,10 +92,28 @@ fn rows(class: Session) -> List<List<Text>> {
 
 fn note(planned: Plan, period: Period, entry: Entry) -> Text {
   match period.kind {
-    :work => who_was_where(planned, period).join(", ")
+    :work => stations_note(planned, period)
     :rest if entry.bonus > 0 => "gained {seconds.format(entry.bonus)}"
     :rest => ""
   }
+}
+
+// Follows a note with what the coach did to the period.
+fn with_changes(opening: Str, entry: Entry) -> Text {
+  claim result.starts_with(opening)
+  claim if entry.added == 0 { result == opening }
+
+  with_change(opening, "added", entry.added)
+}
+
+fn with_change(opening: Str, verb: Str, count: Size) -> Text {
+  if count == 0 { return opening }
+  separator = if opening.is_empty() { "" } else { "; " }
+  "{opening}{separator}{verb} {seconds.format(count)}"
+}
+
+fn stations_note(planned: Plan, period: Period) -> Text {
+  who_was_where(planned, period).join(", ")
 }
 
 fn who_was_where(planned: Plan, period: Period) -> List<Text> {

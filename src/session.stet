@@ -9,18 +9,24 @@ import ./workout { Kind, Workout }
 // A key that comes sooner than this into a period was probably meant for the one before.
 const seconds_before_key = 2
 
+pub const seconds_per_addition = 15
+
 // What has happened in the period at `index`, in seconds. A rest is longer than it was written by
-// its `bonus`, which is what was saved by finishing work early.
+// its `bonus`, which is what was saved by finishing work early. Any period is longer by what the
+// coach has `added`.
 pub data Entry {
   index: Size,
   kind: Kind,
   length: Length,
   bonus: Size = 0,
+  added: Size = 0,
   spent: Size = 0,
   paused: Size = 0,
 }
 
-fn Entry.seconds_left(self) -> Int { @length + @bonus - @spent }
+pub fn Entry.full_length(self) -> Int { @length + @bonus + @added }
+
+fn Entry.seconds_left(self) -> Int { @full_length() - @spent }
 
 pub data Totals { work: Int = 0, rest: Int = 0, paused: Int = 0 }
 
@@ -58,8 +64,8 @@ pub type Session {
   claim @elapsed
     == @done.sum(entry => entry.spent + entry.paused)
       + if @current is some(entry) { entry.spent + entry.paused } else { 0 }
-  // Each second of work that wasn't used has been given to a rest, or is waiting for one.
-  claim @done.sum(entry => entry.length - entry.spent)
+  // Each written second of work that wasn't used has been given to a rest, or is waiting for one.
+  claim @done.sum(entry => max(entry.length - entry.spent, 0) - entry.bonus)
     == @unused + if @current is some(entry) { entry.bonus } else { 0 }
   // None of them waits past a rest.
   claim if @current is some(entry) and entry.kind is :rest { @unused == 0 }
@@ -89,17 +95,18 @@ spec fn was_run(done: [Entry], current: Entry?, index: Int) -> Bool {
 spec fn is_under_way(entry: Entry, period: Period) -> Bool {
   entry.kind == period.kind
     and entry.length == period.length
-    and entry.spent < period.length + entry.bonus
+    and entry.spent < period.length + entry.bonus + entry.added
     and (entry.kind is :rest or entry.bonus == 0)
 }
 
-// A rest lasts for all of its length and its bonus. Only work that ends on a key can be cut short,
-// and never to less than two seconds.
+// A rest lasts for all of its length, its bonus and what was added. Only work that ends on a key
+// can be cut short, and never to less than two seconds.
 spec fn is_complete(entry: Entry, period: Period) -> Bool {
+  extended = period.length + entry.added
   entry.kind == period.kind and entry.length == period.length and match period.kind {
-    :rest => entry.spent == period.length + entry.bonus
-    :work if period.ends_on_key => min(2, period.length) <= entry.spent <= period.length
-    :work => entry.spent == period.length
+    :rest => entry.spent == extended + entry.bonus
+    :work if period.ends_on_key => min(2, extended) <= entry.spent <= extended
+    :work => entry.spent == extended
   }
 }
 
@@ -130,7 +137,7 @@ spec fn Session.seconds_to_go_with(self, round: Span) -> Int {
 }
 
 spec fn Session.seconds_without(self, rounds: [Span]) -> Int {
-  (if @current is some(entry) { entry.length + entry.bonus - entry.spent } else { 0 })
+  (if @current is some(entry) { entry.length + entry.bonus + entry.added - entry.spent } else { 0 })
     + trim.time_without(@plan.periods, @next, @unused, rounds)
 }
 
@@ -195,6 +202,23 @@ pub fn Session.tick(edit self) {
   }
 }
 
+// Makes the current period longer. `budget` is as for `trim_to`.
+pub fn Session.add_time(edit self, budget: Int?) {
+  claim @done == old @done and @unused == old @unused and @is_paused == old @is_paused
+  claim if old @current is some(before) {
+    @current is some(after)
+      and after.added == before.added + 15
+      and Entry { ..after, added: before.added } == before
+      and if budget is some(available) { @fits_if_it_can(available) }
+  } else {
+    identical(self, old self)
+  }
+
+  entry = @current else return
+  @current = Entry { ..entry, added: entry.added + seconds_per_addition }
+  @trim_to(budget)
+}
+
 pub fn Session.ends_on_key(self) -> Bool {
   entry = @current else return false
   entry.kind is :work and @plan.periods[entry.index].ends_on_key
@@ -215,7 +239,7 @@ pub fn Session.end_early(edit self, budget: Int?) {
   entry = @current else return
   if not @ends_on_key() or entry.spent < seconds_before_key { return }
   @current = none
-  @unused += entry.seconds_left()
+  @unused += max(entry.length - entry.spent, 0)  // Added seconds lapse.
   @done.push(entry)
 
   // If no rest is left to take the saved time, it may bring back the very next round.

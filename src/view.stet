@@ -149,6 +149,10 @@ fn keys(edit state: App, now: Now) {
   if ui.is_pressed(:char('q'), help: "quit") {
     if is_running { state.prompt = :quit } else { ui.quit() }
   }
+
+  if is_running and ui.is_pressed(:char('+'), help: "add {session.seconds_per_addition}s") {
+    state.add_time(now)
+  }
 }
 
 fn quit_prompt(edit state: App) {

@@ -529,6 +529,55 @@ test "a screen of 80 by 24 has every line" {
               Red: Row → Ski      Blue: Ski → Bike    Green: Bike → Row
               Finish by 18:30 · 0 optional rounds dropped · 28:45 to spare
                    Work 0:00 + rest 0:00 + paused 0:00 = 0:00 elapsed
-     space pause  f finishing time  q quit
+     space pause  f finishing time  q quit  + add 15s
     """
+}
+
+test "+ adds 15 seconds to work or a rest, at each press" {
+  var gym = started("work 10s Run\nrest 5s")
+  gym.press_at(1500ms, "+")
+  gym.press_at(1700ms, "+")
+  expect gym.shows_large("0:39") and gym.shows("0:44 to go")
+  gym.press_at(41500ms, "+")
+  gym.wait(1m)
+  expect gym.has_recorded("Run 0:10 0:40 added 0:30 0:40 Rest 0:05 0:20 added 0:15")
+  expect gym.has_recorded("Work 0:40 + rest 0:20 + paused 0:00 = 1:00 elapsed")
+}
+
+test "a rest gains only what Enter leaves of the written length" {
+  var gym = started("work up to 10s Run\nwork up to 10s Row\nrest 5s")
+  gym.press_at(1500ms, "+")
+  gym.press_at(4500ms, "\r")
+  gym.press_at(5500ms, "+")
+  gym.press_at(17500ms, "\r")
+  gym.press_at(18500ms, "+")
+  gym.wait(1m)
+  expect gym.has_recorded("Run up to 0:10 0:04 added 0:15 0:04 Row up to 0:10 0:13 added 0:15")
+  expect gym.has_recorded("Rest 0:05 0:26 gained 0:06; added 0:15")
+}
+
+test "+ works while paused, and not before the start or after the end" {
+  var gym = open("work 10s Run")
+  gym.press("+  +")
+  expect gym.shows("PAUSED") and gym.shows_large("0:25")
+  gym.press(" ")
+  gym.press_at(25s, "+")
+  expect gym.shows("FINISHED") and gym.has_recorded("Run 0:10 0:25 added 0:15")
+}
+
+const optional_row = "work 3m Jog\nrounds 1 (optional)\n work 4m Row\nwork 1m Stretch"
+
+// Sets the computer's clock, and a finishing time that's this far away.
+fn Gym.finish_in(edit self, time: Duration) {
+  @now.wall = Moment.epoch() + 19h - time
+  @press("f19:00\r")
+}
+
+test "added time drops a round as soon as it no longer fits" {
+  var gym = open(optional_row)
+  gym.finish_in(8m + 20s)
+  gym.press(" +")
+  expect gym.shows("Next: Row") and gym.shows("8:15 to go")
+  gym.press("+")
+  expect gym.shows("Next: Stretch") and gym.shows("4:30 to go")
 }
