@@ -124,11 +124,21 @@ pub fn App.add_time(edit self, now: Now) {
 pub fn App.end_early(edit self, now: Now) {
   claim @has_counted_to(now, old @session.elapsed) and keeps_pauses_apart(old @session, @session)
 
+  if @catch_up_within_period(now) { @session.end_early(@budget) }
+}
+
+pub fn App.cut(edit self, now: Now) {
+  claim @has_counted_to(now, old @session.elapsed) and keeps_pauses_apart(old @session, @session)
+
+  if @catch_up_within_period(now) { @session.cut(@budget) }
+}
+
+// Returns false if the period on the screen has run out meanwhile. A key that was meant for it
+// mustn't end the one after it.
+fn App.catch_up_within_period(edit self, now: Now) -> Bool {
   shown = @session.current?.index
   @catch_up(now)
-
-  // A key that was meant for a period that has just run out mustn't end the one after it.
-  if @session.current?.index == shown { @session.end_early(@budget) }
+  @session.current?.index == shown
 }
 
 pub fn App.ask_for_finish(edit self) {

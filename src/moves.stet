@@ -86,7 +86,7 @@ pub fn list(class: Session) -> List<Move> {
 // People walk to where the screen points before the start and during a rest, so then it has to be
 // the very next work. While they work, it can look ahead to their next change of station.
 fn next_stop(class: Session, here: Turn?) -> Period? {
-  is_working = class.current?.kind == :work
+  is_working = class.is_working()
   class.first_ahead(period => period.kind is :work and (not is_working or period.turn != here))
 }
 

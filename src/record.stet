@@ -101,9 +101,9 @@ fn note(planned: Plan, period: Period, entry: Entry) -> Text {
 // Follows a note with what the coach did to the period.
 fn with_changes(opening: Str, entry: Entry) -> Text {
   claim result.starts_with(opening)
-  claim if entry.added == 0 { result == opening }
+  claim if entry.added == 0 and entry.cut == 0 { result == opening }
 
-  with_change(opening, "added", entry.added)
+  with_change(with_change(opening, "added", entry.added), "cut", entry.cut)
 }
 
 fn with_change(opening: Str, verb: Str, count: Size) -> Text {

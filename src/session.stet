@@ -13,13 +13,14 @@ pub const seconds_per_addition = 15
 
 // What has happened in the period at `index`, in seconds. A rest is longer than it was written by
 // its `bonus`, which is what was saved by finishing work early. Any period is longer by what the
-// coach has `added`.
+// coach has `added`. If the coach `cut` it, that's what was left on the countdown.
 pub data Entry {
   index: Size,
   kind: Kind,
   length: Length,
   bonus: Size = 0,
   added: Size = 0,
+  cut: Size = 0,
   spent: Size = 0,
   paused: Size = 0,
 }
@@ -64,8 +65,8 @@ pub type Session {
   claim @elapsed
     == @done.sum(entry => entry.spent + entry.paused)
       + if @current is some(entry) { entry.spent + entry.paused } else { 0 }
-  // Each written second of work that wasn't used has been given to a rest, or is waiting for one.
-  claim @done.sum(entry => max(entry.length - entry.spent, 0) - entry.bonus)
+  // Each second that was saved has been given to a rest, or is waiting for one.
+  claim @done.sum(entry => entry.saved() - entry.bonus)
     == @unused + if @current is some(entry) { entry.bonus } else { 0 }
   // None of them waits past a rest.
   claim if @current is some(entry) and entry.kind is :rest { @unused == 0 }
@@ -88,6 +89,11 @@ pub type Session {
       and @seconds_paused() == (old self).seconds_paused()
   }
 
+// What was left of the written length, unless the coach cut it.
+spec fn Entry.saved(self) -> Int {
+  if @cut > 0 { 0 } else { max(@length - @spent, 0) }
+}
+
 spec fn was_run(done: [Entry], current: Entry?, index: Int) -> Bool {
   (current is some(entry) and entry.index == index) or any each in done { each.index == index }
 }
@@ -97,14 +103,16 @@ spec fn is_under_way(entry: Entry, period: Period) -> Bool {
     and entry.length == period.length
     and entry.spent < period.length + entry.bonus + entry.added
     and (entry.kind is :rest or entry.bonus == 0)
+    and entry.cut == 0
 }
 
-// A rest lasts for all of its length, its bonus and what was added. Only work that ends on a key
-// can be cut short, and never to less than two seconds.
+// A rest lasts for all of its length, its bonus and what was added. Work is only shorter if it
+// ends on a key or was cut, and then never less than two seconds.
 spec fn is_complete(entry: Entry, period: Period) -> Bool {
   extended = period.length + entry.added
   entry.kind == period.kind and entry.length == period.length and match period.kind {
-    :rest => entry.spent == extended + entry.bonus
+    :rest => entry.spent == extended + entry.bonus and entry.cut == 0
+    :work if entry.cut > 0 => entry.spent >= 2 and entry.spent + entry.cut == extended
     :work if period.ends_on_key => min(2, extended) <= entry.spent <= extended
     :work => entry.spent == extended
   }
@@ -247,6 +255,33 @@ pub fn Session.end_early(edit self, budget: Int?) {
   @begin_next()
 }
 
+pub fn Session.is_working(self) -> Bool { @current?.kind == :work }
+
+// Ends any work that has run for long enough, and lets its seconds lapse. `budget` is as for
+// `trim_to`.
+pub fn Session.cut(edit self, budget: Int?) {
+  claim if old @current is not none { @goes_on_to_the_end() }
+  claim @is_paused == old @is_paused
+  claim if old @current is some(entry) and entry.kind is :work and entry.spent >= 2 {
+    @done.last() is some(ended)
+      and @done == old @done + [ended]
+      and ended.cut == (old self).countdown()
+      and Entry { ..ended, cut: 0 } == entry
+      and if budget is some(available) { @fits_if_it_can(available) }
+  } else {
+    identical(self, old self)
+  }
+
+  entry = @current else return
+  if not @is_working() or entry.spent < seconds_before_key { return }
+  @current = none
+  @done.push(Entry { ..entry, cut: entry.seconds_left() })
+
+  // This comes first, since it may bring back the very next round.
+  @trim_to(budget)
+  @begin_next()
+}
+
 fn Session.begin_next(edit self) {
   require @current is none
   claim @seconds_to_go() == (old self).seconds_to_go()
@@ -329,11 +364,7 @@ pub fn Session.first_ahead(self, is_wanted: fn(Period) -> Bool) -> Period? {
 
 // The work that's under way, or else the last that was done.
 pub fn Session.latest_work(self) -> Period? {
-  entry = try if @current?.kind == :work {
-    @current
-  } else {
-    @done.last_where(each => each.kind is :work)
-  }
+  entry = try if @is_working() { @current } else { @done.last_where(each => each.kind is :work) }
 
   @plan.periods[entry.index]
 }

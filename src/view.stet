@@ -153,6 +153,8 @@ fn keys(edit state: App, now: Now) {
   if is_running and ui.is_pressed(:char('+'), help: "add {session.seconds_per_addition}s") {
     state.add_time(now)
   }
+
+  if state.session.is_working() and ui.is_pressed(:char('s'), help: "cut") { state.cut(now) }
 }
 
 fn quit_prompt(edit state: App) {

@@ -104,10 +104,10 @@ test "Enter ends capped work, and the rest says what it gained" {
   expect gym.shows("REST includes 0:15 for finishing early") and gym.shows("0:35 to go")
 }
 
-test "an Enter that's a moment too late doesn't end the next period" {
+test "an Enter or an s that's a moment too late doesn't end the next period" {
   var gym = started("work up to 10s Row\nwork up to 10s Run")
   gym.now.steady += each(10s, 13s)
-  gym.press("\r")
+  gym.press(each("\r", "s"))
   expect gym.shows("RUN")
 }
 
@@ -529,7 +529,7 @@ test "a screen of 80 by 24 has every line" {
               Red: Row → Ski      Blue: Ski → Bike    Green: Bike → Row
               Finish by 18:30 · 0 optional rounds dropped · 28:45 to spare
                    Work 0:00 + rest 0:00 + paused 0:00 = 0:00 elapsed
-     space pause  f finishing time  q quit  + add 15s
+     space pause  f finishing time  q quit  + add 15s  s cut
     """
 }
 
@@ -580,4 +580,31 @@ test "added time drops a round as soon as it no longer fits" {
   expect gym.shows("Next: Row") and gym.shows("8:15 to go")
   gym.press("+")
   expect gym.shows("Next: Stretch") and gym.shows("4:30 to go")
+}
+
+test "s cuts work after its first two seconds, and what's owed to the rest stays owed" {
+  var gym = started("work up to 10s Run\nwork 1m Row\nwork 20s Ski\nrest 5s")
+  gym.press_at(3500ms, "\r")
+  for time in [4500ms, 8500ms, 8700ms, 31500ms] { gym.press_at(time, "s") }
+  gym.wait(1m)
+  expect gym.has_recorded(
+    "Row 1:00 0:05 cut 0:55 0:08 Ski 0:20 0:20 0:28 Rest 0:05 0:12 gained 0:07"
+  )
+  expect gym.has_recorded("Work 0:28 + rest 0:12 + paused 0:00 = 0:40 elapsed")
+}
+
+test "s works while paused, and gives the rest nothing even from capped work" {
+  var gym = started("work up to 10s Run\nrest 5s")
+  gym.press_at(2500ms, " +s")
+  expect gym.shows("REST PAUSED") and gym.shows("0:05 to go")
+  expect gym.has_recorded("Run up to 0:10 0:02 added 0:15; cut 0:23")
+}
+
+test "a cut brings back the very next round" {
+  var gym = open(optional_row)
+  gym.finish_in(6m + 30s)
+  gym.press(" ")
+  expect gym.shows("Next: Stretch")
+  gym.press_at(2500ms, "s")
+  expect gym.shows("ROW") and gym.shows("5:00 to go")
 }
