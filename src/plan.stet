@@ -21,12 +21,17 @@ pub fn Period.timing(self) -> Text {
   "{if @ends_on_key { "up to " } else { "" }}{seconds.format(@length)}"
 }
 
-// A round, as the periods from `start` up to but not including `end`.
-pub data Span { start: Size, end: Size } where start < end
+// A round, as the periods from `start` up to but not including `end`. Its `depth` is the number of
+// rounds and turns around it, which tells it from one of those that has the same periods.
+pub data Span { start: Size, end: Size, depth: Size } where start < end
 
-pub spec fn Span.is_inside(self, outer: Span) -> Bool {
-  self != outer and outer.start <= @start and @end <= outer.end
+pub fn Span.is_inside(self, outer: Span) -> Bool {
+  if @start == outer.start and @end == outer.end { return @depth > outer.depth }
+  outer.start <= @start and @end <= outer.end
 }
+
+// Sorting by this puts rounds in written order.
+pub fn Span.order(self) -> (Int, Int, Int) { (@start, -@end, @depth) }
 
 // Rounds are in the order that they begin, and each comes before the ones inside it.
 pub spec fn are_in_order(rounds: [Span]) -> Bool {
@@ -49,6 +54,22 @@ pub data Plan {
 // Returns none if the group has to wait in that turn.
 pub fn Plan.station(self, group: Size, turn: Turn) -> Text? {
   @circuits[turn.circuit].station(group, turn.number)
+}
+
+const label_separator = " · "
+
+// The round's label after those of the rounds around it, as in "Round 2/3 · Rung 1/5".
+pub fn Plan.full_label(self, round: Span) -> Text { @labels(round).join(label_separator) }
+
+pub fn Plan.label(self, round: Span) -> Text { @labels(round)[round.depth] }
+
+fn Plan.labels(self, round: Span) -> List<Str> {
+  @periods[round.start].rounds.split_text(label_separator).first_items(round.depth + 1)
+}
+
+// As it's written, with every round inside it.
+pub fn Plan.length(self, round: Span) -> Int {
+  @periods[round.start..round.end].sum(period => period.length)
 }
 
 spec fn Span.bounds(self) -> (Int, Int) { (@start, @end) }
@@ -105,16 +126,16 @@ pub fn expand(written: Workout) -> Plan {
   if written.items.is_empty() { fail Problem.empty }
   var builder = Builder { plan: Plan { title: written.title, groups: written.groups } }
   builder.add_items(written.items, Position {})
-  builder.plan.optional_rounds.sort_by(round => (round.start, -round.end))
+  builder.plan.optional_rounds.sort_by(round => round.order())
   builder.plan
 }
 
 // Where the expansion has got to. `rung` is that of the nearest ladder, and counts from 0.
-type Position { rounds: Text = "", rung: Int = 0, turn: Turn? = none }
+type Position { rounds: Text = "", depth: Size = 0, rung: Int = 0, turn: Turn? = none }
 
 fn Position.inside(self, unit: Str, index: Int, count: Int) -> Position {
-  separator = if @rounds.is_empty() { "" } else { " · " }
-  Position { ..self, rounds: "{@rounds}{separator}{unit} {index + 1}/{count}" }
+  separator = if @rounds.is_empty() { "" } else { label_separator }
+  Position { ..self, rounds: "{@rounds}{separator}{unit} {index + 1}/{count}", depth: @depth + 1 }
 }
 
 // Every round adds at least a second to `total`, so its limit also stops a count of billions.
@@ -204,7 +225,7 @@ fn Builder.add_rounds(edit self, repeat: Repeat, body: [Item], position: Positio
     start = @plan.periods.size
     @add_items(body, inner)
     if index >= repeat.count - repeat.optional {
-      @plan.optional_rounds.push(Span { start, end: @plan.periods.size })
+      @plan.optional_rounds.push(Span { start, end: @plan.periods.size, depth: position.depth })
     }
   }
 }

@@ -48,3 +48,18 @@ test "a workout lasts from a second to a day" {
   expect plan_of("rounds 9223372036854775807\n work 1m") fails Problem.too_long
   expect plan_of("title Day off") fails Problem.empty
 }
+
+test "each optional round has its own label and length, even if it's all that another holds" {
+  planned = plan_of("""
+    rounds 2 (last 1 optional)
+      circuit Mat
+        ladder 1 (optional)
+          rounds 3
+            work 5s
+    """)
+  rounds = planned.optional_rounds
+  expect rounds.map(round => planned.label(round)) == ["Rung 1/1", "Round 2/2", "Rung 1/1"]
+  expect planned.full_label(rounds[2]) == "Round 2/2 · Turn 1/1 · Rung 1/1"
+  expect rounds.map(round => planned.length(round)) == [15, 15, 15]
+  expect rounds[2].is_inside(rounds[1]) and not rounds[1].is_inside(rounds[2])
+}
