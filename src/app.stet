@@ -21,6 +21,9 @@ pub type App {
   pub prompt: Prompt = :closed,
   pub typed_time: Text = "",
   pub readonly typing_problem: finish_time.Problem? = none,
+  wants_list: Bool = false,
+  // A position among the plan's optional rounds, so that it stays put as others leave the list.
+  pick: Size = 0,
 }
   claim (@start is not none) == @session.has_started()
   claim if @start is none { @session.elapsed == 0 }
@@ -139,6 +142,33 @@ fn App.catch_up_within_period(edit self, now: Now) -> Bool {
   shown = @session.current?.index
   @catch_up(now)
   @session.current?.index == shown
+}
+
+pub fn App.is_listing(self) -> Bool { @wants_list and not @session.is_over() }
+
+pub fn App.open_list(edit self, now: Now) {
+  @catch_up(now)
+  @wants_list = true
+  @pick = @session.first_round_ahead()
+}
+
+pub fn App.close_list(edit self) { @wants_list = false }
+
+// This is none once the round that was picked has left the list.
+pub fn App.picked(self) -> Size? {
+  if @session.first_round_ahead() <= @pick < @session.plan.optional_rounds.size {
+    @pick
+  } else {
+    none
+  }
+}
+
+// Moves the pick as far as the ends of the list allow. If nothing is picked, it picks the first.
+pub fn App.move_pick(edit self, step: Int, now: Now) {
+  @catch_up(now)
+  first = @session.first_round_ahead()
+  last = @session.plan.optional_rounds.size - 1
+  @pick = if @picked() is some(index) { (index + step).clamp(first, last) } else { first }
 }
 
 pub fn App.ask_for_finish(edit self) {

@@ -6,13 +6,18 @@ pub data Heights {
   exercise: Size = 0,
   // The least for the countdown, or before the start for the plan. It also gets any spare rows.
   main: Size = 0,
+  // One row of the list of optional rounds.
+  picked: Size = 0,
   paused: Size = 0,
   // One row of the groups' board, which may be wrapped.
   moves: Size = 0,
   finish: Size = 0,
   keys: Size = 0,
+  more_listed: Size = 0,
   more_moves: Size = 0,
   heading: Size = 0,
+  more_keys: Size = 0,
+  list_title: Size = 0,
   hint: Size = 0,
   next: Size = 0,
   rounds: Size = 0,
@@ -29,12 +34,16 @@ pub fn Heights.sum(self) -> Int {
   @question
     + @exercise
     + @main
+    + @picked
     + @paused
     + @moves
     + @finish
     + @keys
+    + @more_listed
     + @more_moves
     + @heading
+    + @more_keys
+    + @list_title
     + @hint
     + @next
     + @rounds
@@ -56,6 +65,11 @@ pub fn share(wanted: Heights, height: Size) -> Heights {
       and result.main == wanted.main
   }
 
+  // The picked round comes next.
+  claim if wanted.question + wanted.exercise + wanted.main + wanted.picked <= height {
+    result.picked == wanted.picked
+  }
+
   // The moves outlast the totals.
   claim if result.totals > 0 {
     result.moves == wanted.moves and result.more_moves == wanted.more_moves
@@ -66,12 +80,16 @@ pub fn share(wanted: Heights, height: Size) -> Heights {
     question: grant(edit left, wanted.question),
     exercise: grant(edit left, wanted.exercise),
     main: grant(edit left, wanted.main),
+    picked: grant(edit left, wanted.picked),
     paused: grant(edit left, wanted.paused),
     moves: grant(edit left, wanted.moves),
     finish: grant(edit left, wanted.finish),
     keys: grant(edit left, wanted.keys),
+    more_listed: grant(edit left, wanted.more_listed),
     more_moves: grant(edit left, wanted.more_moves),
     heading: grant(edit left, wanted.heading),
+    more_keys: grant(edit left, wanted.more_keys),
+    list_title: grant(edit left, wanted.list_title),
     hint: grant(edit left, wanted.hint),
     next: grant(edit left, wanted.next),
     rounds: grant(edit left, wanted.rounds),

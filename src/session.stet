@@ -362,6 +362,19 @@ pub fn Session.first_ahead(self, is_wanted: fn(Period) -> Bool) -> Period? {
   none
 }
 
+// The position, among the plan's optional rounds, of the first that hasn't been begun or passed.
+pub fn Session.first_round_ahead(self) -> Size {
+  claim result <= @plan.optional_rounds.size
+  claim every i, round in @plan.optional_rounds { (i >= result) == (round.start >= @next) }
+
+  @plan.optional_rounds.partition_point(round => round.start < @next)
+}
+
+// Whether any of the round's periods is kept.
+pub fn Session.will_run(self, round: Span) -> Bool {
+  @is_dropped[round.start..round.end].has(false)
+}
+
 // The work that's under way, or else the last that was done.
 pub fn Session.latest_work(self) -> Period? {
   entry = try if @is_working() { @current } else { @done.last_where(each => each.kind is :work) }

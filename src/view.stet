@@ -5,6 +5,7 @@ import ./app { App, Now }
 import ./board
 import ./clock_face
 import ./layout { Heights }
+import ./round_list
 import ./seconds
 import ./session { Session }
 
@@ -24,7 +25,7 @@ pub fn show(edit state: App, now: Now) {
 }
 
 fn show_parts(edit state: App, now: Now, columns: Size, height: Size) {
-  var wanted = rows_wanted(state, columns)
+  var wanted = rows_wanted(state, columns, height)
   directions = clock_face.directions(state.session)
   groups = board.arrange(directions, columns, layout.board_limit(wanted, height))
   if groups is some(arranged) {
@@ -35,7 +36,17 @@ fn show_parts(edit state: App, now: Now, columns: Size, height: Size) {
   rows = layout.share(wanted, height)
   has_started = state.session.has_started()
   if rows.heading > 0 { heading(state, now) }
-  if has_started { clock_face.show(state.session, rows) } else { overview(state.session) }
+  if has_started { clock_face.show(state.session, rows) }
+  if state.is_listing() {
+    if rows.list_title > 0 { round_list.title() }
+
+    // Before the start, the list takes the plan's place, and so any spare rows.
+    length: ui.Length = if has_started { :fixed(rows.picked + rows.more_listed) } else { :fill }
+    ui.with_size(height: length, (_, count) => round_list.show(state, columns, count))
+  } else if not has_started {
+    overview(state.session)
+  }
+
   if groups is some(arranged) {
     second = if has_started { state.session.elapsed } else { ui.elapsed().seconds() }
     arranged.show(rows.moves + rows.more_moves, second)
@@ -45,10 +56,14 @@ fn show_parts(edit state: App, now: Now, columns: Size, height: Size) {
   if rows.totals > 0 { totals(state.session) }
   match state.prompt {
     :closed => {
+      if state.is_listing() { list_keys(edit state, now) }
       keys(edit state, now)
 
       // The help may only wrap into rows that are spare.
-      ui.column(height: :at_most(rows.keys + height - rows.sum()), () => ui.key_help())
+      ui.column(
+        height: :at_most(rows.keys + rows.more_keys + height - rows.sum()),
+        () => ui.key_help(),
+      )
     }
     :quit => quit_prompt(edit state)
     :finish => finish_prompt(edit state, now, columns)
@@ -56,12 +71,12 @@ fn show_parts(edit state: App, now: Now, columns: Size, height: Size) {
 }
 
 // This is for all but the groups' board, whose size depends on what the rest leave.
-fn rows_wanted(state: App, columns: Size) -> Heights {
+fn rows_wanted(state: App, columns: Size, height: Size) -> Heights {
   class = state.session
   var wanted = if class.has_started() {
     Heights { ..clock_face.rows_wanted(class), totals: 1 }
   } else {
-    Heights { main: min_plan_rows }
+    Heights { main: if state.is_listing() { 0 } else { min_plan_rows } }
   }
 
   wanted.heading = 1
@@ -69,6 +84,13 @@ fn rows_wanted(state: App, columns: Size) -> Heights {
   if state.prompt is :closed { wanted.keys = 1 } else { wanted.question = 1 }
   if state.prompt is :finish and state.typing_problem is some(problem) {
     wanted.question += tui.wrap([tui.Run { text: problem.message }], columns).size
+  }
+
+  if state.is_listing() {
+    wanted.picked = 1
+    wanted.more_listed = round_list.rows_wanted(class, height) - 1
+    wanted.list_title = 1
+    wanted.more_keys = wanted.keys
   }
 
   wanted
@@ -155,6 +177,16 @@ fn keys(edit state: App, now: Now) {
   }
 
   if state.session.is_working() and ui.is_pressed(:char('s'), help: "cut") { state.cut(now) }
+  can_list = not state.session.is_over() and not state.is_listing()
+  if can_list and ui.is_pressed(:char('r'), help: "rounds") { state.open_list(now) }
+}
+
+fn list_keys(edit state: App, now: Now) {
+  if ui.is_pressed(:up, help: "pick") { state.move_pick(-1, now) }
+  if ui.is_pressed(:down, help: "pick") { state.move_pick(1, now) }
+  if ui.is_pressed(:char('r'), help: "close") or ui.is_pressed(:escape, help: "close") {
+    state.close_list()
+  }
 }
 
 fn quit_prompt(edit state: App) {

@@ -6,6 +6,8 @@ import ./record
 import ./workout
 
 const escape = "\x1b"
+const up = "\x1b[A"
+const down = "\x1b[B"
 
 type Gym { state: App, terminal: ui.Session, now: Now }
 
@@ -529,7 +531,7 @@ test "a screen of 80 by 24 has every line" {
               Red: Row → Ski      Blue: Ski → Bike    Green: Bike → Row
               Finish by 18:30 · 0 optional rounds dropped · 28:45 to spare
                    Work 0:00 + rest 0:00 + paused 0:00 = 0:00 elapsed
-     space pause  f finishing time  q quit  + add 15s  s cut
+     space pause  f finishing time  q quit  + add 15s  s cut  r rounds
     """
 }
 
@@ -607,4 +609,75 @@ test "a cut brings back the very next round" {
   expect gym.shows("Next: Stretch")
   gym.press_at(2500ms, "s")
   expect gym.shows("ROW") and gym.shows("5:00 to go")
+}
+
+// The line of the list that has the pointer, or nothing if none has.
+fn Gym.picked(edit self) -> Text {
+  lines = @screen().lines().filter_map(line => line.strip_prefix(" > ").map(rest => "{rest}"))
+  lines.join(" ").words().list().join(" ")
+}
+
+const nested_bike = """
+  rounds 1 (optional)
+    work 4m Row
+  rounds 1 (optional)
+    work 2m Ski
+    rounds 1 (optional)
+      work 3m Bike
+  work 1m Stretch
+  """
+
+test "r lists the optional rounds in written order, until Escape or r" {
+  var gym = open(nested_bike)
+  gym.finish_in(7m + 30s)
+  gym.press("r")
+  expect gym.shows(
+    "> Round 1/1 Row 4:00 kept Round 1/1 Ski 5:00 kept Round 1/1 · Round 1/1 Bike 3:00 dropped"
+  )
+  gym.press(each("r", escape))
+  expect gym.shows("Bike (dropped)") and gym.picked() == ""
+}
+
+test "the list says if no optional rounds are ahead, and goes when the class ends" {
+  var gym = started(each("work 5s", "rounds 1 (optional)\n work 5s"))
+  gym.press("r{down}{up}")
+  expect gym.shows("No optional rounds")
+  gym.press_at(5s, each("", "r"))
+  expect gym.shows("FINISHED") and not gym.shows("rounds")
+}
+
+test "the arrows move the pick and scroll, and stop at the ends" {
+  var gym = open("work 1m\nladder 50 (optional)\n work 1s +1s Row")
+  gym.press("r{each("", " ")}{up}{down}")
+  expect gym.picked() == "Rung 2/50 Row 0:02 kept" and not gym.shows("Rung 50/50")
+  gym.press("{down.repeat(60)}{up}")
+  expect gym.picked() == "Rung 49/50 Row 0:49 kept" and not gym.shows("Rung 2/50")
+  gym.press("rr")
+  expect gym.picked() == "Rung 1/50 Row 0:01 kept"
+}
+
+test "the arrows scroll the plan again once the list is closed" {
+  var gym = open("rounds 50 (optional)\n work 10s")
+  gym.press("rr{down}")
+  expect not gym.shows("Round 1/50") and gym.shows("Round 2/50")
+}
+
+test "the pick stays on its round, until that leaves the list" {
+  var gym = started("work 5s Jog\nrounds 4 (optional)\n work 5s Row")
+  gym.press("r{down}")
+  gym.wait(5s)
+  expect gym.shows("Optional rounds > Round 2/4")
+  gym.wait(5s)
+  expect gym.shows("Optional rounds Round 3/4") and gym.picked() == ""
+  gym.press(each(up, down))
+  expect gym.picked() == "Round 3/4 Row 0:05 kept"
+}
+
+test "Space, Enter, + and s work while the list is open" {
+  var gym = open("work up to 10s Run\n{optional_row}")
+  gym.press("r ")
+  gym.press_at(2s, "\r+")
+  gym.press_at(4s, "s ")
+  expect gym.shows("ROW PAUSED") and gym.shows("No optional rounds")
+  expect gym.has_recorded("Run up to 0:10 0:02 0:02 Jog 3:00 0:02 added 0:15; cut 3:13")
 }
