@@ -3,7 +3,7 @@
 import zone { Zone }
 import ./finish_time
 import ./plan { Plan }
-import ./session { Session }
+import ./session { Mark, Session }
 
 // Periods are timed by `steady`, so that setting the computer's clock can't change their lengths.
 pub data Now { wall: Moment, steady: MonotonicTime }
@@ -29,7 +29,7 @@ pub type App {
   claim if @start is none { @session.elapsed == 0 }
   claim if @start is not none { @session.goes_on_to_the_end() }
   // Whatever the coach does, the class stays trimmed to the finishing time.
-  claim if @budget is none { @session.runs_in_full() }
+  claim if @budget is none { @session.drops_only_what_is_marked() }
   claim if @budget is some(budget) { @session.fits_if_it_can(budget) }
   claim every method {
     if old @start is not none { @start == old @start }
@@ -97,7 +97,7 @@ fn App.uncounted(self, now: Now) -> Duration {
 // How many seconds before the finishing time the class will end. It's negative if it'll be late.
 pub fn App.time_to_spare(self) -> Int? { @budget.map(budget => budget - @session.time_left()) }
 
-// If every round has been dropped, the coach has to change the finishing time first.
+// If every round has been dropped, the coach has to change a mark or the finishing time first.
 pub fn App.begin(edit self, now: Now) {
   require @start is none
   claim @session.elapsed == 0 and (@start is none or @start == now)
@@ -169,6 +169,13 @@ pub fn App.move_pick(edit self, step: Int, now: Now) {
   first = @session.first_round_ahead()
   last = @session.plan.optional_rounds.size - 1
   @pick = if @picked() is some(index) { (index + step).clamp(first, last) } else { first }
+}
+
+pub fn App.mark_picked(edit self, mark: Mark?, now: Now) {
+  claim @has_counted_to(now, old @session.elapsed) and keeps_pauses_apart(old @session, @session)
+
+  @catch_up(now)
+  if @picked() is some(index) { @session.set_mark(index, mark, @budget) }
 }
 
 pub fn App.ask_for_finish(edit self) {

@@ -40,7 +40,9 @@ fn rows(class: Session) -> List<List<Text>> {
   claim every index in 0..class.next {
     result[index + 1][name_column] == class.plan.periods[index].name
       and if class.is_dropped[index] {
-        result[index + 1][done_column] == "-" and result[index + 1][notes_column] == "dropped"
+        result[index + 1][done_column] == "-"
+          and result[index + 1][notes_column]
+            == if class.is_marked_to_drop(index) { "dropped by coach" } else { "dropped" }
       }
   }
 
@@ -57,6 +59,7 @@ fn rows(class: Session) -> List<List<Text>> {
   if class.current is some(entry) { entries[entry.index] = entry }
   prove every entry in class.entries() { entries.get(entry.index) == entry }
 
+  is_by_coach = class.dropped_by_coach()
   var all: List<List<Text>> = [headings], offset = 0
   for index, period in class.plan.periods[..class.next] {
     invariant all.size == index + 1 and every row in all { row.size == headings.size }
@@ -71,7 +74,8 @@ fn rows(class: Session) -> List<List<Text>> {
     }
 
     entry = entries.get(index) else {
-      all.push(["", period.name, period.timing(), "-", "", period.rounds, "dropped"])
+      reason = if is_by_coach[index] { "dropped by coach" } else { "dropped" }
+      all.push(["", period.name, period.timing(), "-", "", period.rounds, reason])
       continue
     }
 

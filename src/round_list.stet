@@ -34,7 +34,8 @@ pub fn show(state: App, columns: Size, rows: Size) {
 fn show_round(class: Session, round: Span, is_picked: Bool, columns: Size) {
   is_kept = class.will_run(round)
   pointer = if is_picked { ">" } else { " " }
-  status = if is_kept { "kept" } else { "dropped" }
+  fate = if is_kept { "kept" } else { "dropped" }
+  status: Text = if class.marks.get(round) is some(mark) { "{mark.title} {fate}" } else { fate }
   room = columns - "{pointer}  {status}".size
   ui.row(gap: 1, style: Style { reverse: is_picked, dim: not is_kept }, () => {
     ui.label(pointer, width: :fixed(pointer.size))

@@ -31,6 +31,11 @@ fn Entry.seconds_left(self) -> Int { @full_length() - @spent }
 
 pub data Totals { work: Int = 0, rest: Int = 0, paused: Int = 0 }
 
+// What the coach has said about an optional round.
+pub table Mark | title: Str {
+  drop         | "drop"
+}
+
 pub type Session {
   pub readonly plan: Frozen<Plan>,
   pub readonly done: List<Entry> = [],
@@ -42,6 +47,8 @@ pub type Session {
   pub readonly elapsed: Size = 0,
   // Unused seconds of work, which the next rest will get.
   pub readonly unused: Size = 0,
+  pub readonly marks: Map<Span, Mark> = Map(),
+  // The rounds that are marked to drop, and those that there's no time for.
   pub readonly dropped: List<Span> = [],
   // For each period, whether it's in one of those rounds.
   pub readonly is_dropped: List<Bool>,
@@ -72,15 +79,20 @@ pub type Session {
   claim if @current is some(entry) and entry.kind is :rest { @unused == 0 }
   // What's dropped is made of whole optional rounds.
   claim every round in @dropped { @plan.optional_rounds.has(round) }
-  // The class is never partway through one of them.
+  claim every round, _ in @marks { @plan.optional_rounds.has(round) }
+  claim every round, mark in @marks {
+    if mark is :drop { @dropped.has(round) }
+  }
+  // The class is never partway through a dropped round.
   claim every round in @dropped {
     round.end <= @next or (@next <= round.start and round.end <= @plan.periods.size)
   }
   claim @is_dropped.size == @plan.periods.size
-  claim every i, mark in @is_dropped { mark == trim.is_covered(@dropped, i) }
+  claim every i, is_gone in @is_dropped { is_gone == trim.is_covered(@dropped, i) }
   // Of the periods that have been reached, exactly those that aren't dropped have been run.
   claim every i in 0..@next { @is_dropped[i] != was_run(@done, @current, i) }
   claim every method { identical(@plan, old @plan) }
+  claim every method except [set_mark, choose_rounds] { @marks == old @marks }
   // Only a tick counts a second, and nothing moves one to another heading afterward.
   claim every method except [tick] {
     @elapsed == old @elapsed
@@ -156,8 +168,33 @@ pub spec fn Session.fits_if_it_can(self, budget: Int) -> Bool {
   }
 }
 
-pub spec fn Session.runs_in_full(self) -> Bool {
-  every i in @next..@plan.periods.size { not trim.is_covered(@dropped, i) }
+pub spec fn Session.is_marked_to_drop(self, index: Int) -> Bool {
+  any round, mark in @marks { mark is :drop and round.start <= index < round.end }
+}
+
+pub spec fn Session.drops_only_what_is_marked(self) -> Bool {
+  every i in @next..@plan.periods.size { not trim.is_covered(@dropped, i) or @is_marked_to_drop(i) }
+}
+
+// Putting back any round that's trimmed and still ahead would make the class late.
+spec fn Session.has_no_time_for_more(self, budget: Int) -> Bool {
+  every round in @dropped {
+    round.start < @next or @marks.get(round) == :drop or @seconds_to_go_with(round) > budget
+  }
+}
+
+pub spec fn Session.is_trimmed_to(self, budget: Int?) -> Bool {
+  available = budget else return @drops_only_what_is_marked()
+  @fits_if_it_can(available) and @has_no_time_for_more(available)
+}
+
+// Choosing rounds doesn't touch the period that's under way, or the seconds that a rest is owed.
+pub spec fn Session.is_at_same_point(self, other: Session) -> Bool {
+  @current == other.current
+    and @done == other.done
+    and @next == other.next
+    and @unused == other.unused
+    and @is_paused == other.is_paused
 }
 
 pub fn Session.new(take planned: Plan) -> Session {
@@ -302,36 +339,51 @@ fn Session.begin_next(edit self) {
 }
 
 // Chooses afresh which of the rounds that haven't begun to drop, so as to end within `budget`
-// seconds from now. With no budget, they're all put back.
+// seconds from now. With no budget, they're all put back unless they're marked to drop.
 pub fn Session.trim_to(edit self, budget: Int?) {
-  // Trimming doesn't touch the period that's under way, or the seconds that are owed to a rest.
-  claim @current == old @current and @done == old @done and @unused == old @unused
-  claim if budget is some(available) { @fits_if_it_can(available) }
-  claim if budget is none { @runs_in_full() }
+  claim @is_trimmed_to(budget) and @is_at_same_point(old self) and @marks == old @marks
 
-  // Putting back any round that's dropped and still ahead would make the class late.
-  claim if budget is some(available) {
-    every round in @dropped {
-      round.start < @next or @seconds_to_go_with(round) > available
-    }
+  @choose_rounds(@marks, budget)
+}
+
+// Changes the mark of the plan's optional round at `index`. `budget` is as for `trim_to`.
+pub fn Session.set_mark(edit self, index: Size, mark: Mark?, budget: Int?) {
+  require index < @plan.optional_rounds.size and @plan.optional_rounds[index].start >= @next
+  claim @is_trimmed_to(budget) and @is_at_same_point(old self)
+  claim every each: Span {
+    @marks.get(each)
+      == if each == @plan.optional_rounds[index] { mark } else { (old @marks).get(each) }
   }
 
+  round = @plan.optional_rounds[index]
+  var marks = @marks
+  if mark is some(given) { marks[round] = given } else { _ = marks.swap_remove(round) }
+  @choose_rounds(marks, budget)
+}
+
+fn Session.choose_rounds(edit self, take marks: Map<Span, Mark>, budget: Int?) {
+  proved require every round, _ in marks { @plan.optional_rounds.has(round) }
+  proved require every round, mark in marks { round.start >= @next or @marks.get(round) == mark }
+  claim @is_trimmed_to(budget) and @is_at_same_point(old self) and @marks == old marks
+
   var dropped = @dropped.filter(round => round.start < @next)
+  barred = marks.keys().filter(round => round.start >= @next and marks.get(round) == :drop)
   if budget is some(available) {
     candidates = @plan.optional_rounds.filter(round => round.start >= @next)
     after_current = available - @countdown()
-    chosen = trim.rounds_to_drop(@plan.periods, @next, @unused, candidates, after_current)
+    chosen = trim.rounds_to_drop(@plan.periods, @next, @unused, candidates, barred, after_current)
     dropped += chosen
 
     proof trim.dropping_saves_time(@plan.periods, @next, @unused, chosen, dropped)
-    proof trim.dropping_saves_time(@plan.periods, @next, @unused, chosen, candidates)
+    proof trim.dropping_saves_time(@plan.periods, @next, @unused, chosen, barred + candidates)
     prove every round in chosen {
-      trim.time_without(
-        @plan.periods,
-        @next,
-        @unused,
-        trim.put_back(round, dropped, @plan.optional_rounds),
-      ) > after_current
+      barred.has(round)
+        or trim.time_without(
+          @plan.periods,
+          @next,
+          @unused,
+          trim.put_back(round, dropped, @plan.optional_rounds),
+        ) > after_current
     } by {
       trim.dropping_saves_time(
         @plan.periods,
@@ -341,10 +393,27 @@ pub fn Session.trim_to(edit self, budget: Int?) {
         trim.put_back(round, chosen, candidates),
       )
     }
+  } else {
+    dropped += barred
   }
 
-  @is_dropped = trim.marks(dropped, @plan.periods.size)
+  @marks = marks
+  @is_dropped = trim.coverage(dropped, @plan.periods.size)
   @dropped = dropped
+}
+
+// A round that's inside another dropped one doesn't count. Only a marked one can be.
+pub fn Session.dropped_count(self) -> Int {
+  @dropped.size
+    - @marks.count((round, mark) => mark is :drop and @dropped.any(outer => round.is_inside(outer)))
+}
+
+// Says for each period whether it's in a round that's marked to drop.
+pub fn Session.dropped_by_coach(self) -> List<Bool> {
+  claim result.size == @plan.periods.size
+  claim every i, is_marked in result { is_marked == @is_marked_to_drop(i) }
+
+  trim.coverage(@marks.keys().filter(round => @marks.get(round) == :drop), @plan.periods.size)
 }
 
 // The seconds that are left of the current period.
@@ -454,4 +523,9 @@ pub proof fn required_periods_are_run(written: Workout, class: Session, index: S
   }
 
   plan.spans_are_optional(written, class.plan, index)
+}
+
+// In any state that a class can be in, no period of a round that's marked to drop has been begun.
+pub proof fn marked_rounds_are_never_run(class: Session) {
+  claim every entry in class.entries() { not class.is_marked_to_drop(entry.index) }
 }

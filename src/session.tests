@@ -220,7 +220,7 @@ test "no round is dropped that there's time for" (
       rounds.filter(each => each != round and round.start <= each.start and each.end <= round.end)
     var restored = copy session
     restored.dropped = session.dropped.filter(each => each != round) + inner
-    restored.is_dropped = trim.marks(restored.dropped, session.plan.periods.size)
+    restored.is_dropped = trim.coverage(restored.dropped, session.plan.periods.size)
     expect run_out(restored) > budget
   }
 }

@@ -27,40 +27,47 @@ pub spec fn put_back(round: Span, dropped: [Span], optional: [Span]) -> [Span] {
 }
 
 // The periods from `first` on have `budget` seconds. Among the candidates, a round comes before
-// the ones inside it. Those go with it if it's dropped, and aren't listed in the result.
+// the ones inside it. Those go with it if it's dropped, and aren't listed in the result unless
+// they're among the `barred`, which are dropped however much time there is.
 pub fn rounds_to_drop(
   periods: [Period],
   first: Size,
   owed: Size,
   candidates: [Span],
+  barred: [Span],
   budget: Int,
 ) -> List<Span> {
   require every round in candidates { round.end <= periods.size }
   proved require plan.are_in_order(candidates)
 
-  claim every round in result { candidates.has(round) }
+  claim every round in result { barred.has(round) or candidates.has(round) }
+  claim barred.is_prefix_of(result)
 
   // What's left fits if it can, and is otherwise as short as it can be.
   claim time_without(periods, first, owed, result)
-    <= max(budget, time_without(periods, first, owed, candidates))
+    <= max(budget, time_without(periods, first, owed, barred + candidates))
 
   // No round is dropped that there's time for.
   claim every round in result {
-    time_without(periods, first, owed, put_back(round, result, candidates)) > budget
+    barred.has(round)
+      or time_without(periods, first, owed, put_back(round, result, candidates)) > budget
   }
 
-  var tally = Tally.new(periods, first)
-  for round in candidates { tally.shift(round, 1) }
-
-  proof tally_is_exact(tally, periods, first, owed, candidates)
+  var tally = Tally.without(periods, first, barred, candidates)
+  proof tally_is_exact(tally, periods, first, owed, barred + candidates)
   allowed = max(budget, tally.time(owed))
-  var dropped = List<Span>()
+  var dropped: List<Span> = barred
   for at, round in candidates {
     invariant tally.describes(periods, first, dropped + candidates[at..])
     invariant tally.kept + (if tally.rests > 0 { owed } else { 0 }) <= allowed
     invariant every gone in dropped {
-      time_without(periods, first, owed, put_back(gone, dropped + candidates[at..], candidates))
-        > budget
+      barred.has(gone)
+        or time_without(
+          periods,
+          first,
+          owed,
+          put_back(gone, dropped + candidates[at..], candidates),
+        ) > budget
     }
 
     spec before = dropped + candidates[at..]
@@ -69,7 +76,8 @@ pub fn rounds_to_drop(
     proof tally_is_exact(tally, periods, first, owed, others)
     proof dropping_saves_time(periods, first, owed, put_back(round, before, candidates), others)
     prove every gone in dropped {
-      time_without(periods, first, owed, put_back(gone, others, candidates)) > budget
+      barred.has(gone)
+        or time_without(periods, first, owed, put_back(gone, others, candidates)) > budget
     } by {
       dropping_saves_time(
         periods,
@@ -92,7 +100,7 @@ pub fn rounds_to_drop(
 }
 
 // Says for each period whether it's in one of these rounds.
-pub fn marks(rounds: [Span], period_count: Size) -> List<Bool> {
+pub fn coverage(rounds: [Span], period_count: Size) -> List<Bool> {
   claim result.size == period_count
   claim every i, mark in result { mark == is_covered(rounds, i) }
 
@@ -126,6 +134,15 @@ fn Tally.new(periods: [Period], first: Size) -> Tally {
   })
 
   Tally { kept: slots.sum(slot => slot.length), rests: slots.count(slot => slot.is_rest), slots }
+}
+
+fn Tally.without(periods: [Period], first: Size, barred: [Span], candidates: [Span]) -> Tally {
+  claim result.describes(periods, first, barred + candidates)
+
+  var tally = Tally.new(periods, first)
+  for round in barred { tally.shift(round, 1) }
+  for round in candidates { tally.shift(round, 1) }
+  tally
 }
 
 fn Tally.time(self, owed: Size) -> Int {

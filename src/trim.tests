@@ -3,7 +3,7 @@ import ./workout
 // Returns the lengths of the periods that are left.
 fn trimmed(text: Str, budget: Int) -> List<Int> {
   planned = plan.expand(workout.parse(text))
-  dropped = rounds_to_drop(planned.periods, 0, 0, planned.optional_rounds, budget)
+  dropped = rounds_to_drop(planned.periods, 0, 0, planned.optional_rounds, [], budget)
   var lengths = List<Int>()
   for index, period in planned.periods {
     if not dropped.any(round => round.start <= index < round.end) { lengths.push(period.length) }

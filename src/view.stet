@@ -52,7 +52,7 @@ fn show_parts(edit state: App, now: Now, columns: Size, height: Size) {
     arranged.show(rows.moves + rows.more_moves, second)
   }
 
-  if rows.finish > 0 { finish_status(state) }
+  if rows.finish > 0 { finish_status(state, columns) }
   if rows.totals > 0 { totals(state.session) }
   match state.prompt {
     :closed => {
@@ -80,7 +80,8 @@ fn rows_wanted(state: App, columns: Size, height: Size) -> Heights {
   }
 
   wanted.heading = 1
-  if state.finish_by is not none and not class.is_over() { wanted.finish = 1 }
+  has_status = state.finish_by is not none or not class.dropped.is_empty()
+  if has_status and not class.is_over() { wanted.finish = 1 }
   if state.prompt is :closed { wanted.keys = 1 } else { wanted.question = 1 }
   if state.prompt is :finish and state.typing_problem is some(problem) {
     wanted.question += tui.wrap([tui.Run { text: problem.message }], columns).size
@@ -130,20 +131,29 @@ fn overview(class: Session) {
   })
 }
 
-fn finish_status(state: App) {
-  finish = state.finish_by else return
-  spare = state.time_to_spare() else return
-  dropped = state.session.dropped.size.with_noun("optional round", "optional rounds")
+// The finishing time, if there is one, and what's dropped.
+fn finish_status(state: App, columns: Size) {
+  count = state.session.dropped_count()
+  spare = state.time_to_spare()
   is_empty = state.session.time_left() == 0
+  is_late = spare is some(margin) and margin < 0
   outlook: Text = match spare {
-    _ if is_empty => "nothing is left to run"
-    _ if spare < 0 => "will end {seconds.format(-spare)} late"
-    else => "{seconds.format(spare)} to spare"
+    _ if is_empty => " · nothing is left to run"
+    some(left) if is_late => " · will end {seconds.format(-left)} late"
+    some(left) => " · {seconds.format(left)} to spare"
+    none => ""
   }
 
+  var line = "{count.with_noun("optional round", "optional rounds")} dropped{outlook}"
+  if state.finish_by is some(finish) {
+    line = "Finish by {state.local_zone.format("%H:%M", finish)} · {line}"
+  }
+
+  // The reason that Space does nothing mustn't be cut off.
+  if is_empty and line.char_count() > columns { line = "{count} dropped{outlook}" }
   ui.label(
-    "Finish by {state.local_zone.format("%H:%M", finish)} · {dropped} dropped · {outlook}",
-    style: Style { color: if is_empty or spare < 0 { :red } else { :yellow } },
+    line,
+    style: Style { color: if is_empty or is_late { :red } else { :yellow } },
     align: :center,
   )
 }
@@ -184,6 +194,8 @@ fn keys(edit state: App, now: Now) {
 fn list_keys(edit state: App, now: Now) {
   if ui.is_pressed(:up, help: "pick") { state.move_pick(-1, now) }
   if ui.is_pressed(:down, help: "pick") { state.move_pick(1, now) }
+  if ui.is_pressed(:char('d'), help: "drop") { state.mark_picked(:drop, now) }
+  if ui.is_pressed(:char('u'), help: "unmark") { state.mark_picked(none, now) }
   if ui.is_pressed(:char('r'), help: "close") or ui.is_pressed(:escape, help: "close") {
     state.close_list()
   }

@@ -681,3 +681,68 @@ test "Space, Enter, + and s work while the list is open" {
   expect gym.shows("ROW PAUSED") and gym.shows("No optional rounds")
   expect gym.has_recorded("Run up to 0:10 0:02 0:02 Jog 3:00 0:02 added 0:15; cut 3:13")
 }
+
+test "d drops the picked round as the class runs, on the smallest screen" {
+  var gym = started("work 5s Jog\nrounds 3 (optional)\n work 5s Row")
+  gym.terminal.resize((40, 6))
+  gym.press_at(1500ms, "r")
+  expect gym.picked() == "Round 1/3 Row 0:05 kept"
+    and gym.shows("JOG")
+    and gym.shows_countdown("0:04")
+  gym.press_at(5500ms, "d")
+  expect not gym.shows("Round 1/3") and not gym.shows("dropped")
+  gym.press_at(6500ms, down)
+  gym.press_at(7500ms, "d")
+  expect gym.picked() == "Round 2/3 Row 0:05 drop dropped" and gym.shows("1 optional round dropped")
+  gym.wait(1m)
+  expect gym.has_recorded("0:05 Round 1/3 Row 0:05 - Round 2/3 dropped by coach 0:10 Row 0:05 0:05")
+  expect gym.has_recorded("= 0:15 elapsed")
+}
+
+test "a d that's a moment too late drops nothing" {
+  var gym = started("work 5s Jog\nrounds 3 (optional)\n work 5s Row")
+  gym.press("r")
+  gym.now.steady += 5s
+  gym.press("d")
+  expect gym.shows("Round 1/3 ROW") and gym.shows("0:15 to go")
+}
+
+const optional_jog = "groups Red, Blue\nrounds 1 (optional)\n work 1m Jog"
+
+test "the stations follow a mark, and come first in the record's note" {
+  var gym = open("{optional_jog}\n{opening_circuit}")
+  gym.press("rdr")
+  expect gym.shows("Jog (dropped)") and gym.shows("Red: Row Blue: Ski")
+  gym.press(" ")
+  gym.press_at(1500ms, "+")
+  gym.press_at(3500ms, "s")
+  expect gym.has_recorded("0:10 0:03 Turn 1/2 Red: Row, Blue: Ski; added 0:15; cut 0:22")
+}
+
+test "a class with everything marked to drop says so, and waits until it's unmarked" {
+  var gym = open(optional_jog)
+  gym.terminal.resize(each((80, 24), (40, 6)))
+  gym.press("{each("", "f18:30\r")}rdr ")
+  expect gym.shows("nothing is left to run") and gym.state.start is none
+  gym.press("ru ")
+  expect gym.shows("JOG")
+}
+
+test "a marked round is the coach's doing even inside a trimmed one, and they count as one" {
+  var gym = open(nested_bike)
+  gym.finish_in(5m + 30s)
+  gym.press("r{down}{down}d ")
+  expect gym.shows("1 optional round dropped")
+  gym.wait(10m)
+  expect gym.has_recorded("Round 1/1 dropped Bike 3:00 - Round 1/1 · Round 1/1 dropped by coach")
+}
+
+test "two rounds with the same periods each have their own mark" {
+  var gym = open("rounds 1 (optional)\n ladder 1 (optional)\n  work 1m Row\nwork 1m")
+  gym.press("rd{down}u")
+  expect gym.shows("Round 1/1 Row 1:00 drop dropped > Round 1/1 · Rung 1/1 Row 1:00 dropped")
+  gym.press("d")
+  expect gym.shows("1 optional round dropped")
+  gym.press("{up}u")
+  expect gym.shows("> Round 1/1 Row 1:00 dropped Round 1/1 · Rung 1/1 Row 1:00 drop dropped")
+}
