@@ -30,6 +30,9 @@ pub fn Span.is_inside(self, outer: Span) -> Bool {
   outer.start <= @start and @end <= outer.end
 }
 
+// Whether this is that round, or is around it.
+pub fn Span.holds(self, round: Span) -> Bool { round == self or round.is_inside(self) }
+
 // Sorting by this puts rounds in written order.
 pub fn Span.order(self) -> (Int, Int, Int) { (@start, -@end, @depth) }
 

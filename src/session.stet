@@ -34,6 +34,7 @@ pub data Totals { work: Int = 0, rest: Int = 0, paused: Int = 0 }
 // What the coach has said about an optional round.
 pub table Mark | title: Str {
   drop         | "drop"
+  prefer       | "preferred"
 }
 
 pub type Session {
@@ -183,9 +184,30 @@ spec fn Session.has_no_time_for_more(self, budget: Int) -> Bool {
   }
 }
 
+// The rounds that haven't begun, and are neither preferred nor around a preferred one.
+spec fn Session.ordinary_rounds(self) -> [Span] {
+  @plan.optional_rounds.filter(
+    round => round.start >= @next
+      and not any wanted, mark in @marks { mark is :prefer and round.holds(wanted) }
+  )
+}
+
+// A preferred round that's still ahead only goes with one that's marked to drop, or if there would
+// be no time for it even without any of the ordinary rounds.
+spec fn Session.puts_preferred_first(self, budget: Int) -> Bool {
+  every wanted, mark in @marks {
+    if mark is :prefer and wanted.start >= @next and not trim.is_clear_of(wanted, @dropped) {
+      (any outer, other in @marks { other is :drop and outer.holds(wanted) })
+        or @seconds_without(trim.apart_from(wanted, @dropped) + @ordinary_rounds()) > budget
+    }
+  }
+}
+
 pub spec fn Session.is_trimmed_to(self, budget: Int?) -> Bool {
   available = budget else return @drops_only_what_is_marked()
-  @fits_if_it_can(available) and @has_no_time_for_more(available)
+  @fits_if_it_can(available)
+    and @has_no_time_for_more(available)
+    and @puts_preferred_first(available)
 }
 
 // Choosing rounds doesn't touch the period that's under way, or the seconds that a rest is owed.
@@ -371,7 +393,14 @@ fn Session.choose_rounds(edit self, take marks: Map<Span, Mark>, budget: Int?) {
   if budget is some(available) {
     candidates = @plan.optional_rounds.filter(round => round.start >= @next)
     after_current = available - @countdown()
-    chosen = trim.rounds_to_drop(@plan.periods, @next, @unused, candidates, barred, after_current)
+    preferred = marks.keys()
+      .filter(round => round.start >= @next and marks.get(round) == :prefer)
+      .filter(round => not barred.any(outer => outer.holds(round)))
+      .sorted_by(round => round.order())
+    others = trim.keep_preferred(
+      @plan.periods, @next, @unused, candidates, barred, preferred, after_current,
+    )
+    chosen = trim.rounds_to_drop(@plan.periods, @next, @unused, others, barred, after_current)
     dropped += chosen
 
     proof trim.dropping_saves_time(@plan.periods, @next, @unused, chosen, dropped)

@@ -3,6 +3,8 @@
 // It begins with all of them dropped, and puts back each that there's time for, in the order that
 // they're written. Dropping from the end until the workout fits would be simpler, but could throw
 // away three short rounds on its way to a long one that was enough by itself.
+//
+// The coach's preferred rounds go first, in `keep_preferred`, and `rounds_to_drop` gets the others.
 import ./plan { Period, Span }
 
 pub spec fn is_covered(rounds: [Span], index: Int) -> Bool {
@@ -24,6 +26,61 @@ pub spec fn time_without(periods: [Period], first: Int, owed: Int, rounds: [Span
 // What would be dropped if `round` were put back at its shortest, with no optional round inside it.
 pub spec fn put_back(round: Span, dropped: [Span], optional: [Span]) -> [Span] {
   dropped.filter(each => each != round) + optional.filter(each => each.is_inside(round))
+}
+
+// Neither this round nor any around it is among the `rounds`.
+pub spec fn is_clear_of(wanted: Span, rounds: [Span]) -> Bool {
+  every round in rounds { not round.holds(wanted) }
+}
+
+pub spec fn apart_from(wanted: Span, rounds: [Span]) -> [Span] {
+  rounds.filter(round => not round.holds(wanted))
+}
+
+// Keeps each preferred round in turn, with the candidates around it, if there's time for them
+// together. Returns the candidates that it hasn't kept. The rest is as for `rounds_to_drop`.
+pub fn keep_preferred(
+  periods: [Period],
+  first: Size,
+  owed: Size,
+  candidates: [Span],
+  barred: [Span],
+  preferred: [Span],
+  budget: Int,
+) -> List<Span> {
+  proved require plan.are_in_order(candidates)
+  claim plan.are_in_order(result) and every round in result { candidates.has(round) }
+
+  // A round is only kept for the sake of a preferred one, and then all that are around that are.
+  claim every round in candidates {
+    result.has(round)
+      or any wanted in preferred { round.holds(wanted) and is_clear_of(wanted, result) }
+  }
+
+  // It never makes the class late.
+  claim time_without(periods, first, owed, barred + result)
+    <= max(budget, time_without(periods, first, owed, barred + candidates))
+
+  // A preferred round that isn't kept wouldn't fit even if none of the other candidates were.
+  claim every wanted in preferred {
+    is_clear_of(wanted, result)
+      or time_without(periods, first, owed, barred + apart_from(wanted, result)) > budget
+  }
+
+  if preferred.is_empty() { return candidates }
+  var tally = Tally.without(periods, first, barred, candidates)
+  var others: List<Span> = candidates
+  for wanted in preferred {
+    needed = others.filter(round => round.holds(wanted))
+    tally.shift_all(needed, -1)
+    if tally.time(owed) > budget {
+      tally.shift_all(needed, 1)
+    } else {
+      others.retain(round => not round.holds(wanted))
+    }
+  }
+
+  others
 }
 
 // The periods from `first` on have `budget` seconds. Among the candidates, a round comes before
@@ -140,8 +197,8 @@ fn Tally.without(periods: [Period], first: Size, barred: [Span], candidates: [Sp
   claim result.describes(periods, first, barred + candidates)
 
   var tally = Tally.new(periods, first)
-  for round in barred { tally.shift(round, 1) }
-  for round in candidates { tally.shift(round, 1) }
+  tally.shift_all(barred, 1)
+  tally.shift_all(candidates, 1)
   tally
 }
 
@@ -173,6 +230,18 @@ fn Tally.shift(edit self, round: Span, change: Int) {
       if slot.is_rest { @rests += 1 }
     }
   }
+}
+
+fn Tally.shift_all(edit self, rounds: [Span], change: Int) {
+  claim @slots.size == old @slots.size
+  claim every i, slot in old @slots {
+    @slots[i].length == slot.length
+      and @slots[i].is_rest == slot.is_rest
+      and @slots[i].drops
+        == slot.drops + change * rounds.count(round => round.start <= i < round.end)
+  }
+
+  for round in rounds { @shift(round, change) }
 }
 
 spec fn Tally.describes(self, periods: [Period], first: Int, rounds: [Span]) -> Bool {

@@ -195,6 +195,7 @@ fn list_keys(edit state: App, now: Now) {
   if ui.is_pressed(:up, help: "pick") { state.move_pick(-1, now) }
   if ui.is_pressed(:down, help: "pick") { state.move_pick(1, now) }
   if ui.is_pressed(:char('d'), help: "drop") { state.mark_picked(:drop, now) }
+  if ui.is_pressed(:char('p'), help: "prefer") { state.mark_picked(:prefer, now) }
   if ui.is_pressed(:char('u'), help: "unmark") { state.mark_picked(none, now) }
   if ui.is_pressed(:char('r'), help: "close") or ui.is_pressed(:escape, help: "close") {
     state.close_list()

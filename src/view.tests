@@ -746,3 +746,61 @@ test "two rounds with the same periods each have their own mark" {
   gym.press("{up}u")
   expect gym.shows("> Round 1/1 Row 1:00 dropped Round 1/1 · Rung 1/1 Row 1:00 drop dropped")
 }
+
+// The names of the periods that aren't dropped.
+fn Gym.kept(self) -> Text {
+  class = @state.session
+  var names = List<Text>()
+  for index, period in class.plan.periods {
+    if not class.is_dropped[index] { names.push(period.name) }
+  }
+
+  names.join(" ")
+}
+
+test "preferred rounds are kept first, in written order" {
+  var gym =
+    open("rounds 1 (optional)\n work 4m Row\nrounds 1 (optional)\n work 4m Ski\nwork 1m Stretch")
+  gym.finish_in(6m + 30s)
+  gym.press("r")
+  expect gym.shows("Row 4:00 kept") and gym.shows("Ski 4:00 dropped")
+  gym.press("{down}p")
+  expect gym.shows("Row 4:00 dropped") and gym.shows("Ski 4:00 preferred kept")
+  gym.press("{up}p")
+  expect gym.shows("Row 4:00 preferred kept") and gym.shows("Ski 4:00 preferred dropped")
+  gym.press("d")
+  expect gym.shows("Row 4:00 drop dropped") and gym.shows("Ski 4:00 preferred kept")
+  gym.press("f\r")
+  expect gym.kept() == "Ski Stretch"
+  expect gym.shows("5:00 to go") and gym.shows("1 optional round dropped")
+  gym.press(" ")
+  expect gym.has_recorded("Notes Row 4:00 - Round 1/1 dropped by coach")
+}
+
+test "preferring a round doesn't prefer those inside it" {
+  var gym = open(nested_bike)
+  gym.finish_in(7m + 30s)
+  gym.press(each("", "r{down}p"))
+  expect gym.kept() == "Row Ski Stretch"
+}
+
+test "a preferred round is kept with the round around it, or neither is on its account" {
+  (time, kept) = each((7m + 30s, "Ski Bike Stretch"), (5m + 30s, "Row Stretch"))
+  var gym = open(nested_bike)
+  gym.finish_in(time)
+  gym.press("r{down}{down}p")
+  expect gym.kept() == kept
+}
+
+test "a round that's marked to drop takes a preferred one with it" {
+  var gym = open(nested_bike)
+  gym.press("r{down}{down}p{up}d")
+  expect gym.kept() == "Row Stretch"
+}
+
+test "a preferred round that goes with a marked one keeps nothing around that" {
+  var gym = open(nested_bike.replace("work 3m Bike", "rounds 1 (optional)\n      work 3m Bike"))
+  gym.finish_in(5m + 30s)
+  gym.press("r{down}{down}d{down}p")
+  expect gym.kept() == "Row Stretch"
+}
