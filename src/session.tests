@@ -141,7 +141,15 @@ type Few = Int where 1 <= it <= 3
 type Optional = Int where 0 <= it <= 2
 type Budget = Int where -5 <= it <= 100
 type Line = work(Few) | capped(Few) | rest(Few) | open(Few, Optional) | close
-type Step = wait(Few) | pause(Few) | key(Budget?) | trim(Budget)
+
+type Step =
+  | wait(Few)
+  | pause(Few)
+  | key(Budget?)
+  | trim(Budget)
+  | add(Budget?)
+  | cut(Budget?)
+  | mark(u8, Mark?, Budget?)
 
 // Writes a workout of ladders within ladders. Each block begins with work, so that none is empty.
 // Capped work has two seconds more, in which the key does nothing.
@@ -165,6 +173,12 @@ fn workout_text(lines: [Line]) -> Text {
   text
 }
 
+fn Session.mark_any(edit self, choice: u8, mark: Mark?, budget: Int?) {
+  first = @first_round_ahead()
+  count = @plan.optional_rounds.size - first
+  if count > 0 { @set_mark(first + choice % count, mark, budget) }
+}
+
 fn played(text: Str, steps: [Step]) -> Session {
   var session = started(text)
   for step in steps {
@@ -177,6 +191,9 @@ fn played(text: Str, steps: [Step]) -> Session {
       }
       :key(budget) => session.end_early(budget)
       :trim(budget) => session.trim_to(budget)
+      :add(budget) => session.add_time(budget)
+      :cut(budget) => session.cut(budget)
+      :mark(choice, mark, budget) => session.mark_any(choice, mark, budget)
     }
   }
 
@@ -207,6 +224,10 @@ test "a class ends when it says, and on time if it can" (
   expect run_out(session) <= max(budget, run_out(required))
 }
 
+fn is_part_of(inner: Span, outer: Span) -> Bool {
+  inner.depth >= outer.depth and outer.start <= inner.start < outer.end
+}
+
 test "no round is dropped that there's time for" (
   lines: List<Line>,
   steps: List<Step>,
@@ -216,11 +237,76 @@ test "no round is dropped that there's time for" (
   session.trim_to(budget)
   rounds = session.plan.optional_rounds
   for round in session.dropped.filter(each => each.start >= session.next) {
-    inner =
-      rounds.filter(each => each != round and round.start <= each.start and each.end <= round.end)
+    if session.marks.get(round) == :drop { continue }
+    inner = rounds.filter(each => each != round and is_part_of(each, round))
     var restored = copy session
     restored.dropped = session.dropped.filter(each => each != round) + inner
     restored.is_dropped = trim.coverage(restored.dropped, session.plan.periods.size)
     expect run_out(restored) > budget
   }
+}
+
+// The session with all of the rounds that are ahead dropped, except these.
+fn with_only(session: Session, kept: [Span]) -> Session {
+  dropped = session.dropped.filter(round => round.start < session.next)
+    + session.plan.optional_rounds.filter(
+      round => round.start >= session.next and not kept.has(round)
+    )
+  Session { ..session, is_dropped: trim.coverage(dropped, session.plan.periods.size), dropped }
+}
+
+// A slow model of the trimming, which times each choice by running the class out.
+fn trimmed_slowly(session: Session, budget: Int) -> Session {
+  ahead = session.plan.optional_rounds.filter(round => round.start >= session.next)
+  allowed = ahead.filter(round => {
+    not ahead.any(outer => session.marks.get(outer) == :drop and is_part_of(round, outer))
+  })
+
+  var kept = List<Span>()
+  for round in allowed.filter(each => session.marks.get(each) == :prefer) {
+    tried = kept + allowed.filter(outer => is_part_of(round, outer))
+    if run_out(with_only(session, tried)) <= budget { kept = tried }
+  }
+
+  for round in allowed {
+    if run_out(with_only(session, kept + [round])) <= budget { kept.push(round) }
+  }
+
+  with_only(session, kept)
+}
+
+// Every generated workout ends with these, so that it has nested rounds to mark.
+const nested_ending = """
+  rounds 2 (optional)
+    work 2s
+    ladder 2 (optional)
+      rounds 1 (optional)
+        work 1s +2s
+      rounds 1 (optional)
+        rest 1s
+  """
+
+type Percent = Int where 0 <= it <= 100
+
+test "the choice of rounds matches a slow model, and stays the same as the class runs" (
+  lines: List<Line>,
+  steps: List<Step>,
+  marks: List<(u8, Mark)>,
+  share: Percent,
+) {
+  var session =
+    played("{workout_text(lines.first_items(4))}\n{nested_ending}", steps.first_items(8))
+  for (choice, mark) in marks.first_items(5) { session.mark_any(choice, mark, none) }
+  session.trim_to(none)
+  least = run_out(with_only(session, []))
+  budget = least + (run_out(session) - least) * share / 100
+  session.trim_to(budget)
+  expected = trimmed_slowly(session, budget)
+  for second in 1..=session.time_left() {
+    expect session.is_dropped == expected.is_dropped and not session.is_over()
+    session.tick()
+    session.trim_to(budget - second)
+  }
+
+  expect session.is_over()
 }

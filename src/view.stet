@@ -192,8 +192,8 @@ fn keys(edit state: App, now: Now) {
 }
 
 fn list_keys(edit state: App, now: Now) {
-  if ui.is_pressed(:up, help: "pick") { state.move_pick(-1, now) }
-  if ui.is_pressed(:down, help: "pick") { state.move_pick(1, now) }
+  if ui.is_pressed(:up, help: "previous") { state.move_pick(-1, now) }
+  if ui.is_pressed(:down, help: "next") { state.move_pick(1, now) }
   if ui.is_pressed(:char('d'), help: "drop") { state.mark_picked(:drop, now) }
   if ui.is_pressed(:char('p'), help: "prefer") { state.mark_picked(:prefer, now) }
   if ui.is_pressed(:char('u'), help: "unmark") { state.mark_picked(none, now) }

@@ -804,3 +804,45 @@ test "a preferred round that goes with a marked one keeps nothing around that" {
   gym.press("r{down}{down}d{down}p")
   expect gym.kept() == "Row Stretch"
 }
+
+test "the new keys don't act during a question, and Escape closes only the question" {
+  var gym = started("work 1m Jog\nrounds 2 (optional)\n work 1m Row")
+  gym.press_at(3s, each("", "r", "rp"))
+  before = gym.screen()
+  gym.press("{each("q", "f")}{each("+", "s", "r", "d", "p", "u", down)}")
+  gym.press(escape)
+  expect gym.screen() == before
+}
+
+test "at 80 by 24 the help has all the keys, however full the screen is" {
+  groups = List.filled_by(each(1, 40), index => "Team {index}").join(",")
+  var gym = started("groups {groups}\ncircuit Row\n rounds 20 (optional)\n  work up to 9s")
+  gym.press("f18:30\r ")
+  common = "space resume enter done f finishing time q quit + add 15s s cut"
+  expect gym.shows("{common} r rounds")
+  gym.press("r")
+  expect gym.shows("up previous down next d drop p prefer u unmark r close escape close {common}")
+}
+
+test "the countdown, the exercise and the picked round are on every screen from 40 by 6" (
+  columns: Width,
+  rows: Height,
+  count: Crowd,
+  is_paused: Bool,
+) {
+  groups = List.filled_by(count, index => "Team {index}").join(",")
+  finisher = "ladder 30 (optional)\n work 10m Kettlebell swings"
+  var gym = started("groups {groups}\ncircuit Mat, Ski\n work up to 20s Pull\n{finisher}")
+  gym.terminal.resize(if each(false, true) { (columns, rows) } else { (40, 6) })
+  if is_paused { gym.press(" ") }
+  gym.press("f18:05\rr{down.repeat(9)}p{each("", "q", "fsoon\r")}")
+  expect gym.shows_countdown("0:20") and gym.shows("PULL")
+  expect gym.picked().contains("Kettlebell swings") and gym.picked().ends_with("preferred dropped")
+}
+
+test "a name that's too wide for the list leaves room for the mark and the fate" {
+  var gym = open("rounds 1 (optional)\n work 1m Heavy 壺鈴 swings by the far door")
+  gym.terminal.resize((40, 6))
+  gym.press("rp")
+  expect gym.picked() == "Heavy 壺鈴 swings by… preferred kept"
+}
