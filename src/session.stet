@@ -1,5 +1,7 @@
 // One run through a plan, a second at a time. There are no ports here, so the caller says when a
 // second has passed.
+part proofs/choice
+
 import ./outline
 import ./plan { Period, Plan, Span }
 import ./seconds { Length }
@@ -185,10 +187,10 @@ spec fn Session.has_no_time_for_more(self, budget: Int) -> Bool {
 }
 
 // The rounds that haven't begun, and are neither preferred nor around a preferred one.
-spec fn Session.ordinary_rounds(self) -> [Span] {
-  @plan.optional_rounds.filter(
-    round => round.start >= @next
-      and not any wanted, mark in @marks { mark is :prefer and round.holds(wanted) }
+spec fn ordinary_rounds(planned: Plan, next: Int, marks: Map<Span, Mark>) -> [Span] {
+  planned.optional_rounds.filter(
+    round => round.start >= next
+      and not any wanted, mark in marks { mark is :prefer and round.holds(wanted) }
   )
 }
 
@@ -198,7 +200,9 @@ spec fn Session.puts_preferred_first(self, budget: Int) -> Bool {
   every wanted, mark in @marks {
     if mark is :prefer and wanted.start >= @next and not trim.is_clear_of(wanted, @dropped) {
       (any outer, other in @marks { other is :drop and outer.holds(wanted) })
-        or @seconds_without(trim.apart_from(wanted, @dropped) + @ordinary_rounds()) > budget
+        or @seconds_without(
+          trim.apart_from(wanted, @dropped) + ordinary_rounds(@plan, @next, @marks)
+        ) > budget
     }
   }
 }
@@ -276,7 +280,7 @@ pub fn Session.add_time(edit self, budget: Int?) {
     @current is some(after)
       and after.added == before.added + 15
       and Entry { ..after, added: before.added } == before
-      and if budget is some(available) { @fits_if_it_can(available) }
+      and @is_trimmed_to(budget)
   } else {
     identical(self, old self)
   }
@@ -389,39 +393,19 @@ fn Session.choose_rounds(edit self, take marks: Map<Span, Mark>, budget: Int?) {
   claim @is_trimmed_to(budget) and @is_at_same_point(old self) and @marks == old marks
 
   var dropped = @dropped.filter(round => round.start < @next)
-  barred = marks.keys().filter(round => round.start >= @next and marks.get(round) == :drop)
+  barred = marked_ahead(marks, :drop, @next)
   if budget is some(available) {
     candidates = @plan.optional_rounds.filter(round => round.start >= @next)
+    preferred = marked_ahead(marks, :prefer, @next)
     after_current = available - @countdown()
-    preferred = marks.keys()
-      .filter(round => round.start >= @next and marks.get(round) == :prefer)
-      .filter(round => not barred.any(outer => outer.holds(round)))
-      .sorted_by(round => round.order())
-    others = trim.keep_preferred(
-      @plan.periods, @next, @unused, candidates, barred, preferred, after_current,
+    chosen =
+      trim.choose(@plan.periods, @next, @unused, candidates, barred, preferred, after_current)
+    proof chosen_rounds_fit(@plan, @next, @unused, dropped, barred, chosen, after_current)
+    proof no_more_rounds_fit(@plan, @next, @unused, dropped, barred, chosen, after_current)
+    proof preferred_rounds_come_first(
+      @plan, @next, @unused, dropped, marks, barred, preferred, chosen, after_current,
     )
-    chosen = trim.rounds_to_drop(@plan.periods, @next, @unused, others, barred, after_current)
     dropped += chosen
-
-    proof trim.dropping_saves_time(@plan.periods, @next, @unused, chosen, dropped)
-    proof trim.dropping_saves_time(@plan.periods, @next, @unused, chosen, barred + candidates)
-    prove every round in chosen {
-      barred.has(round)
-        or trim.time_without(
-          @plan.periods,
-          @next,
-          @unused,
-          trim.put_back(round, dropped, @plan.optional_rounds),
-        ) > after_current
-    } by {
-      trim.dropping_saves_time(
-        @plan.periods,
-        @next,
-        @unused,
-        trim.put_back(round, dropped, @plan.optional_rounds),
-        trim.put_back(round, chosen, candidates),
-      )
-    }
   } else {
     dropped += barred
   }
@@ -429,6 +413,15 @@ fn Session.choose_rounds(edit self, take marks: Map<Span, Mark>, budget: Int?) {
   @marks = marks
   @is_dropped = trim.coverage(dropped, @plan.periods.size)
   @dropped = dropped
+}
+
+// The rounds from `next` on that have this mark, in written order.
+fn marked_ahead(marks: Map<Span, Mark>, mark: Mark, next: Size) -> List<Span> {
+  claim are_marked(result, marks, mark, next)
+
+  marks.keys()
+    .filter(round => round.start >= next and marks.get(round) == mark)
+    .sorted_by(round => round.order())
 }
 
 // A round that's inside another dropped one doesn't count. Only a marked one can be.
@@ -557,4 +550,10 @@ pub proof fn required_periods_are_run(written: Workout, class: Session, index: S
 // In any state that a class can be in, no period of a round that's marked to drop has been begun.
 pub proof fn marked_rounds_are_never_run(class: Session) {
   claim every entry in class.entries() { not class.is_marked_to_drop(entry.index) }
+
+  prove every entry in class.entries() {
+    entry.index < class.next and was_run(class.done, class.current, entry.index)
+  }
+
+  prove every i in 0..class.next { not class.is_marked_to_drop(i) or class.is_dropped[i] }
 }

@@ -4,7 +4,8 @@
 // they're written. Dropping from the end until the workout fits would be simpler, but could throw
 // away three short rounds on its way to a long one that was enough by itself.
 //
-// The coach's preferred rounds go first, in `keep_preferred`, and `rounds_to_drop` gets the others.
+// `choose` does that in two passes: `keep_preferred` for the coach's preferred rounds, and then
+// `rounds_to_drop` for the others.
 import ./plan { Period, Span }
 
 pub spec fn is_covered(rounds: [Span], index: Int) -> Bool {
@@ -37,9 +38,92 @@ pub spec fn apart_from(wanted: Span, rounds: [Span]) -> [Span] {
   rounds.filter(round => not round.holds(wanted))
 }
 
+// The rounds that are neither preferred nor around a preferred one.
+pub spec fn ordinary(rounds: [Span], preferred: [Span]) -> [Span] {
+  rounds.filter(round => every wanted in preferred { not round.holds(wanted) })
+}
+
+// Returns the rounds to drop. The `preferred` come first, and the rest is as for `rounds_to_drop`.
+pub fn choose(
+  periods: [Period],
+  first: Size,
+  owed: Size,
+  candidates: [Span],
+  barred: [Span],
+  preferred: [Span],
+  budget: Int,
+) -> List<Span> {
+  require every round in candidates { round.end <= periods.size }
+  proved require plan.are_in_order(candidates)
+
+  claim every round in result { barred.has(round) or candidates.has(round) }
+  claim barred.is_prefix_of(result)
+  claim time_without(periods, first, owed, result)
+    <= max(budget, time_without(periods, first, owed, barred + candidates))
+  claim every round in result {
+    barred.has(round)
+      or time_without(periods, first, owed, put_back(round, result, candidates)) > budget
+  }
+
+  // A preferred round is only trimmed if it wouldn't fit even without any of the ordinary ones.
+  claim every wanted in preferred {
+    is_clear_of(wanted, result)
+      or not is_clear_of(wanted, barred)
+      or time_without(
+        periods,
+        first,
+        owed,
+        apart_from(wanted, result) + ordinary(candidates, preferred),
+      ) > budget
+  }
+
+  others = keep_preferred(periods, first, owed, candidates, barred, preferred, budget)
+  dropped = rounds_to_drop(periods, first, owed, others, barred, budget)
+
+  // A round that was left for the second pass has all that are inside it there too.
+  prove every outer in others {
+    every inner in candidates { not inner.is_inside(outer) or others.has(inner) }
+  }
+
+  prove every round in dropped {
+    barred.has(round)
+      or time_without(periods, first, owed, put_back(round, dropped, candidates)) > budget
+  } by {
+    if not barred.has(round) {
+      dropping_saves_time(
+        periods,
+        first,
+        owed,
+        put_back(round, dropped, candidates),
+        put_back(round, dropped, others),
+      )
+    }
+  }
+
+  // The first pass tried each preferred round while all of the ordinary ones were still out.
+  spec unmarked = ordinary(candidates, preferred)
+  prove every round in unmarked { others.has(round) }
+  prove every wanted in preferred {
+    is_clear_of(wanted, dropped)
+      or not is_clear_of(wanted, barred)
+      or time_without(periods, first, owed, apart_from(wanted, dropped) + unmarked) > budget
+  } by {
+    dropping_saves_time(
+      periods,
+      first,
+      owed,
+      apart_from(wanted, dropped) + unmarked,
+      barred + apart_from(wanted, others),
+    )
+  }
+
+  dropped
+}
+
 // Keeps each preferred round in turn, with the candidates around it, if there's time for them
-// together. Returns the candidates that it hasn't kept. The rest is as for `rounds_to_drop`.
-pub fn keep_preferred(
+// together and none of them is barred. Returns the candidates that it hasn't kept. The rest is as
+// for `rounds_to_drop`.
+fn keep_preferred(
   periods: [Period],
   first: Size,
   owed: Size,
@@ -64,18 +148,48 @@ pub fn keep_preferred(
   // A preferred round that isn't kept wouldn't fit even if none of the other candidates were.
   claim every wanted in preferred {
     is_clear_of(wanted, result)
+      or not is_clear_of(wanted, barred)
       or time_without(periods, first, owed, barred + apart_from(wanted, result)) > budget
   }
 
   if preferred.is_empty() { return candidates }
   var tally = Tally.without(periods, first, barred, candidates)
   var others: List<Span> = candidates
-  for wanted in preferred {
+  proof tally_is_exact(tally, periods, first, owed, barred + candidates)
+  spec allowed = max(budget, time_without(periods, first, owed, barred + candidates))
+  for at, wanted in preferred {
+    invariant tally.describes(periods, first, barred + others)
+    invariant time_without(periods, first, owed, barred + others) <= allowed
+    invariant every earlier in preferred[..at] {
+      is_clear_of(earlier, others)
+        or not is_clear_of(earlier, barred)
+        or time_without(periods, first, owed, barred + apart_from(earlier, others)) > budget
+    }
+
+    if barred.any(round => round.holds(wanted)) { continue }
+    spec left = apart_from(wanted, others)
     needed = others.filter(round => round.holds(wanted))
+    proof counted_apart(periods.size, wanted, others)
     tally.shift_all(needed, -1)
+    proof tally_is_exact(tally, periods, first, owed, barred + left)
     if tally.time(owed) > budget {
       tally.shift_all(needed, 1)
     } else {
+      // Keeping more leaves no more time for a round that didn't fit before.
+      prove every earlier in preferred[..at] {
+        is_clear_of(earlier, left)
+          or not is_clear_of(earlier, barred)
+          or time_without(periods, first, owed, barred + apart_from(earlier, left)) > budget
+      } by {
+        dropping_saves_time(
+          periods,
+          first,
+          owed,
+          barred + apart_from(earlier, left),
+          barred + apart_from(earlier, others),
+        )
+      }
+
       others.retain(round => not round.holds(wanted))
     }
   }
@@ -86,7 +200,7 @@ pub fn keep_preferred(
 // The periods from `first` on have `budget` seconds. Among the candidates, a round comes before
 // the ones inside it. Those go with it if it's dropped, and aren't listed in the result unless
 // they're among the `barred`, which are dropped however much time there is.
-pub fn rounds_to_drop(
+fn rounds_to_drop(
   periods: [Period],
   first: Size,
   owed: Size,
@@ -158,6 +272,7 @@ pub fn rounds_to_drop(
 
 // Says for each period whether it's in one of these rounds.
 pub fn coverage(rounds: [Span], period_count: Size) -> List<Bool> {
+  require every round in rounds { round.end <= period_count }
   claim result.size == period_count
   claim every i, mark in result { mark == is_covered(rounds, i) }
 
@@ -256,6 +371,15 @@ proof fn tally_is_exact(tally: Tally, periods: [Period], first: Int, owed: Int, 
   require tally.describes(periods, first, rounds)
   claim tally.kept + (if tally.rests > 0 { owed } else { 0 })
     == time_without(periods, first, owed, rounds)
+}
+
+// A period's rounds are those that hold `wanted`, and the others.
+proof fn counted_apart(period_count: Size, wanted: Span, rounds: [Span]) {
+  claim every i in 0..period_count {
+    rounds.count(round => round.start <= i < round.end)
+      == rounds.filter(round => round.holds(wanted)).count(round => round.start <= i < round.end)
+        + apart_from(wanted, rounds).count(round => round.start <= i < round.end)
+  }
 }
 
 // What the period at `first` adds to the time. If it's a rest that's kept, it takes all that's

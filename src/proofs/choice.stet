@@ -1,0 +1,124 @@
+// These lemmas take what `trim.choose` says of the rounds that are ahead, and say it of all that a
+// session has dropped. The rounds that it has `passed` make no difference to the time.
+part of session
+
+spec fn are_marked(rounds: [Span], marks: Map<Span, Mark>, mark: Mark, next: Int) -> Bool {
+  (every round in rounds { round.start >= next and marks.get(round) == mark })
+    and every round, given in marks { given != mark or round.start < next or rounds.has(round) }
+}
+
+spec fn rounds_ahead(planned: Plan, next: Int) -> [Span] {
+  planned.optional_rounds.filter(round => round.start >= next)
+}
+
+proof fn chosen_rounds_fit(
+  planned: Plan,
+  next: Size,
+  owed: Size,
+  passed: [Span],
+  barred: [Span],
+  chosen: [Span],
+  budget: Int,
+) {
+  spec all = barred + rounds_ahead(planned, next)
+
+  require every round in rounds_ahead(planned, next) { round.end <= planned.periods.size }
+  require every round in chosen { all.has(round) }
+  require trim.time_without(planned.periods, next, owed, chosen)
+    <= max(budget, trim.time_without(planned.periods, next, owed, all))
+
+  claim trim.time_without(planned.periods, next, owed, passed + chosen) <= budget
+    or every round in planned.optional_rounds {
+      round.start < next
+        or every i in round.start..round.end { trim.is_covered(passed + chosen, i) }
+    }
+
+  trim.dropping_saves_time(planned.periods, next, owed, chosen, passed + chosen)
+  trim.dropping_saves_time(planned.periods, next, owed, chosen, all)
+}
+
+proof fn no_more_rounds_fit(
+  planned: Plan,
+  next: Size,
+  owed: Size,
+  passed: [Span],
+  barred: [Span],
+  chosen: [Span],
+  budget: Int,
+) {
+  spec ahead = rounds_ahead(planned, next)
+
+  require every round in passed { round.end <= next }
+  require every round in chosen {
+    barred.has(round)
+      or (round.start >= next
+        and trim.time_without(planned.periods, next, owed, trim.put_back(round, chosen, ahead))
+          > budget)
+  }
+
+  claim every round in chosen {
+    barred.has(round)
+      or trim.time_without(
+        planned.periods,
+        next,
+        owed,
+        trim.put_back(round, passed + chosen, planned.optional_rounds),
+      ) > budget
+  } by {
+    if not barred.has(round) {
+      trim.dropping_saves_time(
+        planned.periods,
+        next,
+        owed,
+        trim.put_back(round, passed + chosen, planned.optional_rounds),
+        trim.put_back(round, chosen, ahead),
+      )
+    }
+  }
+}
+
+proof fn preferred_rounds_come_first(
+  planned: Plan,
+  next: Size,
+  owed: Size,
+  passed: [Span],
+  marks: Map<Span, Mark>,
+  barred: [Span],
+  preferred: [Span],
+  chosen: [Span],
+  budget: Int,
+) {
+  spec ordinary = trim.ordinary(rounds_ahead(planned, next), preferred)
+  spec dropped = passed + chosen
+
+  require every round in passed { round.end <= next }
+  require are_marked(barred, marks, :drop, next) and are_marked(preferred, marks, :prefer, next)
+  require every wanted in preferred {
+    trim.is_clear_of(wanted, chosen)
+      or not trim.is_clear_of(wanted, barred)
+      or trim.time_without(planned.periods, next, owed, trim.apart_from(wanted, chosen) + ordinary)
+        > budget
+  }
+
+  claim every wanted, mark in marks {
+    if mark is :prefer and wanted.start >= next and not trim.is_clear_of(wanted, dropped) {
+      (any outer, other in marks { other is :drop and outer.holds(wanted) })
+        or trim.time_without(
+          planned.periods,
+          next,
+          owed,
+          trim.apart_from(wanted, dropped) + ordinary_rounds(planned, next, marks),
+        ) > budget
+    }
+  } by {
+    spec fewer = trim.apart_from(wanted, dropped) + ordinary_rounds(planned, next, marks)
+    spec more = trim.apart_from(wanted, chosen) + ordinary
+    prove every round in ordinary_rounds(planned, next, marks) { ordinary.has(round) }
+    prove every round in trim.apart_from(wanted, dropped) {
+      round.end <= next or trim.apart_from(wanted, chosen).has(round)
+    }
+
+    prove every round in fewer { round.end <= next or more.has(round) }
+    trim.dropping_saves_time(planned.periods, next, owed, fewer, more)
+  }
+}
