@@ -55,6 +55,8 @@ pub type Session {
   pub readonly dropped: List<Span> = [],
   // For each period, whether it's in one of those rounds.
   pub readonly is_dropped: List<Bool>,
+  // How many of those rounds aren't inside another of them.
+  pub readonly dropped_count: Size = 0,
 }
   claim plan.are_in_order(@plan.optional_rounds)
   claim @next <= @plan.periods.size
@@ -412,6 +414,7 @@ fn Session.choose_rounds(edit self, take marks: Map<Span, Mark>, budget: Int?) {
 
   @marks = marks
   @is_dropped = trim.coverage(dropped, @plan.periods.size)
+  @dropped_count = trim.count_outermost(dropped)
   @dropped = dropped
 }
 
@@ -422,12 +425,6 @@ fn marked_ahead(marks: Map<Span, Mark>, mark: Mark, next: Size) -> List<Span> {
   marks.keys()
     .filter(round => round.start >= next and marks.get(round) == mark)
     .sorted_by(round => round.order())
-}
-
-// A round that's inside another dropped one doesn't count. Only a marked one can be.
-pub fn Session.dropped_count(self) -> Int {
-  @dropped.size
-    - @marks.count((round, mark) => mark is :drop and @dropped.any(outer => round.is_inside(outer)))
 }
 
 // Says for each period whether it's in a round that's marked to drop.

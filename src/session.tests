@@ -310,3 +310,13 @@ test "the choice of rounds matches a slow model, and stays the same as the class
 
   expect session.is_over()
 }
+
+test "the count of dropped rounds leaves out just those that are inside another" (
+  lines: List<Line>,
+  steps: List<Step>,
+) {
+  session = played("{workout_text(lines.first_items(4))}\n{nested_ending}", steps)
+  dropped = session.dropped
+  expect session.dropped_count
+    == dropped.count(round => not dropped.any(outer => outer != round and is_part_of(round, outer)))
+}

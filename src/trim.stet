@@ -77,6 +77,10 @@ pub fn choose(
       ) > budget
   }
 
+  if preferred.is_empty() {
+    return rounds_to_drop(periods, first, owed, candidates, barred, budget)
+  }
+
   others = keep_preferred(periods, first, owed, candidates, barred, preferred, budget)
   dropped = rounds_to_drop(periods, first, owed, others, barred, budget)
 
@@ -152,7 +156,6 @@ fn keep_preferred(
       or time_without(periods, first, owed, barred + apart_from(wanted, result)) > budget
   }
 
-  if preferred.is_empty() { return candidates }
   var tally = Tally.without(periods, first, barred, candidates)
   var others: List<Span> = candidates
   proof tally_is_exact(tally, periods, first, owed, barred + candidates)
@@ -282,6 +285,19 @@ pub fn coverage(rounds: [Span], period_count: Size) -> List<Bool> {
   }
 
   marked
+}
+
+// How many of these rounds aren't inside another of them.
+pub fn count_outermost(rounds: [Span]) -> Size {
+  var count: Size = 0, reached = 0
+  for round in rounds.sorted_by(each => each.order()) {
+    if round.start >= reached {
+      count += 1
+      reached = round.end
+    }
+  }
+
+  count
 }
 
 // One period, and the number of dropped rounds that it's in. A period that's past has an empty

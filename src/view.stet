@@ -133,7 +133,7 @@ fn overview(class: Session) {
 
 // The finishing time, if there is one, and what's dropped.
 fn finish_status(state: App, columns: Size) {
-  count = state.session.dropped_count()
+  count = state.session.dropped_count
   spare = state.time_to_spare()
   is_empty = state.session.time_left() == 0
   is_late = spare is some(margin) and margin < 0
