@@ -80,7 +80,24 @@ fn longest_class() {
   if dropped != 86_000 { panic("it recorded {dropped} periods as dropped") }
 }
 
+// As long a day, in which the coach marks rounds, and then adds time and cuts with the list open.
+fn longest_steered_class() {
+  var run = start("work 400s Jog\nrounds 860 (optional)\n rounds 100 (optional)\n  work 1s")
+  soon = zone.local(system.time_zone()).format("%H:%M", Clock.now() + 3m)
+  down = "\x1b[B"
+  run.press("f{soon}\r", "late")
+  run.press("rd{"{down}p".repeat(150)}", "Round 2/860 · Round 49/100")
+  run.press(" +", "Work 0:02")
+  run.press(" s", "Round 2/860 · Round 1/100")
+  run.press("f\r", "1 optional round dropped")
+  record = run.finish("qy")
+  if not record.contains("added 0:15; cut 6:") or record.count("dropped by coach") != 100 {
+    panic("it saved {record}")
+  }
+}
+
 fn main() {
   short_class()
   longest_class()
+  longest_steered_class()
 }
