@@ -117,6 +117,9 @@ fn with_change(opening: Str, verb: Str, count: Size) -> Text {
 }
 
 fn stations_note(planned: Plan, period: Period) -> Text {
+  // The claim on `rows` rests on this.
+  claim result == who_was_where(planned, period).join(", ")
+
   who_was_where(planned, period).join(", ")
 }
 
