@@ -8,15 +8,30 @@ A large exercise timer for the terminal. It expands nested rounds and ladders, s
 | Key | What it does |
 |-|-|
 | Space | Starts, pauses and resumes. Before the start, the arrows scroll the plan |
-| Enter | Ends an `up to` period, and gives its unused seconds to the following rest. It does nothing until the period has run for two seconds |
+| Enter | Ends an `up to` period, and gives what's left of its written length to the following rest. It does nothing until the period has run for two seconds |
+| + | Adds 15 seconds to the work or rest that's under way, even while paused |
+| s | Cuts any work short, even while paused, and gives the rest nothing. It too waits for two seconds |
+| r | Lists the optional rounds that are still ahead. Escape or `r` closes the list |
 | f | Asks for a finishing time, such as 18:45. A blank answer takes it away |
 | q | Quits, and asks first if the class is still going |
 
-Before the start, if the first work that will be run is in a circuit, each group's station for it is shown below the plan, or `wait`. That follows the finishing time, as rounds are dropped or brought back.
+Before the start, if the first work that will be run is in a circuit, each group's station for it is shown below the plan, or `wait`. That follows the finishing time and your marks, as rounds are dropped or brought back.
 
-The smallest screen is 40 columns by 6 rows. From there up, a running or paused class always shows its countdown, as plain text if need be, the exercise and any question. Other lines give way, and the groups' moves outlast the totals. An exercise's name that's wider than the screen is cut short.
+The smallest screen is 40 columns by 6 rows. From there up, a running or paused class always shows its countdown, as plain text if need be, the exercise, any question and, if the list is open, the picked round. Other lines give way, and the groups' moves outlast the totals. An exercise's name that's wider than the screen is cut short.
 
-Each class's record is a text file in `records/`, or in the folder that `--records FOLDER` names.
+Each class's record is a text file in `records/`, or in the folder that `--records FOLDER` names. Planned is always as written. A period's notes say what you changed, as in "added 0:30; cut 0:12" or "dropped by coach". The workout's file never changes.
+
+## Choosing the rounds
+The list shows each round's label, its first period's name, its whole written length, your mark and whether it's kept. The clock runs on while it's open, and the other keys still work.
+
+| Key | What it does |
+|-|-|
+| Up, Down | Moves the pick. If the picked round begins or is passed, nothing is picked until you press one |
+| d | Marks the round to drop, with all that's inside it, even with no finishing time |
+| p | Marks it preferred. That doesn't prefer the rounds inside it |
+| u | Unmarks it |
+
+To meet a finishing time, the clock first keeps each preferred round, with the optional rounds around it, if there's time for them together. Then it keeps each other round that there's time for. Both go in written order.
 
 ## Writing a workout
 
@@ -61,7 +76,7 @@ The clock can't tell `work 1m 30 Plank` from `work 1m 10 Squats`, so both last a
 
 ## Limits
 - **Sleep.** Time for which the computer sleeps may not count as elapsed, and the period then carries on where it was. The finishing time still applies.
-- **Balance.** Trimming only goes by the order of the rounds. If all of a turn's work is optional, the groups may miss a station. If all of a round's work is, its rest may be run alone.
+- **Balance.** Trimming only goes by your marks and the order of the rounds. If all of a turn's work is optional, the groups may miss a station. If all of a round's work is, its rest may be run alone.
 - **Invisible characters.** Names that differ only by one count as different, so two stations or groups can look the same.
 
 ## What's proved
@@ -70,13 +85,16 @@ The proofs start from the workout once its file has been read, and from the time
 **The plan**
 - It has the periods that were written, in order, each with its name, its length on that rung and its turn of a circuit. What it lists as optional rounds are exactly the rounds that were marked so.
 - A period that's in no optional round is never dropped. Any other is skipped only along with the whole of an optional round, none of which has been run. The clock doesn't finish until it has run all the others, in order and once each.
-- A rest that the clock has finished lasted for at least its written length. Each second that's saved by ending work early goes to the next rest that's run, if there is one.
+- A round that's marked to drop is never run, and nor is anything inside it.
+- A rest that the clock has finished lasted for its written length, plus what it gained and what was added. Each second that Enter leaves of a period's written length goes to the next rest that's run, if there is one. Cut seconds and unused added ones don't.
+- Adding time makes the period that's under way 15 seconds longer. A cut ends only work, and notes what was left on the countdown. Neither resumes a paused clock.
 - No period is ended early before it has run for two seconds, as the record's Done column counts them. A request to end it sooner changes nothing.
 
 **The finishing time**
-- The time to go is how long the class will take if nothing changes. It falls by one with each second that the clock runs, and reaches zero as the class ends.
-- At each update of the clock, the time to go fits the whole seconds from the last one counted to the finishing time, or else every optional round that hasn't begun is dropped. With no finishing time, nothing that's still ahead is dropped.
-- When rounds are chosen to fit some number of seconds, none is dropped that could be put back within them, even without the optional rounds inside it.
+- The time to go is how long the class will take if nothing more changes, whatever has been added, cut or marked. It falls by one with each second that the clock runs, and reaches zero as the class ends.
+- At each update of the clock, the time to go fits the whole seconds from the last one counted to the finishing time, or else every optional round that hasn't begun is dropped. With no finishing time, nothing that's still ahead is dropped unless it's in a round that's marked to drop. Both also hold straight after added time, a cut or a mark.
+- When rounds are chosen to fit some number of seconds, none is dropped that could be put back within them, even without the optional rounds inside it, unless it's marked to drop.
+- In that choice, a preferred round only goes with a round that's marked to drop, or if it wouldn't fit even with none of the rounds ahead that are neither preferred nor around a preferred one. The optional rounds inside it may still go.
 
 **Stations**
 - In any turn of a circuit, no two groups have the same station, and over the circuit the plan gives each group every station. Dropping optional rounds inside a circuit can still cost a group a station.
@@ -89,15 +107,16 @@ The proofs start from the workout once its file has been read, and from the time
 - Each second counts as paused if the clock was paused, and otherwise as work or rest according to its period. It never moves to another heading.
 
 **The record**
-- Its table has a row for each period that was reached, with the period's name, and either the seconds spent on it or the word "dropped".
+- Its table has a row for each period that was reached, with the period's name, and either the seconds spent on it or the word "dropped". It says "dropped by coach" for just those that are in a round that's marked to drop.
 - The only file that a class ever replaces is the one whose name it took when that name was free.
 
 ## What's only tested
 - Reading the file, which includes seeing which lines are in which round, leaving out comments, and refusing names that look like instructions and stations whose names could be confused.
 - Reading a finishing time, reading the computer's clocks, updating often enough, and what each key does.
-- Which optional rounds are preferred, that they're chosen for all of the time that's available and no less, and that a later finishing time brings them back.
+- That rounds are tried in written order, which settles a contest between two preferred rounds or two others. That they're chosen for all of the time that's available and no less, and that a later finishing time or a cut brings them back.
+- The list of rounds, which of them is picked, and the count of those that are dropped.
 - All that the screen draws, including the digits, the words for each move and the labels such as "Round 2/3". That includes the stations before the start, and what stays on a small screen. Only the arithmetic that shares out its rows is proved.
-- Writing seconds as M:SS, the record's heading, its other columns and its layout.
+- Writing seconds as M:SS, the record's heading, its notes on what was gained, added and cut, its other columns and its layout.
 - That the record does get saved: every few seconds, at a quit or a signal, beside another class, and whole or not at all if the disk or the power fails.
 - That a class stops replacing its file once someone else has changed it.
 
