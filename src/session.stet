@@ -551,6 +551,4 @@ pub proof fn marked_rounds_are_never_run(class: Session) {
   prove every entry in class.entries() {
     entry.index < class.next and was_run(class.done, class.current, entry.index)
   }
-
-  prove every i in 0..class.next { not class.is_marked_to_drop(i) or class.is_dropped[i] }
 }

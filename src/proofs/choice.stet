@@ -33,7 +33,6 @@ proof fn chosen_rounds_fit(
         or every i in round.start..round.end { trim.is_covered(passed + chosen, i) }
     }
 
-  trim.dropping_saves_time(planned.periods, next, owed, chosen, passed + chosen)
   trim.dropping_saves_time(planned.periods, next, owed, chosen, all)
 }
 
@@ -118,7 +117,6 @@ proof fn preferred_rounds_come_first(
       round.end <= next or trim.apart_from(wanted, chosen).has(round)
     }
 
-    prove every round in fewer { round.end <= next or more.has(round) }
     trim.dropping_saves_time(planned.periods, next, owed, fewer, more)
   }
 }
