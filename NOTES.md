@@ -1,7 +1,7 @@
 # Notes
 
 ## Open questions about the spec
-None.
+- Should `-` be able to make a rest shorter than it was written? The ticket has it work on "the period under way", but doesn't lift rule 2, so that rule stands. In a rest, `-` takes off only seconds that were added or gained, and in one that has neither it does nothing.
 
 ## Rules that must always hold
 1. Trimming takes away only whole optional rounds, and never one that we've begun.
@@ -9,7 +9,7 @@ None.
 3. If dropping optional rounds can get us out by my finishing time, it does. Beyond those that I marked to drop, it drops none that there's time for.
 4. No two groups are sent to the same station at once.
 5. Work, rest and paused seconds add up exactly to the time elapsed.
-6. The following rest gets every second that Enter leaves of a period's written length. Cut seconds and unused added ones lapse, and those already owed stay owed.
+6. The following rest gets every second that Enter leaves of a period's written length, or what the countdown shows if that's less. Seconds that are cut or taken off lapse, as do unused added ones, and those already owed stay owed.
 7. The record says what we really did, and never replaces another class's record.
 8. Neither Enter nor `s` ever ends a period that has run for less than two seconds.
 9. The station that a group is shown before the start is the one at which it first works, unless what's dropped changes meanwhile.
@@ -17,6 +17,7 @@ None.
 11. A round that's marked to drop is never run.
 12. A preferred round is never trimmed to make time for an optional round, not yet begun, that's neither preferred nor around a preferred one.
 13. Whatever I press, the time to go is how long the class will take if nothing more changes.
+14. `-` never ends a period, and never brings its countdown below three seconds.
 
 ## Other rules
 - Every rest is required, except one that's part of an optional round, which goes when that round does.
@@ -27,10 +28,11 @@ None.
 - A preferred round inside one that's marked to drop keeps no round on its account.
 - The list calls a round kept if any of its periods will be run. So one that holds nothing but optional rounds is shown as dropped once they all are, even if it's preferred.
 - The count of dropped rounds includes those that the class has passed, and leaves out any that's inside another dropped round.
-- `+` goes to the period that's under way when it arrives, even one that has only just begun. It has no limit, and may make the class late.
+- `+` and `-` go to the period that's under way when they arrive, even one that has only just begun. `+` has no limit, and may make the class late.
+- `-` can take off what a rest gained, once any added seconds are gone. The screen's "includes 0:05 for finishing early" then counts only what wasn't taken off, and the record has both, as in "gained 0:20; shortened 0:15".
 - The list takes the plan's place before the start, and is below the countdown after it. It stays open until I close it or the class ends. `f` and `q` work while it's open, and Escape then closes only the question. The arrows stop at its ends.
 - A round's label in the list begins with the rounds around it, as in "Round 2/2 · Rung 4/5". Where a line is too wide, those go first, then its length, then its own label, and last the end of its name.
-- The help lists the keys that apply just then, so `s` isn't there in a rest, nor `d`, `p` and `u` while the list is closed.
+- The help lists the keys that apply just then, so `s` isn't there in a rest, nor `d`, `p` and `u` while the list is closed. `+` and `-` share one entry, which is there in every period.
 - The finishing time goes on applying. Waiting to start or pausing may drop more rounds, and a later time brings back those that the class hasn't passed.
 - If every round would be dropped, the class doesn't start.
 - A finishing time is local, on the 24-hour clock. One that has passed today means tomorrow if that's within 12 hours by the wall clock, and is otherwise refused.
