@@ -124,6 +124,13 @@ pub fn App.add_time(edit self, now: Now) {
   @session.add_time(@budget)
 }
 
+pub fn App.take_time_off(edit self, now: Now) {
+  claim @has_counted_to(now, old @session.elapsed) and keeps_pauses_apart(old @session, @session)
+
+  @catch_up(now)
+  @session.take_time_off(@budget)
+}
+
 pub fn App.end_early(edit self, now: Now) {
   claim @has_counted_to(now, old @session.elapsed) and keeps_pauses_apart(old @session, @session)
 

@@ -9,9 +9,6 @@ import ./seconds
 import ./session { Session }
 import ./workout { Kind }
 
-// The digits turn red for this many seconds at the end of a period.
-const warning_seconds = 3
-
 pub table color_of(kind: Kind) -> Color {
   :work => :green
   :rest => :cyan
@@ -43,7 +40,7 @@ pub fn show(class: Session, rows: Heights) {
 
   period = class.plan.periods[entry.index]
   color: Color = if class.is_paused { :yellow } else { color_of(period.kind) }
-  is_ending = class.countdown() <= warning_seconds and not class.is_paused
+  is_ending = class.countdown() <= session.warning_seconds and not class.is_paused
   banner(unicode.upper(period.name), period.rounds, hint(class), color, rows)
   large_time(class.countdown(), if is_ending { :red } else { color })
   if rows.progress > 0 {

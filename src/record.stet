@@ -105,9 +105,10 @@ fn note(planned: Plan, period: Period, entry: Entry) -> Text {
 // Follows a note with what the coach did to the period.
 fn with_changes(opening: Str, entry: Entry) -> Text {
   claim result.starts_with(opening)
-  claim if entry.added == 0 and entry.cut == 0 { result == opening }
+  claim if entry.adjustment == 0 and entry.cut == 0 { result == opening }
 
-  with_change(with_change(opening, "added", entry.added), "cut", entry.cut)
+  verb = if entry.adjustment < 0 { "shortened" } else { "added" }
+  with_change(with_change(opening, verb, entry.adjustment.abs()), "cut", entry.cut)
 }
 
 fn with_change(opening: Str, verb: Str, count: Size) -> Text {

@@ -11,25 +11,38 @@ import ./workout { Kind, Workout }
 // A key that comes sooner than this into a period was probably meant for the one before.
 const seconds_before_key = 2
 
-pub const seconds_per_addition = 15
+pub const seconds_per_adjustment = 15
+
+// A period's last seconds warn the class that it's ending, so they can't be taken off.
+pub const warning_seconds = 3
 
 // What has happened in the period at `index`, in seconds. A rest is longer than it was written by
-// its `bonus`, which is what was saved by finishing work early. Any period is longer by what the
-// coach has `added`. If the coach `cut` it, that's what was left on the countdown.
+// its `bonus`, which is what was saved by finishing work early. Any period's `adjustment` is what
+// the coach has added, less what they've taken off. If the coach `cut` it, that's what was left on
+// the countdown.
 pub data Entry {
   index: Size,
   kind: Kind,
   length: Length,
   bonus: Size = 0,
-  added: Size = 0,
+  adjustment: Int = 0,
   cut: Size = 0,
   spent: Size = 0,
   paused: Size = 0,
 }
 
-pub fn Entry.full_length(self) -> Int { @length + @bonus + @added }
+pub fn Entry.full_length(self) -> Int { @length + @bonus + @adjustment }
 
 fn Entry.seconds_left(self) -> Int { @full_length() - @spent }
+
+// The most that can be taken off. A rest is never shorter than it was written.
+fn Entry.removable_seconds(self) -> Int {
+  before_warning = max(@seconds_left() - warning_seconds, 0)
+  match @kind {
+    :work => before_warning
+    :rest => min(before_warning, @full_length() - @length)
+  }
+}
 
 pub data Totals { work: Int = 0, rest: Int = 0, paused: Int = 0 }
 
@@ -106,33 +119,45 @@ pub type Session {
       and @seconds_paused() == (old self).seconds_paused()
   }
 
-// What was left of the written length, unless the coach cut it.
+// What was left of the written length, or of the countdown if that's less, unless the coach cut it.
 spec fn Entry.saved(self) -> Int {
-  if @cut > 0 { 0 } else { max(@length - @spent, 0) }
+  if @cut > 0 { 0 } else { max(min(@length, @length + @adjustment) - @spent, 0) }
 }
 
 spec fn was_run(done: [Entry], current: Entry?, index: Int) -> Bool {
   (current is some(entry) and entry.index == index) or any each in done { each.index == index }
 }
 
+// Whatever is taken off, a rest keeps its written length, and work keeps three seconds of its own.
+spec fn is_long_enough(entry: Entry) -> Bool {
+  match entry.kind {
+    :rest => entry.bonus + entry.adjustment >= 0
+    :work => entry.length + entry.adjustment >= min(entry.length, 3)
+  }
+}
+
 spec fn is_under_way(entry: Entry, period: Period) -> Bool {
   entry.kind == period.kind
     and entry.length == period.length
-    and entry.spent < period.length + entry.bonus + entry.added
+    and entry.spent < period.length + entry.bonus + entry.adjustment
+    and is_long_enough(entry)
     and (entry.kind is :rest or entry.bonus == 0)
     and entry.cut == 0
 }
 
-// A rest lasts for all of its length, its bonus and what was added. Work is only shorter if it
+// A rest lasts for all of its length, its bonus and its adjustment. Work is only shorter if it
 // ends on a key or was cut, and then never less than two seconds.
 spec fn is_complete(entry: Entry, period: Period) -> Bool {
-  extended = period.length + entry.added
-  entry.kind == period.kind and entry.length == period.length and match period.kind {
-    :rest => entry.spent == extended + entry.bonus and entry.cut == 0
-    :work if entry.cut > 0 => entry.spent >= 2 and entry.spent + entry.cut == extended
-    :work if period.ends_on_key => min(2, extended) <= entry.spent <= extended
-    :work => entry.spent == extended
-  }
+  adjusted = period.length + entry.adjustment
+  entry.kind == period.kind
+    and entry.length == period.length
+    and is_long_enough(entry)
+    and match period.kind {
+      :rest => entry.spent == adjusted + entry.bonus and entry.cut == 0
+      :work if entry.cut > 0 => entry.spent >= 2 and entry.spent + entry.cut == adjusted
+      :work if period.ends_on_key => min(2, adjusted) <= entry.spent <= adjusted
+      :work => entry.spent == adjusted
+    }
 }
 
 // The clock doesn't stop while there's a period that it hasn't reached.
@@ -162,8 +187,11 @@ spec fn Session.seconds_to_go_with(self, round: Span) -> Int {
 }
 
 spec fn Session.seconds_without(self, rounds: [Span]) -> Int {
-  (if @current is some(entry) { entry.length + entry.bonus + entry.added - entry.spent } else { 0 })
-    + trim.time_without(@plan.periods, @next, @unused, rounds)
+  (if @current is some(entry) {
+    entry.length + entry.bonus + entry.adjustment - entry.spent
+  } else {
+    0
+  }) + trim.time_without(@plan.periods, @next, @unused, rounds)
 }
 
 // The class ends in time, or else nothing is left of the optional rounds that haven't begun.
@@ -280,15 +308,24 @@ pub fn Session.add_time(edit self, budget: Int?) {
   claim @done == old @done and @unused == old @unused and @is_paused == old @is_paused
   claim if old @current is some(before) {
     @current is some(after)
-      and after.added == before.added + 15
-      and Entry { ..after, added: before.added } == before
+      and after.adjustment == before.adjustment + 15
+      and Entry { ..after, adjustment: before.adjustment } == before
       and @is_trimmed_to(budget)
   } else {
     identical(self, old self)
   }
 
   entry = @current else return
-  @current = Entry { ..entry, added: entry.added + seconds_per_addition }
+  @current = Entry { ..entry, adjustment: entry.adjustment + seconds_per_adjustment }
+  @trim_to(budget)
+}
+
+// Makes the current period shorter, if it has seconds to spare. `budget` is as for `trim_to`.
+pub fn Session.take_time_off(edit self, budget: Int?) {
+  entry = @current else return
+  taken = min(seconds_per_adjustment, entry.removable_seconds())
+  if taken == 0 { return }
+  @current = Entry { ..entry, adjustment: entry.adjustment - taken }
   @trim_to(budget)
 }
 
@@ -312,7 +349,9 @@ pub fn Session.end_early(edit self, budget: Int?) {
   entry = @current else return
   if not @ends_on_key() or entry.spent < seconds_before_key { return }
   @current = none
-  @unused += max(entry.length - entry.spent, 0)  // Added seconds lapse.
+
+  // Seconds that were added or taken off lapse.
+  @unused += min(max(entry.length - entry.spent, 0), entry.seconds_left())
   @done.push(entry)
 
   // If no rest is left to take the saved time, it may bring back the very next round.

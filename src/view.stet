@@ -182,8 +182,13 @@ fn keys(edit state: App, now: Now) {
     if is_running { state.prompt = :quit } else { ui.quit() }
   }
 
-  if is_running and ui.is_pressed(:char('+'), help: "add {session.seconds_per_addition}s") {
-    state.add_time(now)
+  if is_running {
+    // These share the entry "+ / - 15s", since 80 columns have no room for one each.
+    if ui.is_pressed(:char('+'), help: "/ - {session.seconds_per_adjustment}s") {
+      state.add_time(now)
+    }
+
+    if ui.is_pressed(:char('-')) { state.take_time_off(now) }
   }
 
   if state.session.is_working() and ui.is_pressed(:char('s'), help: "cut") { state.cut(now) }

@@ -531,7 +531,7 @@ test "a screen of 80 by 24 has every line" {
               Red: Row → Ski      Blue: Ski → Bike    Green: Bike → Row
               Finish by 18:30 · 0 optional rounds dropped · 28:45 to spare
                    Work 0:00 + rest 0:00 + paused 0:00 = 0:00 elapsed
-     space pause  f finishing time  q quit  + add 15s  s cut  r rounds
+     space pause  f finishing time  q quit  + / - 15s  s cut  r rounds
     """
 }
 
@@ -809,7 +809,7 @@ test "the new keys don't act during a question, and Escape closes only the quest
   var gym = started("work 1m Jog\nrounds 2 (optional)\n work 1m Row")
   gym.press_at(3s, each("", "r", "rp"))
   before = gym.screen()
-  gym.press("{each("q", "f")}{each("+", "s", "r", "d", "p", "u", down)}")
+  gym.press("{each("q", "f")}{each("+", "-", "s", "r", "d", "p", "u", down)}")
   gym.press(escape)
   expect gym.screen() == before
 }
@@ -818,7 +818,7 @@ test "at 80 by 24 the help has all the keys, however full the screen is" {
   groups = List.filled_by(each(1, 40), index => "Team {index}").join(",")
   var gym = started("groups {groups}\ncircuit Row\n rounds 20 (optional)\n  work up to 9s")
   gym.press("f18:30\r ")
-  common = "space resume enter done f finishing time q quit + add 15s s cut"
+  common = "space resume enter done f finishing time q quit + / - 15s s cut"
   expect gym.shows("{common} r rounds")
   gym.press("r")
   expect gym.shows("up previous down next d drop p prefer u unmark r close escape close {common}")
@@ -845,4 +845,130 @@ test "a name that's too wide for the list leaves room for the mark and the fate"
   gym.terminal.resize((40, 6))
   gym.press("rp")
   expect gym.picked() == "Heavy 壺鈴 swings by… preferred kept"
+}
+
+test "- takes 15 seconds off" {
+  var gym = started("work 40s Run\nrest 5s")
+  gym.press_at(1500ms, "-")
+  expect gym.shows_large("0:24") and gym.shows("0:29 to go")
+  gym.wait(1m)
+  expect gym.has_recorded("Run 0:40 0:25 shortened 0:15")
+  expect gym.has_recorded("Work 0:25 + rest 0:05 + paused 0:00 = 0:30 elapsed")
+}
+
+test "- takes back a +, and the record has only the net change" {
+  var gym = started("work 10s Run\nrest 10s")
+  gym.press_at(1500ms, "+")
+  gym.press_at(2500ms, "-")
+  expect gym.shows_large("0:08")
+  gym.press_at(11500ms, "+")
+  gym.press_at(11700ms, "+")
+  gym.press_at(12500ms, "-")
+  expect gym.shows_large("0:23")
+  gym.wait(1m)
+  expect gym.has_recorded("Run 0:10 0:10 0:10 Rest 0:10 0:25 added 0:15")
+}
+
+test "- leaves three seconds, and carries nothing over to the next period" {
+  var gym = started("work 10s Run\nwork 10s Row")
+  for (time, left) in [(2500ms, "0:03"), (2700ms, "0:03"), (3500ms, "0:02"), (5500ms, "0:03")] {
+    gym.press_at(time, "-")
+    expect gym.shows_large(left) and gym.has_red_digits()
+  }
+
+  gym.press_at(6500ms, "+")
+  expect gym.shows_large("0:17")
+  gym.wait(1m)
+  expect gym.has_recorded("Run 0:10 0:05 shortened 0:05 0:05 Row 0:10 0:18 added 0:08")
+}
+
+test "seconds that are taken off work lapse" {
+  var gym = started("work up to 40s Run\nwork 1m Row\nrest 5s")
+  gym.press_at(1500ms, "-")
+  gym.press_at(5500ms, "\r")
+  gym.press_at(6500ms, "-")
+  gym.press_at(8500ms, "s")
+  gym.wait(1m)
+  expect gym.has_recorded("Run up to 0:40 0:05 shortened 0:15 0:05 Row")
+  expect gym.has_recorded("Row 1:00 0:03 shortened 0:15; cut 0:42 0:08 Rest 0:05 0:25 gained 0:20")
+}
+
+test "after - and then +, Enter still gives no more than what's left of the written length" {
+  var gym = started("work up to 10s Run\nrest 5s")
+  gym.press_at(2s, "-+\r")
+  expect gym.shows("includes 0:08") and gym.shows_large("0:13")
+}
+
+test "- brings a round back as soon as it fits" {
+  var gym = open(optional_row)
+  gym.finish_in(7m + 40s)
+  gym.press(" ")
+  gym.press_at(1500ms, "-")
+  expect gym.shows("Next: Stretch") and gym.shows("1 optional round dropped")
+  gym.press_at(2500ms, "-")
+  expect gym.shows("Next: Row") and gym.shows("7:28 to go") and gym.shows("0:10 to spare")
+}
+
+test "the stations follow a round that - brings back" {
+  var gym = open("groups Red, Blue\nwork 1m Jog\nrounds 1 (optional)\n circuit Row, Ski\n  work 5s")
+  gym.finish_in(1m)
+  gym.press(" ")
+  expect not gym.shows("Red")
+  gym.press("-")
+  expect gym.shows("Red: together → Row Blue: together → Ski")
+}
+
+test "- works while paused and with the list open, and not before the start or in a question" {
+  var gym = open("groups Red, Blue\ncircuit Row, Ski\n work 40s")
+  gym.press("- ")
+  gym.press_at(1500ms, " ")
+  gym.press_at(2500ms, "-")
+  expect gym.shows_large("0:24") and gym.shows("PAUSED")
+  gym.press("r")
+  gym.press_at(3500ms, "-")
+  expect gym.shows_large("0:09")
+  gym.press_at(4500ms, "q-n")
+  expect gym.shows_large("0:09")
+  gym.press_at(5500ms, " ")
+  gym.wait(1m)
+  expect gym.has_recorded("0:40 0:10 0:04 Turn 1/2 Red: Row, Blue: Ski; shortened 0:30")
+  expect gym.has_recorded("Work 0:50 + rest 0:00 + paused 0:04 = 0:54 elapsed")
+}
+
+test "- goes to a period that has only just begun, and does nothing after the end" {
+  var gym = started("work 10s Run\nwork 40s Row")
+  gym.now.steady += 10s
+  gym.press("-")
+  expect gym.shows("ROW") and gym.shows_large("0:25")
+  gym.now.steady += 25s
+  gym.press("--")
+  expect gym.shows("FINISHED")
+  expect gym.has_recorded("Run 0:10 0:10 0:10 Row 0:40 0:25 shortened 0:15")
+}
+
+test "- never makes a rest shorter than it was written" {
+  var gym = started("rest 1m\nwork 5s Run")
+  gym.press_at(1500ms, each("-", "+--"))
+  expect gym.shows_large("0:59")
+  gym.wait(2m)
+  expect gym.has_recorded("Rest 1:00 1:00 1:00 Run")
+}
+
+test "- takes off what a rest gained, and no more" {
+  var gym = started("work up to 25s Run\nrest 30s")
+  gym.press_at(5s, "\r-")
+  expect gym.shows_large("0:35")
+  gym.press("--")
+  expect gym.shows_large("0:30")
+  gym.wait(1m)
+  expect gym.has_recorded("Rest 0:30 0:30 gained 0:20; shortened 0:20")
+}
+
+test "a rest that's past its written length still keeps its warning" {
+  var gym = started("rest 5s")
+  gym.press("+")
+  gym.press_at(10s, "-")
+  expect gym.shows_large("0:03")
+  gym.wait(1m)
+  expect gym.has_recorded("Rest 0:05 0:13 added 0:08")
 }
