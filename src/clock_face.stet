@@ -71,11 +71,9 @@ fn large_time(count: Int, color: Color) {
 fn hint(class: Session) -> Text {
   if class.is_paused { return "PAUSED" }
   if class.ends_on_key() { return "Press Enter when it's done" }
-  if class.current is some(entry) and entry.bonus > 0 {
-    return "includes {seconds.format(entry.bonus)} for finishing early"
-  }
-
-  ""
+  entry = class.current else return ""
+  kept_bonus = min(entry.bonus, entry.bonus + entry.adjustment)
+  if kept_bonus > 0 { "includes {seconds.format(kept_bonus)} for finishing early" } else { "" }
 }
 
 fn coming_up(class: Session) -> Text {

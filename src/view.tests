@@ -972,3 +972,13 @@ test "a rest that's past its written length still keeps its warning" {
   gym.wait(1m)
   expect gym.has_recorded("Rest 0:05 0:13 added 0:08")
 }
+
+test "a rest doesn't say that it includes gained seconds that were taken off" {
+  var gym = started("work up to 25s Run\nrest 30s")
+  gym.press_at(5s, "\r+")
+  expect gym.shows("includes 0:20")
+  gym.press("--")
+  expect gym.shows("includes 0:05")
+  gym.press("-")
+  expect not gym.shows("includes")
+}
