@@ -148,6 +148,7 @@ type Step =
   | key(Budget?)
   | trim(Budget)
   | add(Budget?)
+  | take_off(Budget?)
   | cut(Budget?)
   | mark(u8, Mark?, Budget?)
 
@@ -192,6 +193,7 @@ fn played(text: Str, steps: [Step]) -> Session {
       :key(budget) => session.end_early(budget)
       :trim(budget) => session.trim_to(budget)
       :add(budget) => session.add_time(budget)
+      :take_off(budget) => session.take_time_off(budget)
       :cut(budget) => session.cut(budget)
       :mark(choice, mark, budget) => session.mark_any(choice, mark, budget)
     }
@@ -222,6 +224,21 @@ test "a class ends when it says, and on time if it can" (
   session.trim_to(budget)
   expect run_out(session) == session.time_left()
   expect run_out(session) <= max(budget, run_out(required))
+}
+
+test "the time that's taken off matches a slow model" (lines: List<Line>, steps: List<Step>) {
+  var session = played(workout_text([Line.rest(3)] + lines), steps.first_items(8))
+  entry = session.current else return
+  var left = session.countdown()
+  for _ in 0..15 {
+    if left > 3 and (entry.kind is :work or entry.spent + left > entry.length) { left -= 1 }
+  }
+
+  session.trim_to(none)
+  afterward = run_out(session) - session.countdown()
+  session.take_time_off(none)
+  expect session.countdown() == left and session.current?.index == entry.index
+  expect run_out(session) == left + afterward
 }
 
 fn is_part_of(inner: Span, outer: Span) -> Bool {

@@ -96,8 +96,20 @@ fn longest_steered_class() {
   }
 }
 
+// As long a day, in which each press of - brings rounds back.
+fn longest_hurried_class() {
+  var run = start("work 400s Jog\nrounds 860 (optional)\n rounds 100 (optional)\n  work 1s")
+  later = zone.local(system.time_zone()).format("%H:%M", Clock.now() + 3h)
+  run.press("f{later}\r", "0:00 to spare")
+  run.press("  {"-".repeat(20)}r", "Optional rounds")
+  run.press("", "0:00 to spare")
+  record = run.finish("qy")
+  if not record.contains("shortened 5:00") { panic("it saved {record}") }
+}
+
 fn main() {
   short_class()
   longest_class()
   longest_steered_class()
+  longest_hurried_class()
 }
