@@ -187,11 +187,9 @@ spec fn Session.seconds_to_go_with(self, round: Span) -> Int {
 }
 
 spec fn Session.seconds_without(self, rounds: [Span]) -> Int {
-  (if @current is some(entry) {
-    entry.length + entry.bonus + entry.adjustment - entry.spent
-  } else {
-    0
-  }) + trim.time_without(@plan.periods, @next, @unused, rounds)
+  ahead = trim.time_without(@plan.periods, @next, @unused, rounds)
+  entry = @current else return ahead
+  entry.length + entry.bonus + entry.adjustment - entry.spent + ahead
 }
 
 // The class ends in time, or else nothing is left of the optional rounds that haven't begun.
@@ -322,6 +320,25 @@ pub fn Session.add_time(edit self, budget: Int?) {
 
 // Makes the current period shorter, if it has seconds to spare. `budget` is as for `trim_to`.
 pub fn Session.take_time_off(edit self, budget: Int?) {
+  claim @done == old @done and @unused == old @unused and @is_paused == old @is_paused
+
+  // The class never loses any of its warning.
+  claim @countdown() >= min((old self).countdown(), 3)
+
+  // It takes all 15 seconds, unless it has stopped at the warning or at a rest's written length.
+  claim if old @current is some(before) and (old self).countdown() > 3 {
+    @current is some(after)
+      and before.adjustment - 15 <= after.adjustment <= before.adjustment
+      and (after.adjustment == before.adjustment - 15
+        or @countdown() == 3
+        or (after.kind is :rest and after.bonus + after.adjustment == 0))
+      and Entry { ..after, adjustment: before.adjustment } == before
+  } else {
+    identical(self, old self)
+  }
+
+  claim @is_trimmed_to(budget) or identical(self, old self)
+
   entry = @current else return
   taken = min(seconds_per_adjustment, entry.removable_seconds())
   if taken == 0 { return }
