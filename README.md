@@ -8,8 +8,9 @@ A large exercise timer for the terminal. It expands nested rounds and ladders, s
 | Key | What it does |
 |-|-|
 | Space | Starts, pauses and resumes. Before the start, the arrows scroll the plan |
-| Enter | Ends an `up to` period, and gives what's left of its written length to the following rest. It does nothing until the period has run for two seconds |
+| Enter | Ends an `up to` period, and gives the following rest what's left of its written length, or what the countdown shows if that's less. It does nothing until the period has run for two seconds |
 | + | Adds 15 seconds to the work or rest that's under way, even while paused |
+| - | Takes 15 seconds off it, even while paused, or fewer so as to leave three on the countdown. A rest never gets shorter than it was written, so it only loses seconds that were added or gained |
 | s | Cuts any work short, even while paused, and gives the rest nothing. It too waits for two seconds |
 | r | Lists the optional rounds that are still ahead. Escape or `r` closes the list |
 | f | Asks for a finishing time, such as 18:45. A blank answer takes it away |
@@ -19,7 +20,7 @@ Before the start, if the first work that will be run is in a circuit, each group
 
 The smallest screen is 40 columns by 6 rows. From there up, a running or paused class always shows its countdown, as plain text if need be, the exercise, any question and, if the list is open, the picked round. Other lines give way, and the groups' moves outlast the totals. An exercise's name that's wider than the screen is cut short.
 
-Each class's record is a text file in `records/`, or in the folder that `--records FOLDER` names. Planned is always as written. A period's notes say what you changed, as in "added 0:30; cut 0:12" or "dropped by coach". The workout's file never changes.
+Each class's record is a text file in `records/`, or in the folder that `--records FOLDER` names. Planned is always as written. A period's notes say what you changed, as in "added 0:30; cut 0:12", "shortened 0:15" or "dropped by coach". Only the net change from `+` and `-` is noted. The workout's file never changes.
 
 ## Choosing the rounds
 The list shows each round's label, its first period's name, its whole written length, your mark and whether it's kept. The clock runs on while it's open, and the other keys still work.
@@ -86,13 +87,15 @@ The proofs start from the workout once its file has been read, and from the time
 - It has the periods that were written, in order, each with its name, its length on that rung and its turn of a circuit. What it lists as optional rounds are exactly the rounds that were marked so.
 - A period that's in no optional round is never dropped. Any other is skipped only along with the whole of an optional round, none of which has been run. The clock doesn't finish until it has run all the others, in order and once each.
 - A round that's marked to drop is never run, and nor is anything inside it.
-- A rest that the clock has finished lasted for its written length, plus what it gained and what was added. Each second that Enter leaves of a period's written length goes to the next rest that's run, if there is one. Cut seconds and unused added ones don't.
+- A rest that the clock has finished lasted for its written length, plus what it gained and what was added, less what was taken off. That's never less than its written length.
+- What Enter leaves of a period's written length, or of its countdown if that's less, goes to the next rest that's run, if there is one. Seconds that were cut or taken off don't, and nor do unused added ones.
 - Adding time makes the period that's under way 15 seconds longer. A cut ends only work, and notes what was left on the countdown. Neither resumes a paused clock.
+- Taking time off makes the period that's under way 15 seconds shorter, unless it stops at three seconds on the countdown or at a rest's written length. With three or fewer showing, it changes nothing. It never ends a period, changes what a later rest is owed or resumes a paused clock.
 - No period is ended early before it has run for two seconds, as the record's Done column counts them. A request to end it sooner changes nothing.
 
 **The finishing time**
-- The time to go is how long the class will take if nothing more changes, whatever has been added, cut or marked. It falls by one with each second that the clock runs, and reaches zero as the class ends.
-- At each update of the clock, the time to go fits the whole seconds from the last one counted to the finishing time, or else every optional round that hasn't begun is dropped. With no finishing time, nothing that's still ahead is dropped unless it's in a round that's marked to drop. Both also hold straight after added time, a cut or a mark.
+- The time to go is how long the class will take if nothing more changes, whatever has been added, taken off, cut or marked. It falls by one with each second that the clock runs, and reaches zero as the class ends.
+- At each update of the clock, the time to go fits the whole seconds from the last one counted to the finishing time, or else every optional round that hasn't begun is dropped. With no finishing time, nothing that's still ahead is dropped unless it's in a round that's marked to drop. Both also hold straight after a cut, a mark, or time that's added or taken off.
 - When rounds are chosen to fit some number of seconds, none is dropped that could be put back within them, even without the optional rounds inside it, unless it's marked to drop.
 - In that choice, a preferred round only goes with a round that's marked to drop, or if it wouldn't fit even with none of the rounds ahead that are neither preferred nor around a preferred one. The optional rounds inside it may still go.
 
@@ -113,10 +116,10 @@ The proofs start from the workout once its file has been read, and from the time
 ## What's only tested
 - Reading the file, which includes seeing which lines are in which round, leaving out comments, and refusing names that look like instructions and stations whose names could be confused.
 - Reading a finishing time, reading the computer's clocks, updating often enough, and what each key does.
-- That rounds are tried in written order, which settles a contest between two preferred rounds or two others. That they're chosen for all of the time that's available and no less, and that a later finishing time or a cut brings them back.
+- That rounds are tried in written order, which settles a contest between two preferred rounds or two others. That they're chosen for all of the time that's available and no less, and that a later finishing time, a cut or time taken off brings them back.
 - The list of rounds, which of them is picked, and the count of those that are dropped.
 - All that the screen draws, including the digits, the words for each move and the labels such as "Round 2/3". That includes the stations before the start, and what stays on a small screen. Only the arithmetic that shares out its rows is proved.
-- Writing seconds as M:SS, the record's heading, its notes on what was gained, added and cut, its other columns and its layout.
+- Writing seconds as M:SS, the record's heading, its notes on what was gained, added, shortened and cut, its other columns and its layout.
 - That the record does get saved: every few seconds, at a quit or a signal, beside another class, and whole or not at all if the disk or the power fails.
 - That a class stops replacing its file once someone else has changed it.
 
