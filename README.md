@@ -83,9 +83,11 @@ The clock can't tell `work 1m 30 Plank` from `work 1m 10 Squats`, so both last a
 ## What's proved
 The proofs start from the workout once its file has been read, and from the times that the computer's clocks give. They don't rule out a crash.
 
+They count whole seconds from the start of the class, and the second in which a key is pressed goes to what follows it. So by a stopwatch, a rest that begins at Enter or `s` can be up to a second shorter than it's counted, and so can the three seconds that `-` leaves.
+
 **The plan**
-- It has the periods that were written, in order, each with its name, its length on that rung and its turn of a circuit. What it lists as optional rounds are exactly the rounds that were marked so.
-- A period that's in no optional round is never dropped. Any other is skipped only along with the whole of an optional round, none of which has been run. The clock doesn't finish until it has run all the others, in order and once each.
+- It has the periods that were written, in order, each with its name, its length on that rung and its turn of a circuit. Its optional rounds are exactly those that were written as optional.
+- A period that's in no optional round is never dropped. Any other is skipped only along with the whole of an optional round, none of which has been run. The clock doesn't finish until it has run every period that isn't dropped, in order and once each.
 - A round that's marked to drop is never run, and nor is anything inside it.
 - A rest that the clock has finished lasted for its written length, plus what it gained and what was added, less what was taken off. That's never less than its written length.
 - What Enter leaves of a period's written length, or of its countdown if that's less, goes to the next rest that's run, if there is one. Seconds that were cut or taken off don't, and nor do unused added ones.
@@ -94,10 +96,10 @@ The proofs start from the workout once its file has been read, and from the time
 - No period is ended early before it has run for two seconds, as the record's Done column counts them. A request to end it sooner changes nothing.
 
 **The finishing time**
-- The time to go is how long the class will take if nothing more changes, whatever has been added, taken off, cut or marked. It falls by one with each second that the clock runs, and reaches zero as the class ends.
-- At each update of the clock, the time to go fits the whole seconds from the last one counted to the finishing time, or else every optional round that hasn't begun is dropped. With no finishing time, nothing that's still ahead is dropped unless it's in a round that's marked to drop. Both also hold straight after a cut, a mark, or time that's added or taken off.
-- When rounds are chosen to fit some number of seconds, none is dropped that could be put back within them, even without the optional rounds inside it, unless it's marked to drop.
-- In that choice, a preferred round only goes with a round that's marked to drop, or if it wouldn't fit even with none of the rounds ahead that are neither preferred nor around a preferred one. The optional rounds inside it may still go.
+- The time to go is how long the class will take with the rounds that are now kept, whatever has been added, taken off, cut or marked. While those stay the same, it falls by one with each second that the clock runs, and reaches zero as the class ends. That they do stay the same while the class runs untouched is only tested.
+- The time to go fits the whole seconds that are left until the finishing time, or else every optional round that hasn't begun is dropped. With no finishing time, nothing that's still ahead is dropped unless it's in a round that's marked to drop. Both hold at each update of the clock, and straight after a cut, a mark, or time that's added or taken off.
+- Apart from what you mark to drop, no round is dropped that would fit in the time that trimming is given, even one that would fit only without the optional rounds inside it. That trimming is given all of the time until the finishing time is only tested.
+- A preferred round is dropped only if it's inside one that's marked to drop, or if it wouldn't fit even without the ordinary rounds ahead, which are those that are neither preferred nor around a preferred one. That doesn't protect the optional rounds inside it, so a preferred round that holds nothing else can still lose all of its time to an ordinary one.
 
 **Stations**
 - In any turn of a circuit, no two groups have the same station, and over the circuit the plan gives each group every station. Dropping optional rounds inside a circuit can still cost a group a station.
@@ -116,7 +118,7 @@ The proofs start from the workout once its file has been read, and from the time
 ## What's only tested
 - Reading the file, which includes seeing which lines are in which round, leaving out comments, and refusing names that look like instructions and stations whose names could be confused.
 - Reading a finishing time, reading the computer's clocks, updating often enough, and what each key does.
-- That rounds are tried in written order, which settles a contest between two preferred rounds or two others. That they're chosen for all of the time that's available and no less, and that a later finishing time, a cut or time taken off brings them back.
+- That rounds are tried in written order, which settles a contest between two preferred rounds or two others. That a later finishing time, a cut or time taken off brings them back.
 - The list of rounds, which of them is picked, and the count of those that are dropped.
 - All that the screen draws, including the digits, the words for each move and the labels such as "Round 2/3". That includes the stations before the start, and what stays on a small screen. Only the arithmetic that shares out its rows is proved.
 - Writing seconds as M:SS, the record's heading, its notes on what was gained, added, shortened and cut, its other columns and its layout.
