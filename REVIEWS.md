@@ -32,3 +32,49 @@ All of it was in the built program, on a terminal.
 - **Text:** about 30 odd lines, with emoji, huge counts and near misses of lengths and instructions. `Burpees + 10s` and `Burpees +10S` are taken as names, which the rules allow. Also badly typed finishing times, and five settings of TZ.
 - **The record:** four signals, Ctrl-C in a question, closing the terminal, and a hangup or a kill after Ctrl-Z. A record cut short, its folder moved, removed, linked or blocked by a file, and several classes in one minute. A workout that's linked, piped or replaced during the class.
 - **Size:** resizing down to 1 by 1 and back, with the list and a question open. Steering 86,000 optional rounds, and optional rounds nested 16 deep, took under half a second.
+
+## 2027-01-06, again, at 808f28c
+This looks where the review above didn't. The code is the same, so its two bugs are still open. There are four more: one on a slow disk, and three minor ones. I found no panic, shared station or wrong choice of rounds.
+
+Times are seconds after Space.
+
+### Bugs
+**3. On a slow disk the clock freezes at each save, and Enter is counted late or lost.**
+- Input: `work up to 30s Row / rest 10s`, with Enter at 10.5, and records on a disk that takes a second to sync. I had no such disk, so I ran the built program under `strace -f --seccomp-bpf -o /dev/null -e trace=fsync -e inject=fsync:delay_enter=1000000`.
+- Right answer: the countdown moves each second, Row has 0:10 done, and the rest gains 0:20. Rule 6 gives the rest every second that Enter leaves, and rule 7 has the record say what was really done.
+- What it did: the screen stood still from 4.0 to 7.4, and from 9.0 to 12.4. The record has Row 0:12 and "gained 0:18". There was no warning.
+- In `work up to 11s Row / work up to 1m Run / rest 10s`, the same Enter did nothing. With no delay, it ended Row at 0:10.
+- In `work 11s Row / rest 2s / work 1m Run`, with no keys, the two-second rest was on the screen for 0.6 seconds.
+- With two seconds to sync, the screen stood still for 12 seconds. Enter at 5.5 in the first workout gave Row 0:16 and "gained 0:14", for 0:05 and 0:25. With half a second, the countdown was up to 0.9 seconds late.
+
+**4. A record that's moved, with a link left in its place, is never saved again.** This is minor, as it's rare and the screen warns of it.
+- Input: `work 1m Row`. At 5.5, rename the record to records/moved.txt, and make its old name a symbolic link to that. Close the terminal at 16.5.
+- Right answer: a record with 0:16 done. NOTES.md says that if someone changes the record, "the class saves under the next free name", and that one that's moved away is saved again. Without the link, it is.
+- What it did: it showed "Not saved: … access is denied", though the folder could be written to. The only record has 0:04 done. A folder in the record's place also stops the saving. Quitting with `q` does print the record.
+
+**5. The finishing time can be changed after the class has ended, and that rewrites the record.** This is minor, as the table stays right.
+- Input: `work 4s Jog / rounds 1 (optional) / > work 5m Row`, with a finishing time a minute away. Press Space and `f`, and wait for FINISHED. The question is still there, so press Enter to be rid of it, and then `q`.
+- Right answer: the record keeps the finishing time that the whole class ran under (rule 7). `f` itself does nothing after the end.
+- What it did: the saved record lost its line "Finishing time 16:43". It now has Row "dropped" in a class that had no finishing time.
+
+**6. A failed save can push the picked round off the smallest screen.** This is minor.
+- Input: `work 1m Row / rounds 1 (optional) / > work 1m Ski` at 40 by 6, with `--records` naming a file. Press Space and `r`, wait for "Not saved", and then press `f`, `9` and Enter.
+- Right answer: README.md says that from 40 by 6 up, an open list always shows the picked round.
+- What it did: it showed the exercise, the countdown, the refusal, the question and "Not saved", and no round.
+
+### For the owner to decide
+1. **Holding `s` cuts one exercise after another.** In `rounds 5 / > work 1m Row`, repeating it for three seconds cut two rounds, and a cut can't be undone. Rule 8 allows that.
+2. **Some likely lines are read another way, with no refusal.** The plan does show how each was read.
+   - `groups 4` is one group called 4, and `circuit 3` is one station called 3.
+   - `circuit Row 1,000m, Ski` has three stations: "Row 1", "000m" and "Ski". Two groups start at the first two.
+   - `work 400m Run` lasts 6:40:00, and `rest 1.30m` lasts 1:18.
+   - In a ladder, `work 40s (+10s) Ski` doesn't grow, and `work 40s –10s Row`, with an en dash, isn't refused as `-10s` is.
+3. **A narrow or short screen hides more than bug 1 says.** At 40 columns the totals lose the time elapsed, and the plan cuts "(dropped)" off a name such as "Water break". At 40 by 6 the help stops before `+`, `-`, `s` and `r`.
+
+### What I tried
+All but the last of these were in the built program, on a terminal.
+- **Saving:** a slow disk, with SIGTERM or Ctrl-C partway through the first save. Each left one whole record and no stray file.
+- **The terminal:** one that stops reading output, where the clock still counted, paused and saved. SIGTERM hadn't ended the program there after six seconds. Also Ctrl-Z in a question and with no job control, and SIGTSTP from outside, which doesn't pause the class.
+- **Keys and text:** bursts, a paste and stray control keys. Japanese names, and UTF-16, Latin-1 and a right-to-left mark, which are all three refused.
+- **Time and size:** the clocks going forward during a class, and 30 groups, each of which got to see its move. Memory grew by under half a megabyte in three minutes, even with 86,400 periods.
+- **In tests that I didn't commit:** a day's workout trimmed to 11:30:00 and run past midnight, and sleep, as eight minutes that only the wall clock counts. Both ended in time.
