@@ -2,7 +2,8 @@
 import tasks
 import extra/tui
 import server/scenarios {
-  HostProcess, becomes_true, main_host, read_file, run_command, start_command, write_file,
+  HostProcess, becomes_true, main_host, read_file, run_command, set_disk_fault, start_command,
+  write_file,
 }
 
 fn screen(clock: HostProcess, columns: Int = 80, rows: Int = 24) -> Text {
@@ -228,5 +229,46 @@ test "--records chooses the folder" with scenarios {
     press(clock, " ", "WORK")
     clock.type_text("qy")
     expect clock.wait_for_exit(1s) == 0 and saved("gym/{record_stem()}.txt").contains("Stopped")
+  })
+}
+
+// Presses Space, and returns when that was.
+fn begin(clock: HostProcess) -> MonotonicTime {
+  clock.type_text(" ")
+  Clock.monotonic()
+}
+
+fn wait_until(time: MonotonicTime) { _ = tasks.sleep(time - Clock.monotonic()) }
+
+fn has_saved(path: Str, text: Str) -> Bool { saved(path).words().list().join(" ").contains(text) }
+
+test "on a slow disk the countdown moves every second, and Enter counts on time" with scenarios {
+  delay = each(1s, 2s)
+  scenarios.run(main, autostart: false, () => {
+    clock = open("work up to 30s Row\nrest 10s")
+    stem = record_stem()
+    set_disk_fault(:slow(delay))
+    start = begin(clock)
+    for second in 0..=14 {
+      wait_until(start + 1s * second + 500ms)
+      expect screen(clock).contains("0:{40 - second} to go")
+      if second == 10 { clock.type_text("\r") }
+    }
+
+    clock.type_text("qy")
+    expect clock.wait_for_exit(1m) == 0 and read_file("{stem}-2.txt") is none
+    expect has_saved("{stem}.txt", "Row up to 0:30 0:10 0:10 Rest 0:10 0:04 gained 0:20")
+    expect has_saved("{stem}.txt", "Work 0:10 + rest 0:04 + paused 0:00 = 0:14 elapsed")
+  })
+}
+
+test "on a slow disk an Enter in a period's last second isn't lost" with scenarios {
+  scenarios.run(main, autostart: false, () => {
+    clock = open("work up to 11s Row\nwork up to 1m Run\nrest 10s")
+    path = "{record_stem()}.txt"
+    set_disk_fault(:slow(1s))
+    wait_until(begin(clock) + 10500ms)
+    clock.type_text("\rqy")
+    expect clock.wait_for_exit(1m) == 0 and has_saved(path, "Row up to 0:11 0:10")
   })
 }
