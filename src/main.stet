@@ -61,6 +61,9 @@ fn autosave(edit state: State, folder: Path) {
 
 // Takes over the terminal, runs the view until it ends, and then puts the terminal back.
 fn run_on_screen(edit state: State, folder: Path) -> ui.Ending {
+  // The countdown, the bell and the keys never wait for a disk.
+  claim never uses files
+
   (ending, received) = terminal.full_screen(time_to_stop, screen => with ScreenIo = screen.io() {
     ui.run(edit state, (edit draft, edit provider) => with ui.View = edit provider {
       periods_done = draft.app.session.done.size

@@ -2,8 +2,8 @@
 import tasks
 import extra/tui
 import server/scenarios {
-  HostProcess, becomes_true, main_host, read_file, run_command, set_disk_fault, start_command,
-  write_file,
+  DiskFault, HostProcess, becomes_true, main_host, read_file, remove_file, run_command,
+  set_disk_fault, start_command, write_file,
 }
 
 fn screen(clock: HostProcess, columns: Int = 80, rows: Int = 24) -> Text {
@@ -270,5 +270,66 @@ test "on a slow disk an Enter in a period's last second isn't lost" with scenari
     wait_until(begin(clock) + 10500ms)
     clock.type_text("\rqy")
     expect clock.wait_for_exit(1m) == 0 and has_saved(path, "Row up to 0:11 0:10")
+  })
+}
+
+type SyncTime = Int where 1 <= it <= 9000  // in milliseconds
+
+table Key  | typed: Str {
+  nothing  | ""
+  pause    | " "
+  done     | "\r"
+  add      | "+"
+  take_off | "-"
+  cut      | "s"
+}
+
+type Exit = quit | interrupt | terminate | hang_up
+
+// Each second's screen below the heading, with the bells so far, and the record below its date.
+data Seen { seconds: List<(Text, Int)>, record: Text }
+
+// Presses a key in each second. A disk that has hung comes back long after the class is ended.
+fn run_class(disk: DiskFault, keys: [Key], exit: Exit) -> Seen {
+  clock = open("rounds 9\n work up to 4s Row\n rest 2s")
+  path = "{record_stem()}.txt"
+  set_disk_fault(disk, optional: true)
+  start = begin(clock)
+  var seconds = List<(Text, Int)>()
+  for second in 0..12 {
+    wait_until(start + 1s * second + 500ms)
+    seconds.push((screen(clock).lines()[1..].join("\n"), clock.terminal_output().count(bell)))
+    if keys.get(second) is some(key) { clock.type_text(key.typed) }
+  }
+
+  match exit {
+    :quit => clock.type_text("qy")
+    :interrupt => clock.type_text("\x03")
+    :terminate => clock.signal(:term)
+    :hang_up => clock.signal(:hup)
+  }
+
+  _ = clock.wait_for_exit(20s)
+  set_disk_fault(:ok)
+  expect clock.wait_for_exit(1m) is not none and clock.stdout().contains("Saved in {path}")
+  record = saved(path).lines()[2..].join("\n")
+  remove_file(path)
+  Seen { seconds, record }
+}
+
+test "however slow the disk is, the class and its record are as they are on a quick one" (
+  sync_time: SyncTime?,
+  keys: List<Key>,
+  exit: Exit,
+) with scenarios {
+  scenarios.run(main, autostart: false, () => {
+    expected = run_class(:ok, keys, exit)
+    disk: DiskFault = if sync_time is some(ms) {
+      :slow(Duration.from_ms(ms))
+    } else {
+      :stalled("records")
+    }
+
+    expect run_class(disk, keys, exit) == expected
   })
 }
