@@ -18,6 +18,7 @@
 12. A preferred round is never trimmed to make time for an optional round, not yet begun, that's neither preferred nor around a preferred one.
 13. Whatever I press, the time to go is how long the class will take if nothing more changes.
 14. `-` never ends a period, and never brings its countdown below three seconds.
+15. Until I quit, saving never holds up the countdown or a key.
 
 ## Other rules
 - Every rest is required, except one that's part of an optional round, which goes when that round does.
@@ -47,4 +48,5 @@
 - The bell rings at the end of each period, and the digits are red for its last three seconds. A group's move is wrapped if it's wider than the screen, and groups that don't fit on the screen are shown a page at a time.
 - On a short screen, lines give way in this order: empty ones, the totals, the large digits, the progress bar, the rounds, what's next, the hint, the list's title, the help's second row, the heading, all but one row of the moves, all but one row of the list, the keys' help, the finishing time and the count of dropped rounds, the last of the moves, PAUSED, and the picked round. A move that no longer fits is left out whole. On a narrow screen, the question about the finishing time is worded more briefly.
 - The record is saved every five seconds once the class has begun, and at any quit, Ctrl-C or hangup. It's named for the minute of the start, with -2, -3 and so on if that's taken. If the last save fails, the record is printed and the exit code is 1.
+- On a slow disk, saves come less often, and an older record never replaces a newer one. A quit, Ctrl-C, SIGTERM or hangup stops the class at once, and the screen then says "Saving the record…" for however long the last save takes.
 - If someone changes the record while the clock is open, their file is left alone, and the class saves under the next free name. A record that's moved away is saved again.

@@ -20,7 +20,7 @@ Before the start, if the first work that will be run is in a circuit, each group
 
 The smallest screen is 40 columns by 6 rows. From there up, a running or paused class always shows its countdown, as plain text if need be, the exercise, any question and, if the list is open, the picked round. Other lines give way, and the groups' moves outlast the totals. An exercise's name that's wider than the screen is cut short.
 
-Each class's record is a text file in `records/`, or in the folder that `--records FOLDER` names. Planned is always as written. A period's notes say what you changed, as in "added 0:30; cut 0:12", "shortened 0:15" or "dropped by coach". Only the net change from `+` and `-` is noted. The workout's file never changes.
+Each class's record is a text file in `records/`, or in the folder that `--records FOLDER` names. Planned is always as written. A period's notes say what you changed, as in "added 0:30; cut 0:12", "shortened 0:15" or "dropped by coach". Only the net change from `+` and `-` is noted. The workout's file never changes. A slow disk doesn't hold up the clock, but a quit waits for the last save.
 
 ## Choosing the rounds
 The list shows each round's label, its first period's name, its whole written length, your mark and whether it's kept. The clock runs on while it's open, and the other keys still work.
@@ -114,6 +114,7 @@ They count whole seconds from the start of the class, and the second in which a 
 **The record**
 - Its table has a row for each period that was reached, with the period's name, and either the seconds spent on it or the word "dropped". It says "dropped by coach" for just those that are in a round that's marked to drop.
 - The only file that a class ever replaces is the one whose name it took when that name was free.
+- The code that runs the countdown, the bell and the keys uses no file. That it keeps time while another thread saves is only tested.
 
 ## What's only tested
 - Reading the file, which includes seeing which lines are in which round, leaving out comments, and refusing names that look like instructions and stations whose names could be confused.
@@ -122,7 +123,7 @@ They count whole seconds from the start of the class, and the second in which a 
 - The list of rounds, which of them is picked, and the count of those that are dropped.
 - All that the screen draws, including the digits, the words for each move and the labels such as "Round 2/3". That includes the stations before the start, and what stays on a small screen. Only the arithmetic that shares out its rows is proved.
 - Writing seconds as M:SS, the record's heading, its notes on what was gained, added, shortened and cut, its other columns and its layout.
-- That the record does get saved: every few seconds, at a quit or a signal, beside another class, and whole or not at all if the disk or the power fails.
+- That the record does get saved: every few seconds, at a quit or a signal, beside another class, in order on a slow disk, and whole or not at all if the disk or the power fails.
 - That a class stops replacing its file once someone else has changed it.
 
 ## What's checked as it runs

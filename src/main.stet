@@ -5,6 +5,7 @@ import cli
 import io
 import screen_io { ScreenIo }
 import system
+import tasks
 import terminal
 import zone
 import extra/term_ui as ui
@@ -12,6 +13,7 @@ import ./app { App, Now }
 import ./archive { RecordFile }
 import ./plan { Plan }
 import ./record
+import ./saver { Saver }
 import ./view
 import ./workout
 
@@ -26,17 +28,13 @@ Options is cli.Cli { workout as "WORKOUT", records as "--records FOLDER" }
 // No file is written except by saving the record.
 claim never uses files except [files.read, RecordFile.save]
 
-// How long the program has to finish after a signal such as SIGTERM.
-const time_to_stop = 5s
-
-// A kill or a power cut loses no more of the record than this.
+// A kill or a power cut loses no more of the record than this, if the disk keeps up.
 const save_interval = 5s
 
 const bell = "\x07"
+const clear_screen = "\x1b[0m\x1b[2J\x1b[H"
 
 type Failure { message: LogLine }
-
-type State { app: App, file: RecordFile = RecordFile.new(), save_error: Text? = none }
 
 fn now() -> Now { Now { wall: Clock.now(), steady: Clock.monotonic() } }
 
@@ -50,27 +48,41 @@ fn load(path: Path) -> Plan {
 }
 
 // The class won't wait for a full disk, so the clock runs on after a failure, and tries again.
-fn autosave(edit state: State, folder: Path) {
-  if ui.every("save", save_interval) and state.app.start is some(start) {
-    state.save_error = none
-    _ = state.file.save(folder, state.app, start.wall) catch e { state.save_error = "{e}" }
-  }
-
-  if state.save_error is some(reason) { ui.label("Not saved: {reason}", style: ui.theme().error) }
+fn autosave(state: App) {
+  if ui.every("save", save_interval) { Saver.request(Frozen.of(state)) }
+  if Saver.outcome() is :failed(reason) { ui.label("Not saved: {reason}", style: ui.theme().error) }
 }
 
-// Takes over the terminal, runs the view until it ends, and then puts the terminal back.
-fn run_on_screen(edit state: State, folder: Path) -> ui.Ending {
+// Runs the view until it ends, and then asks for the last save.
+fn run_class(take state: App) -> (App, ui.Ending) {
   // The countdown, the bell and the keys never wait for a disk.
   claim never uses files
 
-  (ending, received) = terminal.full_screen(time_to_stop, screen => with ScreenIo = screen.io() {
-    ui.run(edit state, (edit draft, edit provider) => with ui.View = edit provider {
-      periods_done = draft.app.session.done.size
-      view.show(edit draft.app, now())
-      if draft.app.session.done.size != periods_done { ScreenIo.write(bell) }
-      autosave(edit draft, folder)
-    })
+  ending = ui.run(edit state, (edit draft, edit provider) => with ui.View = edit provider {
+    periods_done = draft.session.done.size
+    view.show(edit draft, now())
+    if draft.session.done.size != periods_done { ScreenIo.write(bell) }
+    autosave(draft)
+  })
+
+  // The class stops here, however long the last save takes.
+  state.catch_up(now())
+  Saver.request(Frozen.of(state))
+  Saver.close()
+  if state.start is not none { ScreenIo.write("{clear_screen}Saving the record…") }
+  (state, ending)
+}
+
+// Takes over the terminal, and puts it back after the last save. Signals are caught until then,
+// with no time limit, so that closing the terminal can't cut a slow save short.
+fn run_on_screen(edit state: App, folder: Path) -> ui.Ending {
+  (ending, received) = terminal.full_screen(forever, screen => {
+    (_, ended) = tasks.all(
+      () => saver.run(folder),
+      () => with ScreenIo = screen.io() { run_class(copy state) },
+    )
+    state = ended.0
+    ended.1
   }) catch e {
     fail Failure { message: "can't use the terminal: {e}" }
   }
@@ -80,24 +92,28 @@ fn run_on_screen(edit state: State, folder: Path) -> ui.Ending {
   ending
 }
 
-fn save_at_end(edit state: State, folder: Path) {
-  start = state.app.start else return
-  state.app.catch_up(now())
-  path = state.file.save(folder, state.app, start.wall) catch e {
-    Console.print(record.text(state.app, start.wall))
-    fail Failure { message: "can't save the record, so it's printed above: {e}" }
+fn report_last_save(state: App) {
+  start = state.start else return
+  match Saver.outcome() else panic("the last save wasn't tried") {
+    :saved(path) => Console.print("{state.session.summary()}\nSaved in {path}")
+    :failed(reason) => {
+      Console.print(record.text(state, start.wall))
+      fail Failure {
+        message: "can't save the record, so it's printed above: {system.unquoted_line(reason)}",
+      }
+    }
   }
-
-  Console.print("{state.app.session.summary()}\nSaved in {path.display()}")
 }
 
 fn run(options: Options) -> ui.Ending {
   local_zone = zone.local(system.time_zone()) catch e { fail Failure { message: "{e}" } }
   folder: Path = if options.records is some(named) { named.path() } else { "records" }
-  var state = State { app: App.new(load(options.workout.path()), local_zone) }
-  ending = run_on_screen(edit state, folder)
-  save_at_end(edit state, folder)
-  ending
+  var state = App.new(load(options.workout.path()), local_zone)
+  with Saver = saver.Inbox.new() {
+    ending = run_on_screen(edit state, folder)
+    report_last_save(state)
+    ending
+  }
 }
 
 fn main() -> u8 {

@@ -5,6 +5,7 @@ import server/scenarios {
   DiskFault, HostProcess, becomes_true, main_host, read_file, remove_file, run_command,
   set_disk_fault, start_command, write_file,
 }
+import ./seconds
 
 fn screen(clock: HostProcess, columns: Int = 80, rows: Int = 24) -> Text {
   var pane = tui.Pane.new(columns, rows, 0)
@@ -290,7 +291,7 @@ type Exit = quit | interrupt | terminate | hang_up
 data Seen { seconds: List<(Text, Int)>, record: Text }
 
 // Presses a key in each second. A disk that has hung comes back long after the class is ended.
-fn run_class(disk: DiskFault, keys: [Key], exit: Exit) -> Seen {
+fn watch_class(disk: DiskFault, keys: [Key], exit: Exit) -> Seen {
   clock = open("rounds 9\n work up to 4s Row\n rest 2s")
   path = "{record_stem()}.txt"
   set_disk_fault(disk, optional: true)
@@ -323,13 +324,49 @@ test "however slow the disk is, the class and its record are as they are on a qu
   exit: Exit,
 ) with scenarios {
   scenarios.run(main, autostart: false, () => {
-    expected = run_class(:ok, keys, exit)
+    expected = watch_class(:ok, keys, exit)
     disk: DiskFault = if sync_time is some(ms) {
       :slow(Duration.from_ms(ms))
     } else {
       :stalled("records")
     }
 
-    expect run_class(disk, keys, exit) == expected
+    expect watch_class(disk, keys, exit) == expected
+  })
+}
+
+test "a slow disk gets newer records, and doesn't fall further and further behind" with scenarios {
+  scenarios.run(main, autostart: false, () => {
+    clock = open("work 2m")
+    path = "{record_stem()}.txt"
+    set_disk_fault(:slow(4s))
+    start = begin(clock)
+    var latest = 0
+    for second in 1..100 {
+      wait_until(start + 1s * second + 500ms)
+      text = read_file(path) else ""
+      elapsed = List
+          .filled_by(second + 1, i => i)
+          .first_where(count => text.contains("= {seconds.format(count)} "))
+        else 0
+      expect max(latest, second - 30) <= elapsed
+      latest = elapsed
+    }
+  })
+}
+
+test "a quit waits for a slow save even through a hangup, and says if it failed" with scenarios {
+  is_full = each(false, true)
+  scenarios.run(main, autostart: false, () => {
+    clock = open("work 1m")
+    path = "{record_stem()}.txt"
+    set_disk_fault(:slow(9s))
+    wait_until(begin(clock) + 7500ms)
+    press(clock, "qy", "Saving the record")
+    if is_full { main_host().edit_disk(disk => disk.free_bytes = 0) }
+    clock.signal(:hup)
+    expect clock.wait_for_exit(2m) is not none
+    expect clock.stderr().contains("can't save the record") == is_full
+    expect (if is_full { clock.stdout() } else { saved(path) }).contains("= 0:07 elapsed")
   })
 }
