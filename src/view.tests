@@ -982,3 +982,22 @@ test "a rest doesn't say that it includes gained seconds that were taken off" {
   gym.press("-")
   expect not gym.shows("includes")
 }
+
+// The words of the line about the finishing time, which is 19:00.
+fn Gym.finish_line(edit self) -> List<Text> {
+  lines = @screen().lines().map(line => "{line}").filter(line => line.contains("19:00"))
+  lines.join(" ").words().map(word => "{word}")
+}
+
+test "a narrow screen says how late the class will end, or how much there is to spare" {
+  (text, time, amount, word) = each(
+    ("work 30m Run", 5m, "25:00", "late"),
+    ("work 30m Run", 50m, "20:00", "spare"),
+    ("work 12h Walk", 5m, "11:55:00", "late"),
+  )
+  var gym = open(text)
+  gym.terminal.resize((each(40, 58, 62), each(24, 6)))
+  gym.finish_in(time)
+  gym.press(each("", " "))
+  expect gym.finish_line().has(amount) and gym.finish_line().has(word)
+}
