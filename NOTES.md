@@ -47,6 +47,7 @@
 - A workout is refused if it lasts over 24 hours, since a finishing time is a time of day, or is nested over 32 deep.
 - The bell rings at the end of each period, and the digits are red for its last three seconds. A group's move is wrapped if it's wider than the screen, and groups that don't fit on the screen are shown a page at a time.
 - On a short screen, lines give way in this order: empty ones, the totals, the large digits, the progress bar, the rounds, what's next, the hint, the list's title, the help's second row, the heading, all but one row of the moves, all but one row of the list, the keys' help, the finishing time and the count of dropped rounds, the last of the moves, PAUSED, and the picked round. A move that no longer fits is left out whole. On a narrow screen, the question about the finishing time is worded more briefly.
+- From 40 columns up, the line about the finishing time has that time and all of how late we'll be, or how much there is to spare. Its count of dropped rounds is shortened, and then left out. If every round is dropped, it says "nothing is left to run" in place of the time to spare.
 - The record is saved every five seconds once the class has begun, and at any quit, Ctrl-C or hangup. It's named for the minute of the start, with -2, -3 and so on if that's taken. If the last save fails, the record is printed and the exit code is 1.
 - On a slow disk, saves come less often, and an older record never replaces a newer one. A quit, Ctrl-C, SIGTERM or hangup stops the class at once, and the screen then says "Saving the record…" for however long the last save takes.
 - If someone changes the record while the clock is open, their file is left alone, and the class saves under the next free name. A record that's moved away is saved again.

@@ -18,7 +18,7 @@ A large exercise timer for the terminal. It expands nested rounds and ladders, s
 
 Before the start, if the first work that will be run is in a circuit, each group's station for it is shown below the plan, or `wait`. That follows the finishing time and your marks, as rounds are dropped or brought back.
 
-The smallest screen is 40 columns by 6 rows. From there up, a running or paused class always shows its countdown, as plain text if need be, the exercise, any question and, if the list is open, the picked round. Other lines give way, and the groups' moves outlast the totals. An exercise's name that's wider than the screen is cut short.
+The smallest screen is 40 columns by 6 rows. From there up, a running or paused class always shows its countdown, as plain text if need be, the exercise, any question and, if the list is open, the picked round. Other lines give way, and the groups' moves outlast the totals. An exercise's name that's wider than the screen is cut short, but the finishing time and how late or early the class will end are not.
 
 Each class's record is a text file in `records/`, or in the folder that `--records FOLDER` names. Planned is always as written. A period's notes say what you changed, as in "added 0:30; cut 0:12", "shortened 0:15" or "dropped by coach". Only the net change from `+` and `-` is noted. The workout's file never changes. A slow disk doesn't hold up the clock, but a quit waits for the last save.
 

@@ -131,7 +131,8 @@ fn overview(class: Session) {
   })
 }
 
-// The finishing time, if there is one, and what's dropped.
+// The finishing time, if there is one, what's dropped and how the class will end. If that's too
+// wide, the count gives way.
 fn finish_status(state: App, columns: Size) {
   count = state.session.dropped_count
   spare = state.time_to_spare()
@@ -144,13 +145,18 @@ fn finish_status(state: App, columns: Size) {
     none => ""
   }
 
-  var line = "{count.with_noun("optional round", "optional rounds")} dropped{outlook}"
+  counts: List<Text> = [
+    "{count.with_noun("optional round", "optional rounds")} dropped",
+    "{count} dropped",
+  ]
+  var wordings = counts.map(dropped => "{dropped}{outlook}")
   if state.finish_by is some(finish) {
-    line = "Finish by {state.local_zone.format("%H:%M", finish)} · {line}"
+    time = state.local_zone.format("%H:%M", finish)
+    wordings = wordings.map(rest => "Finish by {time} · {rest}")
+      + ["Finish by {time}{outlook}", "By {time}{outlook}"]
   }
 
-  // The reason that Space does nothing mustn't be cut off.
-  if is_empty and line.char_count() > columns { line = "{count} dropped{outlook}" }
+  line = wordings.first_where(text => text.char_count() <= columns) else wordings[wordings.size - 1]
   ui.label(
     line,
     style: Style { color: if is_empty or is_late { :red } else { :yellow } },
