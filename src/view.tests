@@ -1041,3 +1041,47 @@ test "a class with nothing left to run still shows its finishing time" (columns:
   gym.finish_in(1m)
   expect gym.finish_line().join(" ").ends_with(" · nothing is left to run")
 }
+
+const hollow_finisher = """
+  work 1m Jog
+  rounds 1 (optional)
+    work 4m Row
+  rounds 1 (optional)
+    rounds 3 (optional)
+      work 1m Finisher
+  """
+
+test "preferring a round that holds only optional rounds keeps those, and marks none of them" {
+  var gym = open(hollow_finisher)
+  gym.finish_in(5m + 30s)
+  gym.press("r{down}p")
+  expect gym.kept() == "Jog Finisher Finisher Finisher" and gym.shows("4:00 to go")
+  expect gym.shows("Row 4:00 dropped > Round 1/1 Finisher 3:00 preferred kept")
+  expect gym.screen().count("Finisher  1:00") == 3 and gym.screen().count("preferred") == 1
+  gym.press("{down}d")
+  expect gym.kept() == "Jog Finisher Finisher" and gym.shows("3:00 to go")
+  gym.press("u{up}u")
+  expect gym.kept() == "Jog Row" and gym.shows("5:00 to go")
+}
+
+test "a preferred round with a period of its own doesn't prefer those inside it" {
+  var gym = open(hollow_finisher.replace("  rounds 3", "  work 30s Set up\n  rounds 3"))
+  gym.finish_in(5m + 45s)
+  gym.press("r{down}p")
+  expect gym.kept() == "Jog Row Set up" and gym.shows("5:30 to go")
+}
+
+test "a preference is passed on again, and lasts after the outer round has begun" {
+  var gym = open("""
+    rounds 1 (optional)
+      rounds 2 (optional)
+        rounds 1 (optional)
+          work 1m Finisher
+          rounds 1 (optional)
+            work 1m Extra
+    """)
+  gym.finish_in(2m + 30s)
+  gym.press("rp ")
+  gym.wait(30s)
+  expect gym.kept() == "Finisher Finisher"
+}
