@@ -4,6 +4,7 @@ part proofs/choice
 
 import ./outline
 import ./plan { Period, Plan, Span }
+import ./preference
 import ./seconds { Length }
 import ./trim
 import ./workout { Kind, Workout }
@@ -214,19 +215,29 @@ spec fn Session.has_no_time_for_more(self, budget: Int) -> Bool {
   }
 }
 
-// The rounds that haven't begun, and are neither preferred nor around a preferred one.
+// A mark goes on counting after its own round has begun.
+spec fn counts_as_preferred(planned: Plan, marks: Map<Span, Mark>, round: Span) -> Bool {
+  any marked, mark in marks {
+    mark is :prefer and preference.reaches(planned.optional_rounds, marked, round)
+  }
+}
+
+// The rounds that haven't begun, and neither count as preferred nor are around one that does.
 spec fn ordinary_rounds(planned: Plan, next: Int, marks: Map<Span, Mark>) -> [Span] {
   planned.optional_rounds.filter(
-    round => round.start >= next
-      and not any wanted, mark in marks { mark is :prefer and round.holds(wanted) }
+    round => round.start >= next and not any wanted in planned.optional_rounds {
+      round.holds(wanted) and counts_as_preferred(planned, marks, wanted)
+    }
   )
 }
 
-// A preferred round that's still ahead only goes with one that's marked to drop, or if there would
-// be no time for it even without any of the ordinary rounds.
+// A round that's still ahead and counts as preferred only goes with one that's marked to drop, or
+// if there would be no time for it even without any of the ordinary rounds.
 spec fn Session.puts_preferred_first(self, budget: Int) -> Bool {
-  every wanted, mark in @marks {
-    if mark is :prefer and wanted.start >= @next and not trim.is_clear_of(wanted, @dropped) {
+  every wanted in @plan.optional_rounds {
+    if counts_as_preferred(@plan, @marks, wanted)
+        and wanted.start >= @next
+        and not trim.is_clear_of(wanted, @dropped) {
       (any outer, other in @marks { other is :drop and outer.holds(wanted) })
         or @seconds_without(
           trim.apart_from(wanted, @dropped) + ordinary_rounds(@plan, @next, @marks)

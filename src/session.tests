@@ -140,7 +140,7 @@ test "an optional rung fits without the optional rest inside it" {
 type Few = Int where 1 <= it <= 3
 type Optional = Int where 0 <= it <= 2
 type Budget = Int where -5 <= it <= 100
-type Line = work(Few) | capped(Few) | rest(Few) | open(Few, Optional) | close
+type Line = work(Few) | capped(Few) | rest(Few) | open(Few, Optional) | hollow(Few) | close
 
 type Step =
   | wait(Few)
@@ -153,7 +153,8 @@ type Step =
   | mark(u8, Mark?, Budget?)
 
 // Writes a workout of ladders within ladders. Each block begins with work, so that none is empty.
-// Capped work has two seconds more, in which the key does nothing.
+// In a hollow one, that's in an optional round too. Capped work has two seconds more, in which the
+// key does nothing.
 fn workout_text(lines: [Line]) -> Text {
   var text = "work up to 5s", depth = 0
   for line in lines.first_items(12) {
@@ -167,7 +168,11 @@ fn workout_text(lines: [Line]) -> Text {
         text += "{margin}ladder {count} {note}{margin} work 1s +1s"
         depth += 1
       }
-      :open(_, _) | :close => depth = max(depth - 1, 0)
+      :hollow(count) if depth < 3 => {
+        text += "{margin}rounds {count} (optional){margin} rounds 1 (optional){margin}  work 2s"
+        depth += 1
+      }
+      :open(_, _) | :hollow(_) | :close => depth = max(depth - 1, 0)
     }
   }
 
@@ -272,6 +277,19 @@ fn with_only(session: Session, kept: [Span]) -> Session {
   Session { ..session, is_dropped: trim.coverage(dropped, session.plan.periods.size), dropped }
 }
 
+// Says whether a round counts as preferred, by asking about the nearest optional round around it.
+fn is_favored(session: Session, round: Span) -> Bool {
+  if session.marks.get(round) is some(mark) { return mark is :prefer }
+  rounds = session.plan.optional_rounds
+  outer = rounds.last_where(each => each != round and is_part_of(round, each)) else return false
+  inner = rounds.filter(each => each != outer and is_part_of(each, outer))
+  for index in outer.start..outer.end {
+    if not inner.any(each => each.start <= index < each.end) { return false }
+  }
+
+  is_favored(session, outer)
+}
+
 // A slow model of the trimming, which times each choice by running the class out.
 fn trimmed_slowly(session: Session, budget: Int) -> Session {
   ahead = session.plan.optional_rounds.filter(round => round.start >= session.next)
@@ -280,7 +298,7 @@ fn trimmed_slowly(session: Session, budget: Int) -> Session {
   })
 
   var kept = List<Span>()
-  for round in allowed.filter(each => session.marks.get(each) == :prefer) {
+  for round in allowed.filter(each => is_favored(session, each)) {
     tried = kept + allowed.filter(outer => is_part_of(round, outer))
     if run_out(with_only(session, tried)) <= budget { kept = tried }
   }
@@ -292,7 +310,7 @@ fn trimmed_slowly(session: Session, budget: Int) -> Session {
   with_only(session, kept)
 }
 
-// Every generated workout ends with these, so that it has nested rounds to mark.
+// A generated workout can end with these, so that it has nested rounds to mark.
 const nested_ending = """
   rounds 2 (optional)
     work 2s
@@ -303,6 +321,21 @@ const nested_ending = """
         rest 1s
   """
 
+// This has rounds with no period of their own, one inside another, and a required round between.
+const hollow_ending = """
+  rounds 1 (optional)
+    work 3s
+  rounds 1 (optional)
+    rounds 2
+      rounds 1 (optional)
+        rounds 1 (optional)
+          work 2s
+          rounds 1 (optional)
+            rest 1s
+        rounds 1 (optional)
+          work 1s
+  """
+
 type Percent = Int where 0 <= it <= 100
 
 test "the choice of rounds matches a slow model, and stays the same as the class runs" (
@@ -311,8 +344,8 @@ test "the choice of rounds matches a slow model, and stays the same as the class
   marks: List<(u8, Mark)>,
   share: Percent,
 ) {
-  var session =
-    played("{workout_text(lines.first_items(4))}\n{nested_ending}", steps.first_items(8))
+  ending = each(nested_ending, hollow_ending)
+  var session = played("{workout_text(lines.first_items(4))}\n{ending}", steps.first_items(8))
   for (choice, mark) in marks.first_items(5) { session.mark_any(choice, mark, none) }
   session.trim_to(none)
   least = run_out(with_only(session, []))
@@ -326,6 +359,21 @@ test "the choice of rounds matches a slow model, and stays the same as the class
   }
 
   expect session.is_over()
+}
+
+test "the one round that's preferred is never all lost if any of it would fit" (
+  lines: List<Line>,
+  choice: u8,
+  budget: Budget,
+) {
+  var session = started("{workout_text(lines.first_items(4))}\n{hollow_ending}")
+  session.mark_any(choice, :prefer, budget)
+  wanted = session.marks.keys()[0]
+  rounds = session.plan.optional_rounds
+  for index in wanted.start..wanted.end {
+    needed = rounds.filter(round => round.start <= index < round.end)
+    expect session.will_run(wanted) or run_out(with_only(session, needed)) > budget
+  }
 }
 
 test "the count of dropped rounds leaves out just those that are inside another" (
