@@ -15,7 +15,7 @@
 9. The station that a group is shown before the start is the one at which it first works, unless what's dropped changes meanwhile.
 10. The countdown is always on a screen of at least 40 by 6 while a period is running or paused.
 11. A round that's marked to drop is never run.
-12. A preferred round is never trimmed to make time for an optional round, not yet begun, that's neither preferred nor around a preferred one.
+12. A round that counts as preferred is never trimmed to make time for an optional round, not yet begun, that neither counts as preferred nor is around one that does.
 13. Whatever I press, the time to go is how long the class will take if nothing more changes.
 14. `-` never ends a period, and never brings its countdown below three seconds.
 15. Until I quit, saving never holds up the countdown or a key.
@@ -25,7 +25,8 @@
 - If the required rounds alone don't fit, they're all run in full, and the screen says how late the class will end.
 - Each group starts a circuit at a different station, and all of them move on together. If there are more groups than stations, the spare groups wait their turn.
 - The following rest is the next one that's run, even if more work comes first. If there isn't one, the class ends that much sooner. An optional round needs time for the saved seconds too if it has that rest, so it may stay dropped when its written length would fit.
-- Preferred rounds are kept first, and then the others, in the order that they're written, each if there's still time for it. So a short one may be kept after a long one is dropped. A circuit's turns aren't optional by themselves.
+- A round counts as preferred if I marked it so, or if the nearest optional round around it counts as preferred and has no period outside the optional rounds within it. That lasts after the outer round has begun. A mark to drop still wins, and the list shows only the marks that I made.
+- Rounds that count as preferred are kept first, and then the others, in the order that they're written, each if there's still time for it. So a short one may be kept after a long one is dropped. A circuit's turns aren't optional by themselves.
 - A preferred round inside one that's marked to drop keeps no round on its account.
 - The list calls a round kept if any of its periods will be run. So one that holds nothing but optional rounds is shown as dropped once they all are, even if it's preferred.
 - The count of dropped rounds includes those that the class has passed, and leaves out any that's inside another dropped round.

@@ -29,10 +29,10 @@ The list shows each round's label, its first period's name, its whole written le
 |-|-|
 | Up, Down | Moves the pick. If the picked round begins or is passed, nothing is picked until you press one |
 | d | Marks the round to drop, with all that's inside it, even with no finishing time |
-| p | Marks it preferred. That doesn't prefer the rounds inside it |
+| p | Marks it preferred. If it holds nothing but optional rounds, those count as preferred too, and so on down. If it has a period of its own, they don't |
 | u | Unmarks it |
 
-To meet a finishing time, the clock first keeps each preferred round, with the optional rounds around it, if there's time for them together. Then it keeps each other round that there's time for. Both go in written order.
+To meet a finishing time, the clock first keeps each round that counts as preferred, with the optional rounds around it, if there's time for them together. Then it keeps each other round that there's time for. Both go in written order.
 
 ## Writing a workout
 
@@ -99,7 +99,7 @@ They count whole seconds from the start of the class, and the second in which a 
 - The time to go is how long the class will take with the rounds that are now kept, whatever has been added, taken off, cut or marked. While those stay the same, it falls by one with each second that the clock runs, and reaches zero as the class ends. That they do stay the same while the class runs untouched is only tested.
 - The time to go fits the whole seconds that are left until the finishing time, or else every optional round that hasn't begun is dropped. With no finishing time, nothing that's still ahead is dropped unless it's in a round that's marked to drop. Both hold at each update of the clock, and straight after a cut, a mark, or time that's added or taken off.
 - Apart from what you mark to drop, no round is dropped that would fit in the time that trimming is given, even one that would fit only without the optional rounds inside it. That trimming is given all of the time until the finishing time is only tested.
-- A preferred round is dropped only if it's inside one that's marked to drop, or if it wouldn't fit even without the ordinary rounds ahead, which are those that are neither preferred nor around a preferred one. That doesn't protect the optional rounds inside it, so a preferred round that holds nothing else can still lose all of its time to an ordinary one.
+- A round that counts as preferred is dropped only if it's inside one that's marked to drop, or if it wouldn't fit even without the ordinary rounds ahead, which are those that neither count as preferred nor are around one that does. That includes the rounds that a preference is passed down to, even once the marked round has begun.
 
 **Stations**
 - In any turn of a circuit, no two groups have the same station, and over the circuit the plan gives each group every station. Dropping optional rounds inside a circuit can still cost a group a station.

@@ -7,7 +7,9 @@ import ./plan { Span }
 // Some period of the round is outside all of the optional `rounds` within it.
 spec fn has_own_period(rounds: [Span], round: Span) -> Bool {
   any i in round.start..round.end {
-    every inner in rounds { not (inner.is_inside(round) and inner.start <= i < inner.end) }
+    every inner in rounds {
+      not (inner.is_inside(round) and inner.start <= i < inner.end)
+    }
   }
 }
 
@@ -17,4 +19,39 @@ pub spec fn reaches(rounds: [Span], marked: Span, round: Span) -> Bool {
   marked.holds(round) and every outer in rounds {
     not (marked.holds(outer) and round.is_inside(outer) and has_own_period(rounds, outer))
   }
+}
+
+// The `marked` round, and those of the `rounds` that count as preferred along with it.
+pub fn reached(rounds: [Span], marked: Span) -> List<Span> {
+  proved require plan.are_in_order(rounds)
+  claim every round in result { rounds.has(round) and reaches(rounds, marked, round) }
+  claim every round in rounds { result.has(round) or not reaches(rounds, marked, round) }
+
+  // What ends by `skip_to` is inside a round that has a period of its own.
+  var found = List<Span>(), skip_to = 0
+  for at, round in rounds {
+    if round.end > skip_to and marked.holds(round) {
+      found.push(round)
+      if not is_hollow(rounds, at) { skip_to = round.end }
+    }
+  }
+
+  found
+}
+
+// Whether the round at this position has no period outside the rounds within it.
+fn is_hollow(rounds: [Span], position: Size) -> Bool {
+  require position < rounds.size
+  proved require plan.are_in_order(rounds)
+  claim result == not has_own_period(rounds, rounds[position])
+
+  round = rounds[position]
+  var covered_to = round.start
+  for at in position + 1..rounds.size {
+    inner = rounds[at]
+    if covered_to == round.end or inner.start > covered_to { break }
+    if inner.is_inside(round) { covered_to = max(covered_to, inner.end) }
+  }
+
+  covered_to == round.end
 }

@@ -462,10 +462,10 @@ fn Session.choose_rounds(edit self, take marks: Map<Span, Mark>, budget: Int?) {
   claim @is_trimmed_to(budget) and @is_at_same_point(old self) and @marks == old marks
 
   var dropped = @dropped.filter(round => round.start < @next)
-  barred = marked_ahead(marks, :drop, @next)
+  barred = barred_ahead(marks, @next)
   if budget is some(available) {
     candidates = @plan.optional_rounds.filter(round => round.start >= @next)
-    preferred = marked_ahead(marks, :prefer, @next)
+    preferred = preferred_ahead(@plan, marks, @next)
     after_current = available - @countdown()
     chosen =
       trim.choose(@plan.periods, @next, @unused, candidates, barred, preferred, after_current)
@@ -485,12 +485,24 @@ fn Session.choose_rounds(edit self, take marks: Map<Span, Mark>, budget: Int?) {
   @dropped = dropped
 }
 
-// The rounds from `next` on that have this mark, in written order.
-fn marked_ahead(marks: Map<Span, Mark>, mark: Mark, next: Size) -> List<Span> {
-  claim are_marked(result, marks, mark, next)
+// The rounds from `next` on that are marked to drop, in written order.
+fn barred_ahead(marks: Map<Span, Mark>, next: Size) -> List<Span> {
+  claim are_barred(result, marks, next)
 
   marks.keys()
-    .filter(round => round.start >= next and marks.get(round) == mark)
+    .filter(round => round.start >= next and marks.get(round) == :drop)
+    .sorted_by(round => round.order())
+}
+
+// The rounds from `next` on that count as preferred, in written order.
+fn preferred_ahead(planned: Plan, marks: Map<Span, Mark>, next: Size) -> List<Span> {
+  proved require plan.are_in_order(planned.optional_rounds)
+  claim are_preferred(result, planned, marks, next)
+
+  marks.keys()
+    .filter(marked => marks.get(marked) == :prefer)
+    .flat_map(marked => preference.reached(planned.optional_rounds, marked))
+    .filter(round => round.start >= next)
     .sorted_by(round => round.order())
 }
 

@@ -2,9 +2,20 @@
 // session has dropped. The rounds that it has `passed` make no difference to the time.
 part of session
 
-spec fn are_marked(rounds: [Span], marks: Map<Span, Mark>, mark: Mark, next: Int) -> Bool {
-  (every round in rounds { round.start >= next and marks.get(round) == mark })
-    and every round, given in marks { given != mark or round.start < next or rounds.has(round) }
+spec fn are_barred(rounds: [Span], marks: Map<Span, Mark>, next: Int) -> Bool {
+  (every round in rounds { round.start >= next and marks.get(round) == :drop })
+    and every round, mark in marks { mark != :drop or round.start < next or rounds.has(round) }
+}
+
+spec fn are_preferred(rounds: [Span], planned: Plan, marks: Map<Span, Mark>, next: Int) -> Bool {
+  (every round in rounds {
+    round.start >= next
+      and planned.optional_rounds.has(round)
+      and counts_as_preferred(planned, marks, round)
+  })
+    and every round in planned.optional_rounds {
+      round.start < next or not counts_as_preferred(planned, marks, round) or rounds.has(round)
+    }
 }
 
 spec fn rounds_ahead(planned: Plan, next: Int) -> [Span] {
@@ -91,7 +102,7 @@ proof fn preferred_rounds_come_first(
   spec dropped = passed + chosen
 
   require every round in passed { round.end <= next }
-  require are_marked(barred, marks, :drop, next) and are_marked(preferred, marks, :prefer, next)
+  require are_barred(barred, marks, next) and are_preferred(preferred, planned, marks, next)
   require every wanted in preferred {
     trim.is_clear_of(wanted, chosen)
       or not trim.is_clear_of(wanted, barred)
@@ -99,8 +110,10 @@ proof fn preferred_rounds_come_first(
         > budget
   }
 
-  claim every wanted, mark in marks {
-    if mark is :prefer and wanted.start >= next and not trim.is_clear_of(wanted, dropped) {
+  claim every wanted in planned.optional_rounds {
+    if counts_as_preferred(planned, marks, wanted)
+        and wanted.start >= next
+        and not trim.is_clear_of(wanted, dropped) {
       (any outer, other in marks { other is :drop and outer.holds(wanted) })
         or trim.time_without(
           planned.periods,
