@@ -29,7 +29,9 @@ pub fn reached(rounds: [Span], marked: Span) -> List<Span> {
 
   // What ends by `skip_to` is inside a round that has a period of its own.
   var found = List<Span>(), skip_to = 0
-  for at, round in rounds {
+  for at in rounds.partition_point(round => round.start < marked.start)..rounds.size {
+    round = rounds[at]
+    if round.start >= marked.end { break }
     if round.end > skip_to and marked.holds(round) {
       found.push(round)
       if not is_hollow(rounds, at) { skip_to = round.end }

@@ -487,7 +487,7 @@ fn Session.choose_rounds(edit self, take marks: Map<Span, Mark>, budget: Int?) {
 
 // The rounds from `next` on that are marked to drop, in written order.
 fn barred_ahead(marks: Map<Span, Mark>, next: Size) -> List<Span> {
-  claim are_barred(result, marks, next)
+  claim are_barred(result, marks, next) and plan.are_in_order(result)
 
   marks.keys()
     .filter(round => round.start >= next and marks.get(round) == :drop)
@@ -497,7 +497,7 @@ fn barred_ahead(marks: Map<Span, Mark>, next: Size) -> List<Span> {
 // The rounds from `next` on that count as preferred, in written order.
 fn preferred_ahead(planned: Plan, marks: Map<Span, Mark>, next: Size) -> List<Span> {
   proved require plan.are_in_order(planned.optional_rounds)
-  claim are_preferred(result, planned, marks, next)
+  claim are_preferred(result, planned, marks, next) and plan.are_in_order(result)
 
   marks.keys()
     .filter(marked => marks.get(marked) == :prefer)

@@ -7,6 +7,7 @@
 // `choose` does that in two passes: `keep_preferred` for the coach's preferred rounds, and then
 // `rounds_to_drop` for the others.
 import ./plan { Period, Span }
+import ./sweep { Sweep }
 
 pub spec fn is_covered(rounds: [Span], index: Int) -> Bool {
   any round in rounds { round.start <= index < round.end }
@@ -54,7 +55,8 @@ pub fn choose(
   budget: Int,
 ) -> List<Span> {
   require every round in candidates { round.end <= periods.size }
-  proved require plan.are_in_order(candidates)
+  proved require plan.are_in_order(candidates) and plan.are_in_order(barred)
+  proved require plan.are_in_order(preferred)
 
   claim every round in result { barred.has(round) or candidates.has(round) }
   claim barred.is_prefix_of(result)
@@ -136,7 +138,8 @@ fn keep_preferred(
   preferred: [Span],
   budget: Int,
 ) -> List<Span> {
-  proved require plan.are_in_order(candidates)
+  proved require plan.are_in_order(candidates) and plan.are_in_order(barred)
+  proved require plan.are_in_order(preferred)
   claim plan.are_in_order(result) and every round in result { candidates.has(round) }
 
   // A round is only kept for the sake of a preferred one, and then all that are around that are.
@@ -157,10 +160,19 @@ fn keep_preferred(
   }
 
   var tally = Tally.without(periods, first, barred, candidates)
-  var others: List<Span> = candidates
+  var nesting = Sweep.new(candidates), bars = Sweep.new(barred)
+  var kept = Set<Span>(), refused: Span? = none
+  spec var others: [Span] = candidates
   proof tally_is_exact(tally, periods, first, owed, barred + candidates)
   spec allowed = max(budget, time_without(periods, first, owed, barred + candidates))
   for at, wanted in preferred {
+    invariant others == candidates.filter(round => not kept.has(round))
+    invariant nesting.rounds == candidates and bars.rounds == barred
+    invariant every later in preferred[at..] { max(nesting.position, bars.position) <= later.start }
+    invariant if refused is some(outer) {
+      time_without(periods, first, owed, barred + apart_from(outer, others)) > budget
+    }
+
     invariant tally.describes(periods, first, barred + others)
     invariant time_without(periods, first, owed, barred + others) <= allowed
     invariant every earlier in preferred[..at] {
@@ -169,14 +181,29 @@ fn keep_preferred(
         or time_without(periods, first, owed, barred + apart_from(earlier, others)) > budget
     }
 
-    if barred.any(round => round.holds(wanted)) { continue }
+    if not bars.around(wanted).is_empty() { continue }
     spec left = apart_from(wanted, others)
-    needed = others.filter(round => round.holds(wanted))
+
+    // Trying each round inside one that didn't fit would visit all of its periods every time.
+    if refused is some(outer) and outer.holds(wanted) {
+      proof dropping_saves_time(
+        periods,
+        first,
+        owed,
+        barred + left,
+        barred + apart_from(outer, others),
+      )
+      continue
+    }
+
+    needed = nesting.around(wanted).filter(round => not kept.has(round))
+    prove needed == others.filter(round => round.holds(wanted))
     proof counted_apart(periods.size, wanted, others)
     tally.shift_all(needed, -1)
     proof tally_is_exact(tally, periods, first, owed, barred + left)
     if tally.time(owed) > budget {
       tally.shift_all(needed, 1)
+      refused = wanted
     } else {
       // Keeping more leaves no more time for a round that didn't fit before.
       prove every earlier in preferred[..at] {
@@ -193,11 +220,13 @@ fn keep_preferred(
         )
       }
 
-      others.retain(round => not round.holds(wanted))
+      kept.extend(needed)
+      spec others = left
+      refused = none
     }
   }
 
-  others
+  candidates.filter(round => not kept.has(round))
 }
 
 // The periods from `first` on have `budget` seconds. Among the candidates, a round comes before

@@ -107,9 +107,25 @@ fn longest_hurried_class() {
   if not record.contains("shortened 5:00") { panic("it saved {record}") }
 }
 
+// As long a day, in which one mark prefers nearly every round. At first they're in a round that
+// there's no time for.
+fn longest_preferred_class() {
+  finisher = "rounds 1 (optional)\n  rounds 85000 (optional)\n   work 1s"
+  var run = start("work 400s Jog\nrounds 1 (optional)\n work 1000s Row\n {finisher}")
+  local_zone = zone.local(system.time_zone())
+  run.press("f{local_zone.format("%H:%M", Clock.now() + 10m)}\r", "to spare")
+  run.press("r\x1b[Bp", "preferred dropped")
+  run.press(" ", "Work 0:02")
+  run.press("f{local_zone.format("%H:%M", Clock.now() + 11h)}\r", "preferred kept")
+  run.press("+".repeat(20), "Work 0:08")
+  record = run.finish("qy")
+  if not record.contains("added 5:00") { panic("it saved {record}") }
+}
+
 fn main() {
   short_class()
   longest_class()
   longest_steered_class()
   longest_hurried_class()
+  longest_preferred_class()
 }
