@@ -4,13 +4,13 @@
 // so it passes the preference on to those that are directly inside.
 import ./plan { Span }
 
+spec fn is_in_inner(rounds: [Span], round: Span, index: Int) -> Bool {
+  any inner in rounds { inner.is_inside(round) and inner.start <= index < inner.end }
+}
+
 // Some period of the round is outside all of the optional `rounds` within it.
 spec fn has_own_period(rounds: [Span], round: Span) -> Bool {
-  any i in round.start..round.end {
-    every inner in rounds {
-      not (inner.is_inside(round) and inner.start <= i < inner.end)
-    }
-  }
+  any i in round.start..round.end { not is_in_inner(rounds, round, i) }
 }
 
 // The round is the `marked` one, or else none of the rounds on the way down to it from there has a
@@ -30,6 +30,16 @@ pub fn reached(rounds: [Span], marked: Span) -> List<Span> {
   // What ends by `skip_to` is inside a round that has a period of its own.
   var found = List<Span>(), skip_to = 0
   for at in rounds.partition_point(round => round.start < marked.start)..rounds.size {
+    invariant every each in found { rounds.has(each) and reaches(rounds, marked, each) }
+    invariant every each in rounds[..at] { found.has(each) or not reaches(rounds, marked, each) }
+    invariant every each in rounds[..at] {
+      if marked.holds(each) and has_own_period(rounds, each) { each.end <= skip_to }
+    }
+
+    invariant skip_to == 0 or any each in rounds[..at] {
+      each.end == skip_to and found.has(each) and has_own_period(rounds, each)
+    }
+
     round = rounds[at]
     if round.start >= marked.end { break }
     if round.end > skip_to and marked.holds(round) {
@@ -50,10 +60,15 @@ fn is_hollow(rounds: [Span], position: Size) -> Bool {
   round = rounds[position]
   var covered_to = round.start
   for at in position + 1..rounds.size {
+    invariant round.start <= covered_to <= round.end
+    invariant every i in round.start..covered_to { is_in_inner(rounds, round, i) }
+    invariant every each in rounds[..at] { not each.is_inside(round) or each.end <= covered_to }
+
     inner = rounds[at]
     if covered_to == round.end or inner.start > covered_to { break }
     if inner.is_inside(round) { covered_to = max(covered_to, inner.end) }
   }
 
+  prove covered_to == round.end or not is_in_inner(rounds, round, covered_to)
   covered_to == round.end
 }

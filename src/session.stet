@@ -499,11 +499,26 @@ fn preferred_ahead(planned: Plan, marks: Map<Span, Mark>, next: Size) -> List<Sp
   proved require plan.are_in_order(planned.optional_rounds)
   claim are_preferred(result, planned, marks, next) and plan.are_in_order(result)
 
-  marks.keys()
-    .filter(marked => marks.get(marked) == :prefer)
-    .flat_map(marked => preference.reached(planned.optional_rounds, marked))
-    .filter(round => round.start >= next)
-    .sorted_by(round => round.order())
+  var rounds = List<Span>()
+  for marked, mark in marks {
+    invariant every round in rounds {
+      planned.optional_rounds.has(round) and counts_as_preferred(planned, marks, round)
+    }
+
+    invariant every earlier, given in marks {
+      _rest.has(earlier) or given != :prefer or every round in planned.optional_rounds {
+        rounds.has(round) or not preference.reaches(planned.optional_rounds, earlier, round)
+      }
+    }
+
+    if mark is :prefer {
+      rounds += preference.reached(planned.optional_rounds, marked)
+    }
+  }
+
+  rounds.retain(round => round.start >= next)
+  rounds.sort_by(round => round.order())
+  rounds
 }
 
 // Says for each period whether it's in a round that's marked to drop.

@@ -24,6 +24,12 @@ pub fn Sweep.around(edit self, wanted: Span) -> List<Span> {
   claim result == @rounds.filter(round => round.holds(wanted))
   claim @position == wanted.start and @rounds == old @rounds
 
+  proof filter_twice(
+    @rounds[..@seen],
+    round => round.end > @position,
+    round => round.end > wanted.start,
+    round => round.end > wanted.start,
+  )
   @position = wanted.start
   @open.retain(round => round.end > wanted.start)
   while @rounds.get(@seen) is some(round) and round.start <= wanted.start {
@@ -33,5 +39,26 @@ pub fn Sweep.around(edit self, wanted: Span) -> List<Span> {
     @seen += 1
   }
 
+  proof filter_twice(
+    @rounds[..@seen],
+    round => round.end > wanted.start,
+    round => round.holds(wanted),
+    round => round.holds(wanted),
+  )
+  proof filter_none(@rounds[@seen..], round => round.holds(wanted))
+  proof filter_join(@rounds[..@seen], @rounds[@seen..], round => round.holds(wanted))
+  prove @rounds[..@seen] + @rounds[@seen..] == @rounds
   @open.filter(round => round.holds(wanted))
+}
+
+pub proof fn filter_twice(
+  rounds: [Span],
+  first: fn(Span) -> Bool,
+  second: fn(Span) -> Bool,
+  both: fn(Span) -> Bool,
+) {
+  require every round in rounds { both(round) == (first(round) and second(round)) }
+  claim rounds.filter(first).filter(second) == rounds.filter(both)
+
+  if not rounds.is_empty() { filter_twice(rounds[..rounds.size - 1], first, second, both) }
 }

@@ -167,6 +167,11 @@ fn keep_preferred(
   spec allowed = max(budget, time_without(periods, first, owed, barred + candidates))
   for at, wanted in preferred {
     invariant others == candidates.filter(round => not kept.has(round))
+    invariant every round in candidates {
+      others.has(round)
+        or any earlier in preferred { round.holds(earlier) and is_clear_of(earlier, others) }
+    }
+
     invariant nesting.rounds == candidates and bars.rounds == barred
     invariant every later in preferred[at..] { max(nesting.position, bars.position) <= later.start }
     invariant if refused is some(outer) {
@@ -197,6 +202,7 @@ fn keep_preferred(
     }
 
     needed = nesting.around(wanted).filter(round => not kept.has(round))
+    proof found_among_others(candidates, kept, wanted)
     prove needed == others.filter(round => round.holds(wanted))
     proof counted_apart(periods.size, wanted, others)
     tally.shift_all(needed, -1)
@@ -205,22 +211,15 @@ fn keep_preferred(
       tally.shift_all(needed, 1)
       refused = wanted
     } else {
-      // Keeping more leaves no more time for a round that didn't fit before.
-      prove every earlier in preferred[..at] {
-        is_clear_of(earlier, left)
-          or not is_clear_of(earlier, barred)
-          or time_without(periods, first, owed, barred + apart_from(earlier, left)) > budget
-      } by {
-        dropping_saves_time(
-          periods,
-          first,
-          owed,
-          barred + apart_from(earlier, left),
-          barred + apart_from(earlier, others),
-        )
-      }
-
+      proof keeping_more_takes_time(periods, first, owed, barred, others, wanted, preferred[..at])
+      spec before = kept
       kept.extend(needed)
+      proof sweep.filter_twice(
+        candidates,
+        round => not before.has(round),
+        round => not round.holds(wanted),
+        round => not kept.has(round),
+      )
       spec others = left
       refused = none
     }
@@ -424,6 +423,38 @@ proof fn counted_apart(period_count: Size, wanted: Span, rounds: [Span]) {
     rounds.count(round => round.start <= i < round.end)
       == rounds.filter(round => round.holds(wanted)).count(round => round.start <= i < round.end)
         + apart_from(wanted, rounds).count(round => round.start <= i < round.end)
+  }
+}
+
+proof fn found_among_others(rounds: [Span], kept: Set<Span>, wanted: Span) {
+  claim rounds.filter(round => round.holds(wanted)).filter(round => not kept.has(round))
+    == rounds.filter(round => not kept.has(round)).filter(round => round.holds(wanted))
+
+  if not rounds.is_empty() { found_among_others(rounds[..rounds.size - 1], kept, wanted) }
+}
+
+// Keeping `wanted` leaves no more time for a round that was `tried` before.
+proof fn keeping_more_takes_time(
+  periods: [Period],
+  first: Size,
+  owed: Size,
+  barred: [Span],
+  others: [Span],
+  wanted: Span,
+  tried: [Span],
+) {
+  spec left = apart_from(wanted, others)
+  claim every earlier in tried {
+    time_without(periods, first, owed, barred + apart_from(earlier, left))
+      >= time_without(periods, first, owed, barred + apart_from(earlier, others))
+  } by {
+    dropping_saves_time(
+      periods,
+      first,
+      owed,
+      barred + apart_from(earlier, left),
+      barred + apart_from(earlier, others),
+    )
   }
 }
 
