@@ -1085,3 +1085,26 @@ test "a preference is passed on again, and lasts after the outer round has begun
   gym.wait(30s)
   expect gym.kept() == "Finisher Finisher"
 }
+
+const short_jog = "work 4s Jog\nrounds 1 (optional)\n work 5m Row"
+
+test "a question closes when the class ends, and Enter then leaves the finishing time" {
+  var gym = open(short_jog)
+  gym.finish_in(1m)
+  gym.press(" ")
+  gym.press_at(1500ms, each("f", "q"))
+  gym.wait(3s)
+  expect gym.shows("FINISHED") and not gym.shows("Finish by") and not gym.shows("End the class")
+  gym.press("\rq")
+  expect gym.terminal.has_quit() and gym.has_recorded("Finishing time 19:00")
+  expect gym.has_recorded("Row 5:00 - Round 1/1 dropped")
+}
+
+test "an answer that's a moment too late leaves the finishing time" {
+  var gym = open(short_jog)
+  gym.finish_in(1m)
+  gym.press(" f{each("", "19:30")}")
+  gym.now.steady += 4s
+  gym.press("\r")
+  expect gym.shows("FINISHED") and gym.has_recorded("Finishing time 19:00")
+}
