@@ -34,6 +34,10 @@ pub type App {
   claim every method {
     if old @start is not none { @start == old @start }
   }
+  // The record keeps the finishing time that applied at the end.
+  claim every method {
+    if @session.is_over() { @finish_by == old @finish_by }
+  }
 
 // Every whole second from the start until `now` has been counted, and no more, unless the class
 // ended first. A `now` that's out of date takes back none of the seconds that were `counted`

@@ -1108,3 +1108,22 @@ test "an answer that's a moment too late leaves the finishing time" {
   gym.press("\r")
   expect gym.shows("FINISHED") and gym.has_recorded("Finishing time 19:00")
 }
+
+test "once a class has ended, nothing is asked and no key changes its record" (
+  before: List<u8>,
+  after: List<u8>,
+) {
+  var gym = open(short_jog)
+  gym.finish_in(1m)
+  gym.press(" ")
+  keys = ["f", "q", "r", "d", "p", "u", "+", "-", "s", "n", "19:30", "\r", escape, down]
+  for choice in before.first_items(4) { gym.press(keys[choice % keys.size]) }
+  gym.wait(10m)
+  ended = record.text(gym.state, Moment.epoch())
+  for choice in after.first_items(8) {
+    expect gym.shows("FINISHED") and gym.screen().trim_end().ends_with("q quit")
+    gym.press(keys[choice % keys.size])
+    gym.wait(1s)
+    expect record.text(gym.state, Moment.epoch()) == ended
+  }
+}
