@@ -40,7 +40,7 @@
 - A finishing time is local, on the 24-hour clock. One that has passed today means tomorrow if that's within 12 hours by the wall clock, and is otherwise refused.
 - Time is counted in whole seconds from the start. Each counts as whatever the clock was doing when it ended, so the second in which a key is pressed goes to what follows the key.
 - The two seconds before Enter or `s` works are those of the record's Done column, so paused time doesn't count. A press that's ignored isn't remembered, and a period of two seconds or less runs in full unless I add to it.
-- The clock runs on while it asks a question. Ctrl-Z pauses it. Setting the computer's clock moves the finishing time nearer or further, but changes no period.
+- The clock runs on while it asks a question. When the class ends, any open question closes unanswered, and the record keeps the finishing time that applied then. Ctrl-Z pauses it. Setting the computer's clock moves the finishing time nearer or further, but changes no period.
 - A length is one word. A name that could be more of it, as in `rest 1m 30s` or `work 5m 30s sprints`, is refused.
 - `(optional)` and `(last N optional)` are refused on a period or a circuit even if they're joined to a name. N is a number in digits, so `(last set optional)` is a name.
 - A period grows with the nearest ladder around it. A rest may grow too.

@@ -113,12 +113,13 @@ They count whole seconds from the start of the class, and the second in which a 
 
 **The record**
 - Its table has a row for each period that was reached, with the period's name, and either the seconds spent on it or the word "dropped". It says "dropped by coach" for just those that are in a round that's marked to drop.
+- The finishing time, which the record's heading gives, can't be changed once the class has ended.
 - The only file that a class ever replaces is the one whose name it took when that name was free.
 - The code that runs the countdown, the bell and the keys uses no file. That it keeps time while another thread saves is only tested.
 
 ## What's only tested
 - Reading the file, which includes seeing which lines are in which round, leaving out comments, and refusing names that look like instructions and stations whose names could be confused.
-- Reading a finishing time, reading the computer's clocks, updating often enough, and what each key does.
+- Reading a finishing time, reading the computer's clocks, updating often enough, what each key does, and that a question closes when the class ends.
 - That rounds are tried in written order, which settles a contest between two preferred rounds or two others. That a later finishing time, a cut or time taken off brings them back.
 - The list of rounds, which of them is picked, and the count of those that are dropped.
 - All that the screen draws, including the digits, the words for each move and the labels such as "Round 2/3". That includes the stations before the start, and what stays on a small screen. Only the arithmetic that shares out its rows is proved.

@@ -18,7 +18,7 @@ pub type App {
   pub readonly finish_by: Moment? = none,
   // The seconds until `finish_by`, which the session was last trimmed to.
   budget: Int? = none,
-  pub prompt: Prompt = :closed,
+  asked: Prompt = :closed,
   pub typed_time: Text = "",
   pub readonly typing_problem: finish_time.Problem? = none,
   wants_list: Bool = false,
@@ -82,8 +82,11 @@ pub fn App.catch_up(edit self, now: Now) {
   claim @has_budget_for(now)
 
   while @uncounted(now) >= 1s and not @session.is_over() { @session.tick() }
+  @update_budget(now)
+}
 
-  // Waiting to start and pausing both use up time, so the trimming has to keep up.
+// Waiting to start and pausing both use up time, so the trimming has to keep up.
+fn App.update_budget(edit self, now: Now) {
   last_tick = now.wall - @uncounted(now)
   budget = @finish_by.map(finish => (finish - last_tick).round_down(1s).seconds())
   if budget != @budget {
@@ -189,19 +192,28 @@ pub fn App.mark_picked(edit self, mark: Mark?, now: Now) {
   if @picked() is some(index) { @session.set_mark(index, mark, @budget) }
 }
 
+// A question that's open when the class ends goes unanswered.
+pub fn App.prompt(self) -> Prompt {
+  if @session.is_over() { :closed } else { @asked }
+}
+
+pub fn App.close_prompt(edit self) { @asked = :closed }
+
+pub fn App.ask_to_quit(edit self) { @asked = :quit }
+
 pub fn App.ask_for_finish(edit self) {
-  @prompt = :finish
+  @asked = :finish
   @typed_time.clear()
   @typing_problem = none
 }
 
 // An empty answer takes the finishing time away.
 pub fn App.enter_finish(edit self, now: Now) {
-  // An answer that's refused leaves the counting to the next call.
-  claim (@has_counted_to(now, old @session.elapsed) and @has_budget_for(now))
-    or (@typing_problem is not none and identical(@session, old @session))
-  claim keeps_pauses_apart(old @session, @session)
+  claim @has_counted_to(now, old @session.elapsed) and keeps_pauses_apart(old @session, @session)
+  claim @has_budget_for(now)
 
+  @catch_up(now)
+  if @session.is_over() { return }
   if @typed_time.is_blank() {
     @finish_by = none
   } else {
@@ -211,6 +223,6 @@ pub fn App.enter_finish(edit self, now: Now) {
     }
   }
 
-  @prompt = :closed
-  @catch_up(now)
+  @close_prompt()
+  @update_budget(now)
 }

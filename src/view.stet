@@ -54,7 +54,7 @@ fn show_parts(edit state: App, now: Now, columns: Size, height: Size) {
 
   if rows.finish > 0 { finish_status(state, columns) }
   if rows.totals > 0 { totals(state.session) }
-  match state.prompt {
+  match state.prompt() {
     :closed => {
       if state.is_listing() { list_keys(edit state, now) }
       keys(edit state, now)
@@ -82,8 +82,8 @@ fn rows_wanted(state: App, columns: Size, height: Size) -> Heights {
   wanted.heading = 1
   has_status = state.finish_by is not none or not class.dropped.is_empty()
   if has_status and not class.is_over() { wanted.finish = 1 }
-  if state.prompt is :closed { wanted.keys = 1 } else { wanted.question = 1 }
-  if state.prompt is :finish and state.typing_problem is some(problem) {
+  if state.prompt() is :closed { wanted.keys = 1 } else { wanted.question = 1 }
+  if state.prompt() is :finish and state.typing_problem is some(problem) {
     wanted.question += tui.wrap([tui.Run { text: problem.message }], columns).size
   }
 
@@ -185,7 +185,7 @@ fn keys(edit state: App, now: Now) {
   }
 
   if ui.is_pressed(:char('q'), help: "quit") {
-    if is_running { state.prompt = :quit } else { ui.quit() }
+    if is_running { state.ask_to_quit() } else { ui.quit() }
   }
 
   if is_running {
@@ -216,7 +216,7 @@ fn list_keys(edit state: App, now: Now) {
 fn quit_prompt(edit state: App) {
   ui.label("End the class now? (y/n)", style: Style { color: :yellow, bold: true })
   if ui.is_pressed(:char('y')) { ui.quit() }
-  if ui.is_pressed(:char('n')) or ui.is_pressed(:escape) { state.prompt = :closed }
+  if ui.is_pressed(:char('n')) or ui.is_pressed(:escape) { state.close_prompt() }
 }
 
 // This isn't a dialog, which would cover the digits while the class is reading them.
@@ -228,7 +228,7 @@ fn finish_prompt(edit state: App, now: Now, columns: Size) {
   })
 
   ui.autofocus("finish")
-  if ui.is_pressed(:escape) { state.prompt = :closed }
+  if ui.is_pressed(:escape) { state.close_prompt() }
 }
 
 // The question has to leave room for a gap, a time and the cursor.
