@@ -1,4 +1,5 @@
 // These tests run the real main on a simulated machine, where waiting takes no time.
+import file_details
 import tasks
 import extra/tui
 import server/scenarios {
@@ -368,5 +369,36 @@ test "a quit waits for a slow save even through a hangup, and says if it failed"
     expect clock.wait_for_exit(2m) is not none
     expect clock.stderr().contains("can't save the record") == is_full
     expect (if is_full { clock.stdout() } else { saved(path) }).contains("= 0:07 elapsed")
+  })
+}
+
+test "a link or a folder in the record's place is left alone, and saving goes on" with scenarios {
+  target: Path? = each(some("moved.txt"), some("nothing.txt"), none)
+  scenarios.run(main, autostart: false, () => {
+    clock = open("work 1m Row")
+    stem = record_stem()
+    place: Path = "records/{stem.trim_prefix("records/")}.txt"
+    start = begin(clock)
+    wait_until(start + 5500ms)
+    main_host().run_function(() => {
+      io.rename(place, "records/moved.txt")
+      if target is some(name) {
+        file_details.make_symlink(name, place)
+      } else {
+        io.make_folders(place)
+      }
+    })
+
+    moved = saved("records/moved.txt")
+    while Clock.monotonic() < start + 16500ms {
+      expect not screen(clock).contains("Not saved")
+      _ = tasks.sleep(1s)
+    }
+
+    clock.signal(:hup)
+    expect clock.wait_for_exit(1s) is not none and has_saved("{stem}-2.txt", "Row 1:00 0:16")
+    expect saved("records/moved.txt") == moved and read_file("records/nothing.txt") is none
+    kind = main_host().run_function(() => file_details.metadata(place, follow: false)?.kind)
+    expect kind == if target is none { :folder } else { :link }
   })
 }
