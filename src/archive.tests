@@ -1,4 +1,6 @@
+import file_details
 import system { FakeDisk }
+import unix
 import zone
 import ./app { Now }
 import ./plan
@@ -71,4 +73,38 @@ test "a class keeps its file through saves that fail" {
 
   expect class.run_and_save().display() == first
   expect io.read_text("records/1970-01-01-0000.txt") == class.text()
+}
+
+type Intruder = link_to_record | link_to_nothing | link_outside | link_to_folder | folder | pipe
+
+fn plant(intruder: Intruder, place: Path) {
+  match intruder {
+    :link_to_record => file_details.make_symlink("moved.txt", place)
+    :link_to_nothing => file_details.make_symlink("nothing.txt", place)
+    :link_outside => file_details.make_symlink("../outside.txt", place)
+    :link_to_folder => file_details.make_symlink(".", place)
+    :folder => io.make_folders(place)
+    :pipe => file_details.make_pipe(place, 0o644)
+  }
+}
+
+// From the fourth save on the class is over, so the record that's moved is the same as the next.
+test "whatever takes the record's place stays as it is, and the next free name is used" (
+  intruders: List<Intruder>,
+) {
+  var class = started("Early"), planted = List<(Path, unix.Metadata?)>()
+  io.save("outside.txt", "Outside")
+  var place = class.run_and_save()
+  for index, intruder in intruders.first_items(6) {
+    moved = class.text()
+    io.rename(place, "records/moved.txt")
+    plant(intruder, place)
+    planted.push((place, file_details.metadata(place, follow: false)))
+
+    place = class.run_and_save()
+    expect place.display() == "records/1970-01-01-0000-{index + 2}.txt"
+    expect io.read_text(place) == class.text() and io.read_text("records/moved.txt") == moved
+    expect io.read_text("outside.txt") == "Outside" and not io.exists("records/nothing.txt")
+    for (path, before) in planted { expect file_details.metadata(path, follow: false) == before }
+  }
 }
