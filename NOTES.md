@@ -10,7 +10,7 @@
 4. No two groups are sent to the same station at once.
 5. Work, rest and paused seconds add up exactly to the time elapsed.
 6. The following rest gets every second that Enter leaves of a period's written length, or what the countdown shows if that's less. Seconds that are cut or taken off lapse, as do unused added ones, and those already owed stay owed.
-7. The record says what we really did, and never replaces another class's record.
+7. The record says what we really did, and never replaces anything that isn't this class's own.
 8. Neither Enter nor `s` ever ends a period that has run for less than two seconds.
 9. The station that a group is shown before the start is the one at which it first works, unless what's dropped changes meanwhile.
 10. The countdown is always on a screen of at least 40 by 6 while a period is running or paused.
@@ -51,4 +51,4 @@
 - From 40 columns up, the line about the finishing time has that time and all of how late we'll be, or how much there is to spare. Its count of dropped rounds is shortened, and then left out. If every round is dropped, it says "nothing is left to run" in place of the time to spare.
 - The record is saved every five seconds once the class has begun, and at any quit, Ctrl-C or hangup. It's named for the minute of the start, with -2, -3 and so on if that's taken. If the last save fails, the record is printed and the exit code is 1.
 - On a slow disk, saves come less often, and an older record never replaces a newer one. A quit, Ctrl-C, SIGTERM or hangup stops the class at once, and the screen then says "Saving the record…" for however long the last save takes.
-- If someone changes the record while the clock is open, their file is left alone, and the class saves under the next free name. A record that's moved away is saved again.
+- If someone changes the record while the clock is open, their file is left alone, and the class saves under the next free name. Anything but an ordinary file in its place, such as a link or a folder, counts as such a change, and whatever it points to is left alone too. A record that's moved away is saved again.

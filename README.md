@@ -78,6 +78,7 @@ The clock can't tell `work 1m 30 Plank` from `work 1m 10 Squats`, so both last a
 ## Limits
 - **Sleep.** Time for which the computer sleeps may not count as elapsed, and the period then carries on where it was. The finishing time still applies.
 - **Balance.** Trimming only goes by your marks and the order of the rounds. If all of a turn's work is optional, the groups may miss a station. If all of a round's work is, its rest may be run alone.
+- **Changing the record during a save.** An edit or a link that comes in the instant between a save's last look and its rename is replaced.
 - **Invisible characters.** Names that differ only by one count as different, so two stations or groups can look the same.
 
 ## What's proved
@@ -125,7 +126,7 @@ They count whole seconds from the start of the class, and the second in which a 
 - All that the screen draws, including the digits, the words for each move and the labels such as "Round 2/3". That includes the stations before the start, and what stays on a small screen. Only the arithmetic that shares out its rows is proved.
 - Writing seconds as M:SS, the record's heading, its notes on what was gained, added, shortened and cut, its other columns and its layout.
 - That the record does get saved: every few seconds, at a quit or a signal, beside another class, in order on a slow disk, and whole or not at all if the disk or the power fails.
-- That a class stops replacing its file once someone else has changed it.
+- That a class stops replacing its file once someone else has changed it, or put a link or a folder in its place.
 
 ## What's checked as it runs
 Indexes and sums are checked, as is that a group and a turn belong to their circuit. Only a bug could fail one of those checks.

@@ -1,4 +1,5 @@
 // Keeps a class's record in a file of its own, which is named for when the class began.
+import file_details
 import io
 import ./app { App }
 import ./record
@@ -19,7 +20,7 @@ fn path_in(folder: Path, name: Str) -> Path { "{folder}/{name}" }
 // Returns where the record is. If someone else has changed the class's file, that's a new one.
 pub fn RecordFile.save(edit self, folder: Path, state: App, start: Moment) -> Path {
   // The only file that's ever replaced is the one that this class created.
-  claim never uses files except [io.make_folders, io.save_new, io.update]
+  claim never uses files except [file_details.metadata, io.make_folders, io.save_new, io.update]
   claim before io.update(path, _, _, _) { old @name is some(own) and path == path_in(folder, own) }
   claim @name == old @name or (last create returned fresh and @name == fresh)
 
@@ -37,8 +38,10 @@ pub fn RecordFile.save(edit self, folder: Path, state: App, start: Moment) -> Pa
   path_in(folder, created)
 }
 
-// Returns false, and leaves the file alone, if it holds anything but one of these versions.
+// Returns false, and leaves it alone, if what's there is anything but an ordinary file that holds
+// one of these versions.
 fn replace_own(path: Path, latest: [u8], edit versions: List<Frozen<List<u8>>>) -> Bool {
+  if has_non_file(path) { return false }
   io.update(path, had => {
     if had is some(bytes) {
       own = versions.first_where(version => version[..] == bytes) else fail ChangedByOthers {}
@@ -49,11 +52,21 @@ fn replace_own(path: Path, latest: [u8], edit versions: List<Frozen<List<u8>>>) 
 
     versions.push(Frozen.of(copy latest))
     copy latest
-  }) catch ChangedByOthers(_) {
-    return false
+  }) catch e {
+    match e {
+      ChangedByOthers(_) => return false
+
+      // A slow save leaves time for something to be put there meanwhile.
+      io.Error(error) => if has_non_file(path) { return false } else { fail error }
+    }
   }
 
   true
+}
+
+// Whether there's a link, a folder or anything else but an ordinary file at the path.
+fn has_non_file(path: Path) -> Bool {
+  file_details.metadata(path, follow: false) is some(found) and found.kind != :file
 }
 
 // Saves the text under a name that no other class has, and returns that name.

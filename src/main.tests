@@ -1,5 +1,6 @@
 // These tests run the real main on a simulated machine, where waiting takes no time.
 import file_details
+import sim
 import tasks
 import extra/tui
 import server/scenarios {
@@ -372,23 +373,32 @@ test "a quit waits for a slow save even through a hangup, and says if it failed"
   })
 }
 
+// Renames the record to moved.txt, and leaves a link to the target, or else a folder.
+fn displace(stem: Str, target: Path?) {
+  main_host().run_function(() => {
+    io.rename(place_of(stem), "records/moved.txt")
+    if target is some(name) {
+      file_details.make_symlink(name, place_of(stem))
+    } else {
+      io.make_folders(place_of(stem))
+    }
+  })
+}
+
+fn place_of(stem: Str) -> Path { "records/{stem.trim_prefix("records/")}.txt" }
+
+fn kind_at(path: Path) -> system.FileKind? {
+  main_host().run_function(() => file_details.metadata(path, follow: false)?.kind)
+}
+
 test "a link or a folder in the record's place is left alone, and saving goes on" with scenarios {
   target: Path? = each(some("moved.txt"), some("nothing.txt"), none)
   scenarios.run(main, autostart: false, () => {
     clock = open("work 1m Row")
     stem = record_stem()
-    place: Path = "records/{stem.trim_prefix("records/")}.txt"
     start = begin(clock)
     wait_until(start + 5500ms)
-    main_host().run_function(() => {
-      io.rename(place, "records/moved.txt")
-      if target is some(name) {
-        file_details.make_symlink(name, place)
-      } else {
-        io.make_folders(place)
-      }
-    })
-
+    displace(stem, target)
     moved = saved("records/moved.txt")
     while Clock.monotonic() < start + 16500ms {
       expect not screen(clock).contains("Not saved")
@@ -398,7 +408,34 @@ test "a link or a folder in the record's place is left alone, and saving goes on
     clock.signal(:hup)
     expect clock.wait_for_exit(1s) is not none and has_saved("{stem}-2.txt", "Row 1:00 0:16")
     expect saved("records/moved.txt") == moved and read_file("records/nothing.txt") is none
-    kind = main_host().run_function(() => file_details.metadata(place, follow: false)?.kind)
-    expect kind == if target is none { :folder } else { :link }
+    expect kind_at(place_of(stem)) == if target is none { :folder } else { :link }
+  })
+}
+
+test "a link or a folder that appears in the middle of a save doesn't make it fail" with scenarios {
+  target: Path? = each(some("moved.txt"), none)
+  operation = each(1..=30)
+  scenarios.run(main, autostart: false, () => {
+    clock = open("work 1m Row")
+    stem = record_stem()
+    wait_until(begin(clock) + 6500ms)
+    (exit_code, displaced) = sim.pause_at_file_operation(
+      operation,
+      1m,
+      () => {
+        clock.type_text("qy")
+        clock.wait_for_exit(1m)
+      },
+      _ => displace(stem, target),
+    )
+
+    if operation == 30 { expect displaced is none }  // So no operation was left out.
+
+    // The last record is in just one place. `io.update` replaces a link that comes in the instant
+    // before its rename, so that may be the old one.
+    paths: List<Text> = ["{stem}-2.txt", "records/moved.txt"]
+      + if kind_at(place_of(stem)) == :file { ["{stem}.txt"] } else { [] }
+    expect exit_code == 0
+    expect paths.count(path => (read_file(path) else "").contains("= 0:06 elapsed")) == 1
   })
 }
