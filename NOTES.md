@@ -1,7 +1,7 @@
 # Notes
 
 ## Open questions about the spec
-- Should `-` be able to make a rest shorter than it was written? The ticket has it work on "the period under way", but doesn't lift rule 2, so that rule stands. In a rest, `-` takes off only seconds that were added or gained, and in one that has neither it does nothing.
+None.
 
 ## Rules that must always hold
 1. Trimming takes away only whole optional rounds, and never one that we've begun.
@@ -31,7 +31,7 @@
 - The list calls a round kept if any of its periods will be run. So one that holds nothing but optional rounds is shown as dropped once they all are, even if it's preferred.
 - The count of dropped rounds includes those that the class has passed, and leaves out any that's inside another dropped round.
 - `+` and `-` go to the period that's under way when they arrive, even one that has only just begun. `+` has no limit, and may make the class late.
-- `-` can take off what a rest gained, once any added seconds are gone. The screen's "includes 0:05 for finishing early" then counts only what wasn't taken off, and the record has both, as in "gained 0:20; shortened 0:15".
+- `-` can take off what a rest gained, once any added seconds are gone. In a rest that has neither, it does nothing. The screen's "includes 0:05 for finishing early" then counts only what wasn't taken off, and the record has both, as in "gained 0:20; shortened 0:15".
 - The list takes the plan's place before the start, and is below the countdown after it. It stays open until I close it or the class ends. `f` and `q` work while it's open, and Escape then closes only the question. The arrows stop at its ends.
 - A round's label in the list begins with the rounds around it, as in "Round 2/2 · Rung 4/5". Where a line is too wide, those go first, then its length, then its own label, and last the end of its name.
 - The help lists the keys that apply just then, so `s` isn't there in a rest, nor `d`, `p` and `u` while the list is closed. `+` and `-` share one entry, which is there in every period.
