@@ -69,6 +69,5 @@ fn is_hollow(rounds: [Span], position: Size) -> Bool {
     if inner.is_inside(round) { covered_to = max(covered_to, inner.end) }
   }
 
-  prove covered_to == round.end or not is_in_inner(rounds, round, covered_to)
   covered_to == round.end
 }

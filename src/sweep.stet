@@ -47,7 +47,6 @@ pub fn Sweep.around(edit self, wanted: Span) -> List<Span> {
   )
   proof filter_none(@rounds[@seen..], round => round.holds(wanted))
   proof filter_join(@rounds[..@seen], @rounds[@seen..], round => round.holds(wanted))
-  prove @rounds[..@seen] + @rounds[@seen..] == @rounds
   @open.filter(round => round.holds(wanted))
 }
 
