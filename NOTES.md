@@ -31,7 +31,7 @@ None.
 - The list calls a round kept if any of its periods will be run. So one that holds nothing but optional rounds is shown as dropped once they all are, even if it's preferred.
 - The count of dropped rounds includes those that the class has passed, and leaves out any that's inside another dropped round.
 - `+` and `-` go to the period that's under way when they arrive, even one that has only just begun. `+` has no limit, and may make the class late.
-- `-` can take off what a rest gained, once any added seconds are gone. In a rest that has neither, it does nothing. The screen's "includes 0:05 for finishing early" then counts only what wasn't taken off, and the record has both, as in "gained 0:20; shortened 0:15".
+- `-` can take off what a rest gained, once any added seconds are gone. The screen's "includes 0:05 for finishing early" then counts only what wasn't taken off, and the record has both, as in "gained 0:20; shortened 0:15". In a rest with no added or gained seconds, `-` does nothing.
 - The list takes the plan's place before the start, and is below the countdown after it. It stays open until I close it or the class ends. `f` and `q` work while it's open, and Escape then closes only the question. The arrows stop at its ends.
 - A round's label in the list begins with the rounds around it, as in "Round 2/2 · Rung 4/5". Where a line is too wide, those go first, then its length, then its own label, and last the end of its name.
 - The help lists the keys that apply just then, so `s` isn't there in a rest, nor `d`, `p` and `u` while the list is closed. `+` and `-` share one entry, which is there in every period.
@@ -40,7 +40,8 @@ None.
 - A finishing time is local, on the 24-hour clock. One that has passed today means tomorrow if that's within 12 hours by the wall clock, and is otherwise refused.
 - Time is counted in whole seconds from the start. Each counts as whatever the clock was doing when it ended, so the second in which a key is pressed goes to what follows the key.
 - The two seconds before Enter or `s` works are those of the record's Done column, so paused time doesn't count. A press that's ignored isn't remembered, and a period of two seconds or less runs in full unless I add to it.
-- The clock runs on while it asks a question. When the class ends, any open question closes unanswered, and the record keeps the finishing time that applied then. Ctrl-Z pauses it. Setting the computer's clock moves the finishing time nearer or further, but changes no period.
+- The clock runs on while it asks a question. Ctrl-Z pauses it. Setting the computer's clock moves the finishing time nearer or further, but changes no period.
+- When the class ends, any open question closes unanswered, and the record keeps the finishing time that applied then.
 - A length is one word. A name that could be more of it, as in `rest 1m 30s` or `work 5m 30s sprints`, is refused.
 - `(optional)` and `(last N optional)` are refused on a period or a circuit even if they're joined to a name. N is a number in digits, so `(last set optional)` is a name.
 - A period grows with the nearest ladder around it. A rest may grow too.
