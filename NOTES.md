@@ -29,7 +29,7 @@ None.
 - Rounds that count as preferred are kept first, and then the others, in the order that they're written, each if there's still time for it. So a short one may be kept after a long one is dropped. A circuit's turns aren't optional by themselves.
 - A preferred round inside one that's marked to drop keeps no round on its account.
 - The list calls a round kept if any of its periods will be run. So one that holds nothing but optional rounds is shown as dropped once they all are, even if it's preferred.
-- The count of dropped rounds includes those that the class has passed, and leaves out any that's inside another dropped round.
+- The count of dropped rounds includes those that the class has passed. A round that's marked to drop, or trimmed along with a period of its own, counts as one, whatever is inside it.
 - `+` and `-` go to the period that's under way when they arrive, even one that has only just begun. `+` has no limit, and may make the class late.
 - `-` can take off what a rest gained, once any added seconds are gone. The screen's "includes 0:05 for finishing early" then counts only what wasn't taken off, and the record has both, as in "gained 0:20; shortened 0:15". In a rest with no added or gained seconds, `-` does nothing.
 - The list takes the plan's place before the start, and is below the countdown after it. It stays open until I close it or the class ends. `f` and `q` work while it's open, and Escape then closes only the question. The arrows stop at its ends.

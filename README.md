@@ -18,7 +18,7 @@ A large exercise timer for the terminal. It expands nested rounds and ladders, s
 
 Before the start, if the first work that will be run is in a circuit, each group's station for it is shown below the plan, or `wait`. That follows the finishing time and your marks, as rounds are dropped or brought back.
 
-The smallest screen is 40 columns by 6 rows. From there up, a running or paused class always shows its countdown, as plain text if need be, the exercise, any question and, if the list is open, the picked round. Other lines give way, and the groups' moves outlast the totals. An exercise's name that's wider than the screen is cut short, but the finishing time and how late or early the class will end are not.
+The smallest screen is 40 columns by 6 rows. From there up, a running or paused class always shows its countdown, as plain text if need be, the exercise and any question. An open list's picked round comes next, if a row is left for it. Other lines give way, and the groups' moves outlast the totals. An exercise's name that's wider than the screen is cut short, but the finishing time and how late or early the class will end are not.
 
 Each class's record is a text file in `records/`, or in the folder that `--records FOLDER` names. Planned is always as written. A period's notes say what you changed, as in "added 0:30; cut 0:12", "shortened 0:15" or "dropped by coach". Only the net change from `+` and `-` is noted. The workout's file never changes. A slow disk doesn't hold up the clock, but a quit or a signal waits for the last save, however long that takes.
 
@@ -79,6 +79,9 @@ The clock can't tell `work 1m 30 Plank` from `work 1m 10 Squats`, so both last a
 - **Sleep.** Time for which the computer sleeps may not count as elapsed, and the period then carries on where it was. The finishing time still applies.
 - **Balance.** Trimming only goes by your marks and the order of the rounds. If all of a turn's work is optional, the groups may miss a station. If all of a round's work is, its rest may be run alone.
 - **Changing the record during a save.** An edit or a link that comes in the instant between a save's last look and its rename is replaced.
+- **Lines that are read another way.** `m` means minutes, so `work 400m Run` lasts 6:40:00. Every comma parts two names, even in `Row 1,000m`. A spaced `#` begins a comment, even in `Bike # 1`. `groups 4` is one group. `(+10s)`, and `–10s` with an en dash, are just names.
+- **The count of dropped rounds.** When trimming takes all of a round that holds only optional rounds, the count has those inside it, so it can say 3 where you'd expect 1.
+- **Narrow screens.** At 40 columns, the time elapsed and the plan's "(dropped)" can be cut off. At 40 by 6, so is most of the help.
 - **Six rows.** A failed save together with a refused finishing time leaves no row for the picked round.
 - **Invisible characters.** Names that differ only by one count as different, so two stations or groups can look the same.
 
