@@ -3,8 +3,7 @@ import system { FakeDisk }
 import unix
 import zone
 import ./app { Now }
-import ./plan
-import ./workout
+import ./helpers { plan_of }
 
 with Fs, Disk, FileInfo, FileControl = FakeDisk.new()
 
@@ -13,7 +12,7 @@ type Class { title: Text, state: App, now: Now, file: RecordFile = RecordFile.ne
 // All of these classes start in the same minute, so they all want the same name.
 fn started(title: Str) -> Class {
   now = Now { wall: Moment.epoch(), steady: Clock.monotonic() }
-  var state = App.new(plan.expand(workout.parse("title {title}\nwork 20s")), zone.Zone.new_utc())
+  var state = App.new(plan_of("title {title}\nwork 20s"), zone.Zone.new_utc())
   state.begin(now)
   Class { title, state, now }
 }

@@ -7,6 +7,7 @@ import server/scenarios {
   DiskFault, HostProcess, becomes_true, main_host, read_file, remove_file, run_command,
   set_disk_fault, start_command, write_file,
 }
+import ./helpers { squeezed }
 import ./seconds
 
 fn screen(clock: HostProcess, columns: Int = 80, rows: Int = 24) -> Text {
@@ -243,7 +244,7 @@ fn begin(clock: HostProcess) -> MonotonicTime {
 
 fn wait_until(time: MonotonicTime) { _ = tasks.sleep(time - Clock.monotonic()) }
 
-fn has_saved(path: Str, text: Str) -> Bool { saved(path).words().list().join(" ").contains(text) }
+fn has_saved(path: Str, text: Str) -> Bool { squeezed(saved(path)).contains(text) }
 
 test "on a slow disk the countdown moves every second, and Enter counts on time" with scenarios {
   delay = each(1s, 2s)

@@ -1,4 +1,4 @@
-fn plan_of(text: Str) -> Plan { expand(workout.parse(text)) }
+import ./helpers { plan_of }
 
 fn lengths(text: Str) -> List<Int> { plan_of(text).periods.map(period => Int(period.length)) }
 

@@ -1,6 +1,6 @@
 import zone
 import ./app { Now }
-import ./workout
+import ./helpers { plan_of }
 
 const class_text = """
   title Late start
@@ -17,7 +17,7 @@ fn Now.plus(self, time: Duration) -> Now { Now { wall: @wall + time, steady: @st
 // The class has to end by 18:03. It finishes its run 15 seconds early, and then pauses for 10.
 fn record_after(time: Duration) -> Text {
   start = Now { wall: Moment.epoch() + 18h, steady: Clock.monotonic() }
-  var state = App.new(plan.expand(workout.parse(class_text)), zone.Zone.new_utc())
+  var state = App.new(plan_of(class_text), zone.Zone.new_utc())
   state.typed_time = "18:03"
   state.enter_finish(start)
   state.begin(start)

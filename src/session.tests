@@ -1,4 +1,6 @@
-fn ready(text: Str) -> Session { Session.new(plan.expand(workout.parse(text))) }
+import ./helpers { plan_of }
+
+fn ready(text: Str) -> Session { Session.new(plan_of(text)) }
 
 fn started(text: Str) -> Session {
   var session = ready(text)

@@ -1,8 +1,8 @@
-import ./workout
+import ./helpers { plan_of }
 
 // Returns the lengths of the periods that are left.
 fn trimmed(text: Str, budget: Int) -> List<Int> {
-  planned = plan.expand(workout.parse(text))
+  planned = plan_of(text)
   dropped = rounds_to_drop(planned.periods, 0, 0, planned.optional_rounds, [], budget)
   var lengths = List<Int>()
   for index, period in planned.periods {

@@ -1,9 +1,8 @@
 // These tests run the view with no terminal.
 import zone
 import ./digits
-import ./plan
 import ./record
-import ./workout
+import ./helpers { plan_of, squeezed }
 
 const escape = "\x1b"
 const up = "\x1b[A"
@@ -14,7 +13,7 @@ type Gym { state: App, terminal: ui.Session, now: Now }
 // The program is opened at 18:00.
 fn open(text: Str) -> Gym {
   Gym {
-    state: App.new(plan.expand(workout.parse(text)), zone.Zone.new_utc()),
+    state: App.new(plan_of(text), zone.Zone.new_utc()),
     terminal: ui.Session.new((80, 24)),
     now: Now { wall: Moment.epoch() + 18h, steady: Clock.monotonic() },
   }
@@ -32,7 +31,7 @@ fn Gym.frame(edit self) -> tui.Frame {
 
 fn Gym.screen(edit self) -> Text { @frame().text() }
 
-fn Gym.shows(edit self, text: Str) -> Bool { @screen().words().list().join(" ").contains(text) }
+fn Gym.shows(edit self, text: Str) -> Bool { squeezed(@screen()).contains(text) }
 
 fn Gym.press(edit self, keys: Str) {
   @terminal.send_keys(keys)
@@ -121,7 +120,7 @@ fn Gym.press_at(edit self, time: Duration, keys: Str) {
 }
 
 fn Gym.has_recorded(self, text: Str) -> Bool {
-  record.text(@state, Moment.epoch()).words().list().join(" ").contains(text)
+  squeezed(record.text(@state, Moment.epoch())).contains(text)
 }
 
 test "a second Enter doesn't throw away the next exercise" {
@@ -614,7 +613,7 @@ test "a cut brings back the very next round" {
 // The line of the list that has the pointer, or nothing if none has.
 fn Gym.picked(edit self) -> Text {
   lines = @screen().lines().filter_map(line => line.strip_prefix(" > ").map(rest => "{rest}"))
-  lines.join(" ").words().list().join(" ")
+  squeezed(lines.join(" "))
 }
 
 const nested_bike = """
