@@ -1,48 +1,7 @@
 // These tests run the view with no terminal.
-import zone
-import ./digits
 import ./record
-import ./helpers { plan_of, squeezed }
-
-const escape = "\x1b"
-const up = "\x1b[A"
-const down = "\x1b[B"
-
-type Gym { state: App, terminal: ui.Session, now: Now }
-
-// The program is opened at 18:00.
-fn open(text: Str) -> Gym {
-  Gym {
-    state: App.new(plan_of(text), zone.Zone.new_utc()),
-    terminal: ui.Session.new((80, 24)),
-    now: Now { wall: Moment.epoch() + 18h, steady: Clock.monotonic() },
-  }
-}
-
-fn started(text: Str) -> Gym {
-  var gym = open(text)
-  gym.press(" ")
-  gym
-}
-
-fn Gym.frame(edit self) -> tui.Frame {
-  @terminal.render((edit provider) => with ui.View = edit provider { show(edit @state, @now) })
-}
-
-fn Gym.screen(edit self) -> Text { @frame().text() }
-
-fn Gym.shows(edit self, text: Str) -> Bool { squeezed(@screen()).contains(text) }
-
-fn Gym.press(edit self, keys: Str) {
-  @terminal.send_keys(keys)
-  _ = @screen()
-}
-
-fn Gym.wait(edit self, time: Duration) {
-  @now = Now { wall: @now.wall + time, steady: @now.steady + time }
-  @terminal.advance(time)
-  _ = @screen()
-}
+import ./screen_tests/gym { Gym, SupportedColumns, SupportedRows, down, escape, open, started, up }
+import ./screen_tests/workouts { nested_bike, opening_circuit, optional_row }
 
 test "the plan is listed until Space starts it" {
   var gym = open("ladder 2\n work 20s +10s Burpees")
@@ -50,25 +9,6 @@ test "the plan is listed until Space starts it" {
   expect gym.shows("0:30 Burpees Rung 2/2") and gym.shows("0:50 to go")
   gym.press(" ")
   expect gym.shows("Rung 1/2 BURPEES") and gym.shows("████") and gym.shows("Next: Burpees, 0:30")
-}
-
-// The digits take whatever rows the rest of the screen leaves them, so this tries each height.
-fn Gym.shows_large(edit self, time: Str, min_rows: Int = 5) -> Bool {
-  whole = @frame()
-  screen = whole.text().lines().map(line => "{line.trim_end()}\n").join("")
-  for rows in min_rows..whole.rows {
-    var frame = tui.Frame.new((whole.columns - 2, rows))
-    digits.draw(edit frame, time, Style {})
-    drawn =
-      frame.text().lines().filter(line => not line.is_blank()).map(line => " {line.trim_end()}\n")
-    if screen.contains(drawn.join("")) { return true }
-  }
-
-  false
-}
-
-fn Gym.has_red_digits(edit self) -> Bool {
-  @frame().runs().any(row => row.any(run => run.text.contains("█") and run.style.color == :red))
 }
 
 test "the large digits count each period down, and then show the time elapsed" {
@@ -110,17 +50,6 @@ test "an Enter or an s that's a moment too late doesn't end the next period" {
   gym.now.steady += each(10s, 13s)
   gym.press(each("\r", "s"))
   expect gym.shows("RUN")
-}
-
-// Presses the keys this long after the start.
-fn Gym.press_at(edit self, time: Duration, keys: Str) {
-  start = @state.start else panic("the class hasn't started")
-  @wait(start.steady + time - @now.steady)
-  @press(keys)
-}
-
-fn Gym.has_recorded(self, text: Str) -> Bool {
-  squeezed(record.text(@state, Moment.epoch())).contains(text)
 }
 
 test "a second Enter doesn't throw away the next exercise" {
@@ -280,8 +209,6 @@ test "nobody is pointed to a round that's dropped" {
   expect gym.shows("Next: Plank") and gym.shows("together → Mat")
 }
 
-const opening_circuit = "circuit Row, Ski\n work 10s"
-
 test "groups see their first stations before the start" {
   warm_up = each("", "rest 10s\n")
   var gym = open("groups Red, Blue, Green\n{warm_up}{opening_circuit}")
@@ -312,12 +239,6 @@ table lines_of(opening: Opening) -> Str {
 }
 
 type Minutes = Int where 1 <= it <= 9
-
-// The word that follows each group's name on the screen.
-fn Gym.places(edit self, groups: [Text]) -> List<Text> {
-  words = @screen().words().map(word => "{word}")
-  groups.filter_map(group => words.find("{group}:").map(at => words[at + 1]))
-}
 
 test "a group first works where it was shown before the start" (
   openings: List<Opening>,
@@ -427,10 +348,6 @@ test "each group gets to see all of its move, and the countdown stays" (
 
 fn without_spaces(text: Str) -> Text { text.words().list().join("") }
 
-fn Gym.shows_countdown(edit self, time: Str) -> Bool {
-  @screen().lines().any(line => line.trim() == time) or @shows_large(time, min_rows: 3)
-}
-
 fn three_groups(columns: Int, rows: Int) -> Gym {
   var gym = open("groups Red, Blue, Green\ncircuit Row, Ski, Bike\n work 20s\n rest 5s")
   gym.terminal.resize((columns, rows))
@@ -456,13 +373,11 @@ test "the smallest screen has the countdown and the exercise beside any question
   expect gym.shows_countdown("0:20") and gym.shows("STATIONS") and gym.shows(text)
 }
 
-type Width = Int where 40 <= it <= 100
-type Height = Int where 6 <= it <= 24
 type Crowd = Int where 1 <= it <= 12
 
 test "the countdown, the exercise and any question are on every screen from 40 by 6" (
-  columns: Width,
-  rows: Height,
+  columns: SupportedColumns,
+  rows: SupportedRows,
   count: Crowd,
   has_long_names: Bool,
   has_finish: Bool,
@@ -566,14 +481,6 @@ test "+ works while paused, and not before the start or after the end" {
   expect gym.shows("FINISHED") and gym.has_recorded("Run 0:10 0:25 added 0:15")
 }
 
-const optional_row = "work 3m Jog\nrounds 1 (optional)\n work 4m Row\nwork 1m Stretch"
-
-// Sets the computer's clock, and a finishing time that's this far away.
-fn Gym.finish_in(edit self, time: Duration) {
-  @now.wall = Moment.epoch() + 19h - time
-  @press("f19:00\r")
-}
-
 test "added time drops a round as soon as it no longer fits" {
   var gym = open(optional_row)
   gym.finish_in(8m + 20s)
@@ -609,22 +516,6 @@ test "a cut brings back the very next round" {
   gym.press_at(2500ms, "s")
   expect gym.shows("ROW") and gym.shows("5:00 to go")
 }
-
-// The line of the list that has the pointer, or nothing if none has.
-fn Gym.picked(edit self) -> Text {
-  lines = @screen().lines().filter_map(line => line.strip_prefix(" > ").map(rest => "{rest}"))
-  squeezed(lines.join(" "))
-}
-
-const nested_bike = """
-  rounds 1 (optional)
-    work 4m Row
-  rounds 1 (optional)
-    work 2m Ski
-    rounds 1 (optional)
-      work 3m Bike
-  work 1m Stretch
-  """
 
 test "r lists the optional rounds in written order, until Escape or r" {
   var gym = open(nested_bike)
@@ -746,17 +637,6 @@ test "two rounds with the same periods each have their own mark" {
   expect gym.shows("> Round 1/1 Row 1:00 dropped Round 1/1 · Rung 1/1 Row 1:00 drop dropped")
 }
 
-// The names of the periods that aren't dropped.
-fn Gym.kept(self) -> Text {
-  class = @state.session
-  var names = List<Text>()
-  for index, period in class.plan.periods {
-    if not class.is_dropped[index] { names.push(period.name) }
-  }
-
-  names.join(" ")
-}
-
 test "preferred rounds are kept first, in written order" {
   var gym =
     open("rounds 1 (optional)\n work 4m Row\nrounds 1 (optional)\n work 4m Ski\nwork 1m Stretch")
@@ -824,8 +704,8 @@ test "at 80 by 24 the help has all the keys, however full the screen is" {
 }
 
 test "the countdown, the exercise and the picked round are on every screen from 40 by 6" (
-  columns: Width,
-  rows: Height,
+  columns: SupportedColumns,
+  rows: SupportedRows,
   count: Crowd,
   is_paused: Bool,
 ) {
@@ -982,12 +862,6 @@ test "a rest doesn't say that it includes gained seconds that were taken off" {
   expect not gym.shows("includes")
 }
 
-// The words of the line about the finishing time, which is 19:00.
-fn Gym.finish_line(edit self) -> List<Text> {
-  lines = @screen().lines().map(line => "{line}").filter(line => line.contains("19:00"))
-  lines.join(" ").words().map(word => "{word}")
-}
-
 test "a narrow screen says how late the class will end, or how much there is to spare" {
   (text, time, amount, word) = each(
     ("work 30m Run", 5m, "25:00", "late"),
@@ -1006,8 +880,8 @@ type MinutesAllowed = Int where 1 <= it <= 720
 type RoundCount = Int where 1 <= it <= 150
 
 test "from 40 columns up, the finishing time's line is never cut, and only its count gives way" (
-  columns: Width,
-  rows: Height,
+  columns: SupportedColumns,
+  rows: SupportedRows,
   hours: Hours,
   count: RoundCount,
   minutes: MinutesAllowed,
@@ -1034,7 +908,7 @@ test "from 40 columns up, the finishing time's line is never cut, and only its c
   if in_full.char_count() <= gym.frame().columns - 2 { expect line == in_full }
 }
 
-test "a class with nothing left to run still shows its finishing time" (columns: Width) {
+test "a class with nothing left to run still shows its finishing time" (columns: SupportedColumns) {
   var gym = open("rounds 100 (optional)\n work 5m")
   gym.terminal.resize((columns, 6))
   gym.finish_in(1m)
