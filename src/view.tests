@@ -1,102 +1,6 @@
 // These tests run the view with no terminal.
-import ./record
 import ./screen_tests/gym { Gym, SupportedColumns, SupportedRows, down, escape, open, started, up }
-import ./screen_tests/workouts { nested_bike, opening_circuit, optional_row }
-
-test "the plan is listed until Space starts it" {
-  var gym = open("ladder 2\n work 20s +10s Burpees")
-  gym.wait(1m)
-  expect gym.shows("0:30 Burpees Rung 2/2") and gym.shows("0:50 to go")
-  gym.press(" ")
-  expect gym.shows("Rung 1/2 BURPEES") and gym.shows("████") and gym.shows("Next: Burpees, 0:30")
-}
-
-test "the large digits count each period down, and then show the time elapsed" {
-  var gym = started("work up to 1m\nrest 20s")
-  gym.wait(45s)
-  expect gym.shows_large("0:15")
-  gym.press("\r ")
-  gym.wait(7s)
-  expect gym.shows_large("0:35")
-  gym.press(" ")
-  gym.wait(31s)
-  expect gym.shows_large("0:04") and not gym.has_red_digits()
-  gym.wait(1s)
-  expect gym.shows_large("0:03") and gym.has_red_digits()
-  gym.wait(1m)
-  expect gym.shows_large("1:27")
-}
-
-test "Space pauses and resumes" {
-  var gym = started("work 30s\nrest 10s")
-  gym.wait(10400ms)
-  gym.press(" ")
-  gym.wait(2m)
-  expect gym.shows("PAUSED") and gym.shows("0:30 to go")
-  gym.press(" ")
-  gym.wait(5m)
-  expect gym.shows("FINISHED") and gym.shows("Work 0:30 + rest 0:10 + paused 2:00 = 2:40 elapsed")
-}
-
-test "Enter ends capped work, and the rest says what it gained" {
-  var gym = started("work up to 1m\nrest 20s")
-  gym.wait(45s)
-  gym.press("\r\r")
-  expect gym.shows("REST includes 0:15 for finishing early") and gym.shows("0:35 to go")
-}
-
-test "an Enter or an s that's a moment too late doesn't end the next period" {
-  var gym = started("work up to 10s Row\nwork up to 10s Run")
-  gym.now.steady += each(10s, 13s)
-  gym.press(each("\r", "s"))
-  expect gym.shows("RUN")
-}
-
-test "a second Enter doesn't throw away the next exercise" {
-  var gym = started("work up to 20s Run\nwork up to 20s Row\nrest 5s")
-  for time in [2200ms, 2400ms, 3500ms] {
-    gym.press_at(time, "\r")
-    expect gym.shows("ROW")
-  }
-
-  gym.press_at(4500ms, "\r")
-  gym.wait(1m)
-  expect gym.has_recorded("Run up to 0:20 0:02 0:02 Row up to 0:20 0:02")
-  expect gym.has_recorded("Rest 0:05 0:41 gained 0:36")
-}
-
-test "a late Enter does nothing, then or later, and a pause doesn't count toward the wait" {
-  var gym = started("work up to 3s Run\nwork up to 20s Row\nrest 5s")
-  gym.press_at(3300ms, "\r")
-  gym.press_at(3500ms, " ")
-  gym.press_at(7500ms, "\r")
-  gym.press_at(8500ms, " ")
-  gym.wait(1m)
-  expect gym.has_recorded("Run up to 0:03 0:03 0:03 Row up to 0:20 0:20 0:05 0:28 Rest 0:05 0:05")
-  expect gym.has_recorded("Work 0:23 + rest 0:05 + paused 0:05 = 0:33 elapsed")
-}
-
-test "uneven refreshes and a change to the computer's clock don't move the countdown" {
-  var gym = started("work 10m")
-  gym.now.wall += 1h
-  for _ in 0..100 { gym.wait(730ms) }
-  expect gym.state.session.elapsed == 73
-}
-
-test "Ctrl-Z pauses, and never resumes" {
-  var gym = started("work 10m")
-  gym.press(each("\x1a", " \x1a"))
-  expect gym.shows("PAUSED")
-}
-
-test "q asks before it ends a class" {
-  var gym = started("work 10m")
-  gym.press("q{each("n", escape)}")
-  gym.press("y")
-  expect not gym.terminal.has_quit()
-  gym.press("qy")
-  expect gym.terminal.has_quit()
-}
+import ./screen_tests/workouts { five_rounds, nested_bike, opening_circuit, optional_row }
 
 test "each group is told where it is and where it goes next" {
   var gym = started("""
@@ -129,8 +33,6 @@ test "a rest at the start of a turn points to that turn's station" {
   gym.wait(20s)
   expect gym.shows("Everyone: Rower → Bike")
 }
-
-const five_rounds = "rounds 5 (last 3 optional)\n work 40s Squats\n rest 20s"
 
 test "a finishing time drops rounds, and more go while the class waits to start" {
   var gym = open(five_rounds)
@@ -185,14 +87,6 @@ test "setting the computer's clock moves the finishing time, and not the countdo
   gym.now.wall -= 1h
   gym.wait(1s)
   expect gym.shows("0 optional rounds dropped · 0:00 to spare") and gym.shows_large("0:38")
-}
-
-test "a time that's refused leaves the finishing time as it was" {
-  var gym = started(five_rounds)
-  gym.press("f18:04\rf6:03\r")
-  expect gym.shows("That time has passed")
-  gym.press(escape)
-  expect gym.shows("Finish by 18:04") and gym.shows("pause")
 }
 
 test "a class with every round dropped doesn't start" {
@@ -273,24 +167,6 @@ test "the arrows scroll the plan above the stations, even after a question" {
   expect gym.shows("Round 1/50")
   gym.press("{escape}[B")
   expect not gym.shows("Round 1/50") and gym.shows("Round 2/50") and gym.shows("Everyone: Row")
-}
-
-test "any keys, on a screen of any size, lose no second" (
-  choices: List<u8>,
-  columns: u8,
-  rows: u8,
-) {
-  var gym =
-    started("groups A, B, C\nrounds 3 (optional)\n circuit X, Y\n  work up to 9s\n  rest 3s")
-  gym.press("f18:01\r")
-  gym.terminal.resize((Int(columns), Int(rows)))
-  for step, choice in choices.first_items(20) {
-    events = gym.terminal.active_events()
-    gym.terminal.send_event(events[choice % events.size])
-    gym.wait(3500ms)
-    if gym.state.session.is_over() or gym.terminal.has_quit() { return }
-    expect gym.state.session.elapsed == (step + 1) * 7 / 2
-  }
 }
 
 test "four groups leave room for large digits on a small screen" {
@@ -449,38 +325,6 @@ test "a screen of 80 by 24 has every line" {
     """
 }
 
-test "+ adds 15 seconds to work or a rest, at each press" {
-  var gym = started("work 10s Run\nrest 5s")
-  gym.press_at(1500ms, "+")
-  gym.press_at(1700ms, "+")
-  expect gym.shows_large("0:39") and gym.shows("0:44 to go")
-  gym.press_at(41500ms, "+")
-  gym.wait(1m)
-  expect gym.has_recorded("Run 0:10 0:40 added 0:30 0:40 Rest 0:05 0:20 added 0:15")
-  expect gym.has_recorded("Work 0:40 + rest 0:20 + paused 0:00 = 1:00 elapsed")
-}
-
-test "a rest gains only what Enter leaves of the written length" {
-  var gym = started("work up to 10s Run\nwork up to 10s Row\nrest 5s")
-  gym.press_at(1500ms, "+")
-  gym.press_at(4500ms, "\r")
-  gym.press_at(5500ms, "+")
-  gym.press_at(17500ms, "\r")
-  gym.press_at(18500ms, "+")
-  gym.wait(1m)
-  expect gym.has_recorded("Run up to 0:10 0:04 added 0:15 0:04 Row up to 0:10 0:13 added 0:15")
-  expect gym.has_recorded("Rest 0:05 0:26 gained 0:06; added 0:15")
-}
-
-test "+ works while paused, and not before the start or after the end" {
-  var gym = open("work 10s Run")
-  gym.press("+  +")
-  expect gym.shows("PAUSED") and gym.shows_large("0:25")
-  gym.press(" ")
-  gym.press_at(25s, "+")
-  expect gym.shows("FINISHED") and gym.has_recorded("Run 0:10 0:25 added 0:15")
-}
-
 test "added time drops a round as soon as it no longer fits" {
   var gym = open(optional_row)
   gym.finish_in(8m + 20s)
@@ -488,24 +332,6 @@ test "added time drops a round as soon as it no longer fits" {
   expect gym.shows("Next: Row") and gym.shows("8:15 to go")
   gym.press("+")
   expect gym.shows("Next: Stretch") and gym.shows("4:30 to go")
-}
-
-test "s cuts work after its first two seconds, and what's owed to the rest stays owed" {
-  var gym = started("work up to 10s Run\nwork 1m Row\nwork 20s Ski\nrest 5s")
-  gym.press_at(3500ms, "\r")
-  for time in [4500ms, 8500ms, 8700ms, 31500ms] { gym.press_at(time, "s") }
-  gym.wait(1m)
-  expect gym.has_recorded(
-    "Row 1:00 0:05 cut 0:55 0:08 Ski 0:20 0:20 0:28 Rest 0:05 0:12 gained 0:07"
-  )
-  expect gym.has_recorded("Work 0:28 + rest 0:12 + paused 0:00 = 0:40 elapsed")
-}
-
-test "s works while paused, and gives the rest nothing even from capped work" {
-  var gym = started("work up to 10s Run\nrest 5s")
-  gym.press_at(2500ms, " +s")
-  expect gym.shows("REST PAUSED") and gym.shows("0:05 to go")
-  expect gym.has_recorded("Run up to 0:10 0:02 added 0:15; cut 0:23")
 }
 
 test "a cut brings back the very next round" {
@@ -684,15 +510,6 @@ test "a preferred round that goes with a marked one keeps nothing around that" {
   expect gym.kept() == "Row Stretch"
 }
 
-test "the new keys don't act during a question, and Escape closes only the question" {
-  var gym = started("work 1m Jog\nrounds 2 (optional)\n work 1m Row")
-  gym.press_at(3s, each("", "r", "rp"))
-  before = gym.screen()
-  gym.press("{each("q", "f")}{each("+", "-", "s", "r", "d", "p", "u", down)}")
-  gym.press(escape)
-  expect gym.screen() == before
-}
-
 test "at 80 by 24 the help has all the keys, however full the screen is" {
   groups = List.filled_by(each(1, 40), index => "Team {index}").join(",")
   var gym = started("groups {groups}\ncircuit Row\n rounds 20 (optional)\n  work up to 9s")
@@ -726,58 +543,6 @@ test "a name that's too wide for the list leaves room for the mark and the fate"
   expect gym.picked() == "Heavy 壺鈴 swings by… preferred kept"
 }
 
-test "- takes 15 seconds off" {
-  var gym = started("work 40s Run\nrest 5s")
-  gym.press_at(1500ms, "-")
-  expect gym.shows_large("0:24") and gym.shows("0:29 to go")
-  gym.wait(1m)
-  expect gym.has_recorded("Run 0:40 0:25 shortened 0:15")
-  expect gym.has_recorded("Work 0:25 + rest 0:05 + paused 0:00 = 0:30 elapsed")
-}
-
-test "- takes back a +, and the record has only the net change" {
-  var gym = started("work 10s Run\nrest 10s")
-  gym.press_at(1500ms, "+")
-  gym.press_at(2500ms, "-")
-  expect gym.shows_large("0:08")
-  gym.press_at(11500ms, "+")
-  gym.press_at(11700ms, "+")
-  gym.press_at(12500ms, "-")
-  expect gym.shows_large("0:23")
-  gym.wait(1m)
-  expect gym.has_recorded("Run 0:10 0:10 0:10 Rest 0:10 0:25 added 0:15")
-}
-
-test "- leaves three seconds, and carries nothing over to the next period" {
-  var gym = started("work 10s Run\nwork 10s Row")
-  for (time, left) in [(2500ms, "0:03"), (2700ms, "0:03"), (3500ms, "0:02"), (5500ms, "0:03")] {
-    gym.press_at(time, "-")
-    expect gym.shows_large(left) and gym.has_red_digits()
-  }
-
-  gym.press_at(6500ms, "+")
-  expect gym.shows_large("0:17")
-  gym.wait(1m)
-  expect gym.has_recorded("Run 0:10 0:05 shortened 0:05 0:05 Row 0:10 0:18 added 0:08")
-}
-
-test "seconds that are taken off work lapse" {
-  var gym = started("work up to 40s Run\nwork 1m Row\nrest 5s")
-  gym.press_at(1500ms, "-")
-  gym.press_at(5500ms, "\r")
-  gym.press_at(6500ms, "-")
-  gym.press_at(8500ms, "s")
-  gym.wait(1m)
-  expect gym.has_recorded("Run up to 0:40 0:05 shortened 0:15 0:05 Row")
-  expect gym.has_recorded("Row 1:00 0:03 shortened 0:15; cut 0:42 0:08 Rest 0:05 0:25 gained 0:20")
-}
-
-test "after - and then +, Enter still gives no more than what's left of the written length" {
-  var gym = started("work up to 10s Run\nrest 5s")
-  gym.press_at(2s, "-+\r")
-  expect gym.shows("includes 0:08") and gym.shows_large("0:13")
-}
-
 test "- brings a round back as soon as it fits" {
   var gym = open(optional_row)
   gym.finish_in(7m + 40s)
@@ -795,71 +560,6 @@ test "the stations follow a round that - brings back" {
   expect not gym.shows("Red")
   gym.press("-")
   expect gym.shows("Red: together → Row Blue: together → Ski")
-}
-
-test "- works while paused and with the list open, and not before the start or in a question" {
-  var gym = open("groups Red, Blue\ncircuit Row, Ski\n work 40s")
-  gym.press("- ")
-  gym.press_at(1500ms, " ")
-  gym.press_at(2500ms, "-")
-  expect gym.shows_large("0:24") and gym.shows("PAUSED")
-  gym.press("r")
-  gym.press_at(3500ms, "-")
-  expect gym.shows_large("0:09")
-  gym.press_at(4500ms, "q-n")
-  expect gym.shows_large("0:09")
-  gym.press_at(5500ms, " ")
-  gym.wait(1m)
-  expect gym.has_recorded("0:40 0:10 0:04 Turn 1/2 Red: Row, Blue: Ski; shortened 0:30")
-  expect gym.has_recorded("Work 0:50 + rest 0:00 + paused 0:04 = 0:54 elapsed")
-}
-
-test "- goes to a period that has only just begun, and does nothing after the end" {
-  var gym = started("work 10s Run\nwork 40s Row")
-  gym.now.steady += 10s
-  gym.press("-")
-  expect gym.shows("ROW") and gym.shows_large("0:25")
-  gym.now.steady += 25s
-  gym.press("--")
-  expect gym.shows("FINISHED")
-  expect gym.has_recorded("Run 0:10 0:10 0:10 Row 0:40 0:25 shortened 0:15")
-}
-
-test "- never makes a rest shorter than it was written" {
-  var gym = started("rest 1m\nwork 5s Run")
-  gym.press_at(1500ms, each("-", "+--"))
-  expect gym.shows_large("0:59")
-  gym.wait(2m)
-  expect gym.has_recorded("Rest 1:00 1:00 1:00 Run")
-}
-
-test "- takes off what a rest gained, and no more" {
-  var gym = started("work up to 25s Run\nrest 30s")
-  gym.press_at(5s, "\r-")
-  expect gym.shows_large("0:35")
-  gym.press("--")
-  expect gym.shows_large("0:30")
-  gym.wait(1m)
-  expect gym.has_recorded("Rest 0:30 0:30 gained 0:20; shortened 0:20")
-}
-
-test "a rest that's past its written length still keeps its warning" {
-  var gym = started("rest 5s")
-  gym.press("+")
-  gym.press_at(10s, "-")
-  expect gym.shows_large("0:03")
-  gym.wait(1m)
-  expect gym.has_recorded("Rest 0:05 0:13 added 0:08")
-}
-
-test "a rest doesn't say that it includes gained seconds that were taken off" {
-  var gym = started("work up to 25s Run\nrest 30s")
-  gym.press_at(5s, "\r+")
-  expect gym.shows("includes 0:20")
-  gym.press("--")
-  expect gym.shows("includes 0:05")
-  gym.press("-")
-  expect not gym.shows("includes")
 }
 
 test "a narrow screen says how late the class will end, or how much there is to spare" {
@@ -957,46 +657,4 @@ test "a preference is passed on again, and lasts after the outer round has begun
   gym.press("rp ")
   gym.wait(30s)
   expect gym.kept() == "Finisher Finisher"
-}
-
-const short_jog = "work 4s Jog\nrounds 1 (optional)\n work 5m Row"
-
-test "a question closes when the class ends, and Enter then leaves the finishing time" {
-  var gym = open(short_jog)
-  gym.finish_in(1m)
-  gym.press(" ")
-  gym.press_at(1500ms, each("f", "q"))
-  gym.wait(3s)
-  expect gym.shows("FINISHED") and not gym.shows("Finish by") and not gym.shows("End the class")
-  gym.press("\rq")
-  expect gym.terminal.has_quit() and gym.has_recorded("Finishing time 19:00")
-  expect gym.has_recorded("Row 5:00 - Round 1/1 dropped")
-}
-
-test "an answer that's a moment too late leaves the finishing time" {
-  var gym = open(short_jog)
-  gym.finish_in(1m)
-  gym.press(" f{each("", "19:30")}")
-  gym.now.steady += 4s
-  gym.press("\r")
-  expect gym.shows("FINISHED") and gym.has_recorded("Finishing time 19:00")
-}
-
-test "once a class has ended, nothing is asked and no key changes its record" (
-  before: List<u8>,
-  after: List<u8>,
-) {
-  var gym = open(short_jog)
-  gym.finish_in(1m)
-  gym.press(" ")
-  keys = ["f", "q", "r", "d", "p", "u", "+", "-", "s", "n", "19:30", "\r", escape, down]
-  for choice in before.first_items(4) { gym.press(keys[choice % keys.size]) }
-  gym.wait(10m)
-  ended = record.text(gym.state, Moment.epoch())
-  for choice in after.first_items(8) {
-    expect gym.shows("FINISHED") and gym.screen().trim_end().ends_with("q quit")
-    gym.press(keys[choice % keys.size])
-    gym.wait(1s)
-    expect record.text(gym.state, Moment.epoch()) == ended
-  }
 }

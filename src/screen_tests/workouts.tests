@@ -12,3 +12,5 @@ pub const nested_bike = """
       work 3m Bike
   work 1m Stretch
   """
+
+pub const five_rounds = "rounds 5 (last 3 optional)\n work 40s Squats\n rest 20s"
