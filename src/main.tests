@@ -29,10 +29,41 @@ fn open(text: Str) -> HostProcess {
   clock
 }
 
+// Presses Space, and returns when that was.
+fn begin(clock: HostProcess) -> MonotonicTime {
+  clock.type_text(" ")
+  Clock.monotonic()
+}
+
+fn wait_until(time: MonotonicTime) { _ = tasks.sleep(time - Clock.monotonic()) }
+
 fn refusal(arguments: Str) -> Text {
   outcome = run_command(arguments)
   expect outcome.exit_code == 1
   outcome.stderr
+}
+
+// The name of the record of a class that starts now, without its ending.
+fn record_name() -> Text { zone.format("%Y-%m-%d-%H%M", Clock.now()) }
+
+fn record_stem() -> Text { "records/{record_name()}" }
+
+fn saved(path: Str) -> Text { read_file(path) else panic("{path} wasn't saved") }
+
+fn record_has(path: Str, text: Str) -> Bool { squeezed(saved(path)).contains(text) }
+
+// Running a class
+
+test "it says why it can't start" with scenarios {
+  scenarios.run(main, autostart: false, () => {
+    expect refusal("class.txt").contains("can't read the workout")
+    write_file("class.txt", "work 5s\nrest a while")
+    expect refusal("class.txt").contains("line 2: expected a length")
+    write_file("class.txt", "ladder 3\n work 20s Burpees +10s")
+    expect refusal("class.txt").contains("line 2: only one +length can go in a period, right after")
+    write_file("class.txt", "work 5s")
+    expect refusal("class.txt").contains("can't use the terminal")
+  })
 }
 
 test "the workout is shown until q or Ctrl-C" with scenarios {
@@ -54,36 +85,6 @@ test "the bell rings once at the end of each period" with scenarios {
   })
 }
 
-test "it says why it can't start" with scenarios {
-  scenarios.run(main, autostart: false, () => {
-    expect refusal("class.txt").contains("can't read the workout")
-    write_file("class.txt", "work 5s\nrest a while")
-    expect refusal("class.txt").contains("line 2: expected a length")
-    write_file("class.txt", "ladder 3\n work 20s Burpees +10s")
-    expect refusal("class.txt").contains("line 2: only one +length can go in a period, right after")
-    write_file("class.txt", "work 5s")
-    expect refusal("class.txt").contains("can't use the terminal")
-  })
-}
-
-// The path of the record of a class that starts now, without its ending.
-fn record_stem() -> Text { zone.format("records/%Y-%m-%d-%H%M", Clock.now()) }
-
-fn saved(path: Str) -> Text { read_file(path) else panic("{path} wasn't saved") }
-
-test "the record is saved however the class is ended" with scenarios {
-  keys = each("qy", "\x03", "")
-  scenarios.run(main, autostart: false, () => {
-    clock = open("work 1m")
-    path = "{record_stem()}.txt"
-    press(clock, " ", "WORK")
-    _ = tasks.sleep(7200ms)
-    if keys.is_empty() { clock.signal(:term) } else { clock.type_text(keys) }
-    expect clock.wait_for_exit(1s) is not none
-    expect saved(path).contains("= 0:07 elapsed") and clock.stdout().contains("Saved in {path}")
-  })
-}
-
 test "a class that starts late ends by its finishing time, with its required rest" with scenarios {
   (late, work, dropped) = each((9500ms, "0:40", 1), (10500ms, "0:30", 2))
   scenarios.run(main, autostart: false, () => {
@@ -100,6 +101,21 @@ test "a class that starts late ends by its finishing time, with its required res
   })
 }
 
+// When and where the record is saved
+
+test "the record is saved however the class is ended" with scenarios {
+  keys = each("qy", "\x03", "")
+  scenarios.run(main, autostart: false, () => {
+    clock = open("work 1m")
+    path = "{record_stem()}.txt"
+    press(clock, " ", "WORK")
+    _ = tasks.sleep(7200ms)
+    if keys.is_empty() { clock.signal(:term) } else { clock.type_text(keys) }
+    expect clock.wait_for_exit(1s) is not none
+    expect saved(path).contains("= 0:07 elapsed") and clock.stdout().contains("Saved in {path}")
+  })
+}
+
 test "a kill loses only the last few seconds" with scenarios {
   scenarios.run(main, autostart: false, () => {
     clock = open("work 1m")
@@ -110,6 +126,27 @@ test "a kill loses only the last few seconds" with scenarios {
     expect saved(path).contains("= 0:09 elapsed")
   })
 }
+
+test "a class that never began leaves no record" with scenarios {
+  scenarios.run(main, autostart: false, () => {
+    clock = open("work 1m")
+    _ = tasks.sleep(6s)
+    clock.type_text("q")
+    expect clock.wait_for_exit(1s) == 0 and read_file("{record_stem()}.txt") is none
+  })
+}
+
+test "--records chooses the folder" with scenarios {
+  scenarios.run(main, autostart: false, () => {
+    write_file("class.txt", "work 1m")
+    clock = start_command("class.txt --records gym/records", has_terminal: true)
+    press(clock, " ", "WORK")
+    clock.type_text("qy")
+    expect clock.wait_for_exit(1s) == 0 and saved("gym/{record_stem()}.txt").contains("Stopped")
+  })
+}
+
+// Sharing the folder with other classes and people
 
 test "classes that start together each keep their own record" with scenarios {
   scenarios.run(main, autostart: false, () => {
@@ -156,6 +193,75 @@ test "a note that's added to the record isn't lost while the clock is still open
   })
 }
 
+// Renames the record to moved.txt, and leaves a link to the target, or else a folder.
+fn displace(place: Path, target: Path?) {
+  main_host().run_function(() => {
+    io.rename(place, "records/moved.txt")
+    if target is some(name) {
+      file_details.make_symlink(name, place)
+    } else {
+      io.make_folders(place)
+    }
+  })
+}
+
+fn kind_at(path: Path) -> system.FileKind? {
+  main_host().run_function(() => file_details.metadata(path, follow: false)?.kind)
+}
+
+test "a link or a folder in the record's place is left alone, and saving goes on" with scenarios {
+  target: Path? = each(some("moved.txt"), some("nothing.txt"), none)
+  scenarios.run(main, autostart: false, () => {
+    clock = open("work 1m Row")
+    stem = record_stem()
+    place: Path = "records/{record_name()}.txt"
+    start = begin(clock)
+    wait_until(start + 5500ms)
+    displace(place, target)
+    moved = saved("records/moved.txt")
+    while Clock.monotonic() < start + 16500ms {
+      expect not screen(clock).contains("Not saved")
+      _ = tasks.sleep(1s)
+    }
+
+    clock.signal(:hup)
+    expect clock.wait_for_exit(1s) is not none and record_has("{stem}-2.txt", "Row 1:00 0:16")
+    expect saved("records/moved.txt") == moved and read_file("records/nothing.txt") is none
+    expect kind_at(place) == if target is none { :folder } else { :link }
+  })
+}
+
+test "a link or a folder that appears in the middle of a save doesn't make it fail" with scenarios {
+  target: Path? = each(some("moved.txt"), none)
+  operation = each(1..=30)
+  scenarios.run(main, autostart: false, () => {
+    clock = open("work 1m Row")
+    stem = record_stem()
+    place: Path = "records/{record_name()}.txt"
+    wait_until(begin(clock) + 6500ms)
+    (exit_code, displaced) = sim.pause_at_file_operation(
+      operation,
+      1m,
+      () => {
+        clock.type_text("qy")
+        clock.wait_for_exit(1m)
+      },
+      _ => displace(place, target),
+    )
+
+    if operation == 30 { expect displaced is none }  // So no operation was left out.
+
+    // The last record is in just one place. `io.update` replaces a link that comes in the instant
+    // before its rename, so that may be the old one.
+    paths: List<Text> = ["{stem}-2.txt", "records/moved.txt"]
+      + if kind_at(place) == :file { ["{stem}.txt"] } else { [] }
+    expect exit_code == 0
+    expect paths.count(path => (read_file(path) else "").contains("= 0:06 elapsed")) == 1
+  })
+}
+
+// A disk that fails
+
 test "whatever fails, an older record is left alone and the new one is never torn" with scenarios {
   scenarios.run(main, autostart: false, () => {
     clock = open("work 1s Jump")
@@ -164,26 +270,17 @@ test "whatever fails, an older record is left alone and the new one is never tor
     press(clock, " ", "JUMP")
 
     // The last save creates the file if it comes before the first autosave, and else replaces it.
-    has_saved = each(false, true)
-    _ = tasks.sleep(if has_saved { 6s } else { 2s })
+    is_after_autosave = each(false, true)
+    _ = tasks.sleep(if is_after_autosave { 6s } else { 2s })
     simulate(() => {
       clock.type_text("q")
       _ = clock.wait_for_exit(1m)
     })
 
     expect saved("{stem}.txt") == "Before"
-    if has_saved or clock.exit_code() == 0 or read_file("{stem}-2.txt") is not none {
+    if is_after_autosave or clock.exit_code() == 0 or read_file("{stem}-2.txt") is not none {
       expect saved("{stem}-2.txt").ends_with("0:00  Jump       0:01  0:01\n")
     }
-  })
-}
-
-test "a class that never began leaves no record" with scenarios {
-  scenarios.run(main, autostart: false, () => {
-    clock = open("work 1m")
-    _ = tasks.sleep(6s)
-    clock.type_text("q")
-    expect clock.wait_for_exit(1s) == 0 and read_file("{record_stem()}.txt") is none
   })
 }
 
@@ -226,25 +323,7 @@ test "saving starts again once the disk has room" with scenarios {
   })
 }
 
-test "--records chooses the folder" with scenarios {
-  scenarios.run(main, autostart: false, () => {
-    write_file("class.txt", "work 1m")
-    clock = start_command("class.txt --records gym/records", has_terminal: true)
-    press(clock, " ", "WORK")
-    clock.type_text("qy")
-    expect clock.wait_for_exit(1s) == 0 and saved("gym/{record_stem()}.txt").contains("Stopped")
-  })
-}
-
-// Presses Space, and returns when that was.
-fn begin(clock: HostProcess) -> MonotonicTime {
-  clock.type_text(" ")
-  Clock.monotonic()
-}
-
-fn wait_until(time: MonotonicTime) { _ = tasks.sleep(time - Clock.monotonic()) }
-
-fn has_saved(path: Str, text: Str) -> Bool { squeezed(saved(path)).contains(text) }
+// A slow disk
 
 test "on a slow disk the countdown moves every second, and Enter counts on time" with scenarios {
   delay = each(1s, 2s)
@@ -261,8 +340,8 @@ test "on a slow disk the countdown moves every second, and Enter counts on time"
 
     clock.type_text("qy")
     expect clock.wait_for_exit(1m) == 0 and read_file("{stem}-2.txt") is none
-    expect has_saved("{stem}.txt", "Row up to 0:30 0:10 0:10 Rest 0:10 0:04 gained 0:20")
-    expect has_saved("{stem}.txt", "Work 0:10 + rest 0:04 + paused 0:00 = 0:14 elapsed")
+    expect record_has("{stem}.txt", "Row up to 0:30 0:10 0:10 Rest 0:10 0:04 gained 0:20")
+    expect record_has("{stem}.txt", "Work 0:10 + rest 0:04 + paused 0:00 = 0:14 elapsed")
   })
 }
 
@@ -273,7 +352,7 @@ test "on a slow disk an Enter in a period's last second isn't lost" with scenari
     set_disk_fault(:slow(1s))
     wait_until(begin(clock) + 10500ms)
     clock.type_text("\rqy")
-    expect clock.wait_for_exit(1m) == 0 and has_saved(path, "Row up to 0:11 0:10")
+    expect clock.wait_for_exit(1m) == 0 and record_has(path, "Row up to 0:11 0:10")
   })
 }
 
@@ -371,72 +450,5 @@ test "a quit waits for a slow save even through a hangup, and says if it failed"
     expect clock.wait_for_exit(2m) is not none
     expect clock.stderr().contains("can't save the record") == is_full
     expect (if is_full { clock.stdout() } else { saved(path) }).contains("= 0:07 elapsed")
-  })
-}
-
-// Renames the record to moved.txt, and leaves a link to the target, or else a folder.
-fn displace(stem: Str, target: Path?) {
-  main_host().run_function(() => {
-    io.rename(place_of(stem), "records/moved.txt")
-    if target is some(name) {
-      file_details.make_symlink(name, place_of(stem))
-    } else {
-      io.make_folders(place_of(stem))
-    }
-  })
-}
-
-fn place_of(stem: Str) -> Path { "records/{stem.trim_prefix("records/")}.txt" }
-
-fn kind_at(path: Path) -> system.FileKind? {
-  main_host().run_function(() => file_details.metadata(path, follow: false)?.kind)
-}
-
-test "a link or a folder in the record's place is left alone, and saving goes on" with scenarios {
-  target: Path? = each(some("moved.txt"), some("nothing.txt"), none)
-  scenarios.run(main, autostart: false, () => {
-    clock = open("work 1m Row")
-    stem = record_stem()
-    start = begin(clock)
-    wait_until(start + 5500ms)
-    displace(stem, target)
-    moved = saved("records/moved.txt")
-    while Clock.monotonic() < start + 16500ms {
-      expect not screen(clock).contains("Not saved")
-      _ = tasks.sleep(1s)
-    }
-
-    clock.signal(:hup)
-    expect clock.wait_for_exit(1s) is not none and has_saved("{stem}-2.txt", "Row 1:00 0:16")
-    expect saved("records/moved.txt") == moved and read_file("records/nothing.txt") is none
-    expect kind_at(place_of(stem)) == if target is none { :folder } else { :link }
-  })
-}
-
-test "a link or a folder that appears in the middle of a save doesn't make it fail" with scenarios {
-  target: Path? = each(some("moved.txt"), none)
-  operation = each(1..=30)
-  scenarios.run(main, autostart: false, () => {
-    clock = open("work 1m Row")
-    stem = record_stem()
-    wait_until(begin(clock) + 6500ms)
-    (exit_code, displaced) = sim.pause_at_file_operation(
-      operation,
-      1m,
-      () => {
-        clock.type_text("qy")
-        clock.wait_for_exit(1m)
-      },
-      _ => displace(stem, target),
-    )
-
-    if operation == 30 { expect displaced is none }  // So no operation was left out.
-
-    // The last record is in just one place. `io.update` replaces a link that comes in the instant
-    // before its rename, so that may be the old one.
-    paths: List<Text> = ["{stem}-2.txt", "records/moved.txt"]
-      + if kind_at(place_of(stem)) == :file { ["{stem}.txt"] } else { [] }
-    expect exit_code == 0
-    expect paths.count(path => (read_file(path) else "").contains("= 0:06 elapsed")) == 1
   })
 }
