@@ -12,6 +12,16 @@ type Run { child: exec.Child, screen: tui.Pane }
 
 const patience = 30s
 
+// With 400 seconds more, this is the longest workout that's allowed, in the most periods.
+const day_of_rounds = "rounds 860 (optional)\n rounds 100 (optional)\n  work 1s"
+
+const down = "\x1b[B"
+
+// The keys that set a finishing time about this far from now.
+fn finish_in(time: Duration) -> Text {
+  "f{zone.local(system.time_zone()).format("%H:%M", Clock.now() + time)}\r"
+}
+
 fn start(workout: Str) -> Run {
   program = settings.program("PROGRAM") else panic("PROGRAM isn't set")
   options = exec.Start {
@@ -72,9 +82,8 @@ fn short_class() {
 
 // A whole day, nearly all of it in optional rounds of one second.
 fn longest_class() {
-  var run = start("rounds 860 (optional)\n rounds 100 (optional)\n  work 1s\nwork 400s Stretch")
-  soon = zone.local(system.time_zone()).format("%H:%M", Clock.now() + 3m)
-  run.press("f{soon}\r", "late")
+  var run = start("{day_of_rounds}\nwork 400s Stretch")
+  run.press(finish_in(3m), "late")
   run.press(" ", "STRETCH")
   dropped = run.finish("qy").count("dropped")
   if dropped != 86_000 { panic("it recorded {dropped} periods as dropped") }
@@ -82,10 +91,8 @@ fn longest_class() {
 
 // As long a day, in which the coach marks rounds, and then adds time and cuts with the list open.
 fn longest_steered_class() {
-  var run = start("work 400s Jog\nrounds 860 (optional)\n rounds 100 (optional)\n  work 1s")
-  soon = zone.local(system.time_zone()).format("%H:%M", Clock.now() + 3m)
-  down = "\x1b[B"
-  run.press("f{soon}\r", "late")
+  var run = start("work 400s Jog\n{day_of_rounds}")
+  run.press(finish_in(3m), "late")
   run.press("rd{"{down}p".repeat(150)}", "Round 2/860 · Round 49/100")
   run.press(" +", "Work 0:02")
   run.press(" s", "Round 2/860 · Round 1/100")
@@ -98,9 +105,8 @@ fn longest_steered_class() {
 
 // As long a day, in which each press of - brings rounds back.
 fn longest_hurried_class() {
-  var run = start("work 400s Jog\nrounds 860 (optional)\n rounds 100 (optional)\n  work 1s")
-  later = zone.local(system.time_zone()).format("%H:%M", Clock.now() + 3h)
-  run.press("f{later}\r", "0:00 to spare")
+  var run = start("work 400s Jog\n{day_of_rounds}")
+  run.press(finish_in(3h), "0:00 to spare")
   run.press("  {"-".repeat(20)}r", "Optional rounds")
   run.press("", "0:00 to spare")
   record = run.finish("qy")
@@ -112,11 +118,10 @@ fn longest_hurried_class() {
 fn longest_preferred_class() {
   finisher = "rounds 1 (optional)\n  rounds 85000 (optional)\n   work 1s"
   var run = start("work 400s Jog\nrounds 1 (optional)\n work 1000s Row\n {finisher}")
-  local_zone = zone.local(system.time_zone())
-  run.press("f{local_zone.format("%H:%M", Clock.now() + 10m)}\r", "to spare")
-  run.press("r\x1b[Bp", "preferred dropped")
+  run.press(finish_in(10m), "to spare")
+  run.press("r{down}p", "preferred dropped")
   run.press(" ", "Work 0:02")
-  run.press("f{local_zone.format("%H:%M", Clock.now() + 11h)}\r", "preferred kept")
+  run.press(finish_in(11h), "preferred kept")
   run.press("+".repeat(20), "Work 0:08")
   record = run.finish("qy")
   if not record.contains("added 5:00") { panic("it saved {record}") }
