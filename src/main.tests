@@ -66,6 +66,14 @@ test "it says why it can't start" with scenarios {
   })
 }
 
+test "it needs a workout, with some work or rest in it" with scenarios {
+  scenarios.run(main, autostart: false, () => {
+    expect run_command("").exit_code == 2
+    write_file("class.txt", "title Day off")
+    expect refusal("class.txt").contains("the workout has no work or rest in it")
+  })
+}
+
 test "the workout is shown until q or Ctrl-C" with scenarios {
   (key, exit_code) = each(("q", 0), ("\x03", 130))
   scenarios.run(main, autostart: false, () => {
@@ -82,6 +90,35 @@ test "the bell rings once at the end of each period" with scenarios {
     press(clock, " ", "WORK")
     _ = tasks.sleep(5s)
     expect screen(clock).contains("FINISHED") and clock.terminal_output().count(bell) == 2
+  })
+}
+
+test "the bell rings when a key ends a period, and not for one that's dropped" with scenarios {
+  scenarios.run(main, autostart: false, () => {
+    clock =
+      open("work up to 20s Run\nwork 20s Row\nrounds 1 (optional)\n work 5s Ski\nwork 10s Plank")
+    path = "{record_stem()}.txt"
+    press(clock, "rdr", "Ski (dropped)")
+    start = begin(clock)
+    for (time, keys, bells_before, bells_after) in [
+      (500ms, "\r", 0, 0),
+      (2500ms, "\r", 0, 1),
+      (4500ms, "s", 1, 2),
+      (5500ms, "-", 2, 2),
+      (7950ms, "", 2, 3),
+      (20s, "q", 3, 3),
+    ] {
+      wait_until(start + time)
+      expect clock.terminal_output().count(bell) == bells_before
+      clock.type_text(keys)
+      wait_until(start + time + 150ms)
+      expect clock.terminal_output().count(bell) == bells_after
+    }
+
+    expect clock.wait_for_exit(1s) == 0
+    expect record_has(path, "Run up to 0:20 0:02 0:02 Row 0:20 0:02 cut 0:18")
+    expect record_has(path, "Ski 0:05 - Round 1/1 dropped by coach")
+    expect record_has(path, "Plank 0:10 0:04 shortened 0:06")
   })
 }
 
@@ -293,6 +330,21 @@ test "on a full disk the clock runs on, and the record is printed" with scenario
     expect screen(clock).contains("Not saved") and screen(clock).contains("FINISHED")
     clock.type_text("q")
     expect clock.wait_for_exit(1s) == 1 and clock.stdout().contains("Planned  Done")
+  })
+}
+
+test "if --records names the workout, that's left alone and the record is printed" with scenarios {
+  scenarios.run(main, autostart: false, () => {
+    write_file("class.txt", "work 1m Row")
+    clock = start_command("class.txt --records class.txt", has_terminal: true)
+    press(clock, "", "quit")
+    wait_until(begin(clock) + 6500ms)
+    lines = screen(clock).lines().map(line => "{line}")
+    expect lines[0].contains("0:54 to go") and lines[22].starts_with(" space pause")
+    expect lines[23].starts_with("Not saved")
+    clock.type_text("qy")
+    expect clock.wait_for_exit(1s) == 1 and squeezed(clock.stdout()).contains("Row 1:00 0:06")
+    expect saved("class.txt") == "work 1m Row"
   })
 }
 

@@ -190,6 +190,15 @@ test "preferring a round that holds only optional rounds keeps those, and marks 
   expect gym.kept() == "Jog Row" and gym.shows("5:00 to go")
 }
 
+// README.md lists this among its limits.
+test "the count has the rounds inside a trimmed one that holds nothing else" {
+  var gym = open(hollow_finisher)
+  gym.finish_in(5m + 30s)
+  expect gym.kept() == "Jog Row" and gym.shows("3 optional rounds dropped")
+  gym.press("r{down}d")
+  expect gym.kept() == "Jog Row" and gym.shows("1 optional round dropped")
+}
+
 test "a preferred round with a period of its own doesn't prefer those inside it" {
   // Ski would have been kept anyway, and Bike inside it still gives way to Row.
   var gym = open(nested_bike)

@@ -25,6 +25,18 @@ test "the large digits count each period down, and then show the time elapsed" {
   expect gym.shows_large("1:27")
 }
 
+test "the digits are red for the last seconds, yellow in a pause and cyan in a rest" {
+  var gym = started("work 5s Run\nrest 5s")
+  gym.wait(2500ms)
+  expect gym.color_of("█") == :red
+  gym.press(" ")
+  expect gym.color_of("█") == :yellow
+  gym.press(" ")
+  expect gym.color_of("█") == :red
+  gym.wait(3700ms)
+  expect gym.color_of("█") == :cyan
+}
+
 test "Space pauses and resumes" {
   var gym = started("work 30s\nrest 10s")
   gym.wait(10400ms)

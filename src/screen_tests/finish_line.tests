@@ -1,4 +1,5 @@
 // How the line about the finishing time is worded, at each width.
+import extra/tui { Color }
 import ../seconds
 import ./gym { SupportedColumns, SupportedRows, open }
 
@@ -13,6 +14,20 @@ test "a narrow screen says how late the class will end, or how much there is to 
   gym.finish_in(time)
   gym.press(each("", " "))
   expect gym.finish_line().has(amount) and gym.finish_line().has(word)
+}
+
+test "the line has the fullest wording that fits, and is red if the class will be late" {
+  (text, columns, time, line, color) = each(
+    ("work 30m Run", 58, 5m, "Finish by 19:00 · 0 dropped · will end 25:00 late", Color.red),
+    ("work 30m Run", 58, 50m, "Finish by 19:00 · 0 dropped · 20:00 to spare", Color.yellow),
+    ("work 30m Run", 40, 5m, "Finish by 19:00 · will end 25:00 late", Color.red),
+    ("work 12h Walk", 40, 5m, "By 19:00 · will end 11:55:00 late", Color.red),
+  )
+  var gym = open(text)
+  gym.terminal.resize((columns, 24))
+  gym.finish_in(time)
+  gym.press(each("", " "))
+  expect gym.finish_line().join(" ") == line and gym.color_of("19:00") == color
 }
 
 type Hours = Int where 0 <= it <= 12

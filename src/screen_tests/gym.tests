@@ -2,7 +2,7 @@
 // pass, and then reads the screen or the record.
 import zone
 import extra/term_ui as ui
-import extra/tui { Style }
+import extra/tui { Color, Style }
 import ../app { App, Now }
 import ../digits
 import ../helpers { plan_of, squeezed }
@@ -87,6 +87,11 @@ pub fn Gym.shows_countdown(edit self, time: Str) -> Bool {
 
 pub fn Gym.has_red_digits(edit self) -> Bool {
   @frame().runs().any(row => row.any(run => run.text.contains("█") and run.style.color == :red))
+}
+
+// The color of the first text on the screen that has this in it.
+pub fn Gym.color_of(edit self, text: Str) -> Color? {
+  @frame().runs().flat_map(row => row).first_where(run => run.text.contains(text))?.style.color
 }
 
 // The line of the list that has the pointer, or nothing if none has.

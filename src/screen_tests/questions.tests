@@ -12,6 +12,15 @@ test "q asks before it ends a class" {
   expect gym.terminal.has_quit()
 }
 
+test "f asks more briefly if there'd be no room for the answer" {
+  (columns, question) =
+    each((50, "Finish by (HH:MM, or blank for no limit):"), (49, "Finish by (HH:MM, or blank):"))
+  var gym = open("work 30m Run")
+  gym.terminal.resize((columns, 24))
+  gym.press("f")
+  expect gym.shows(question)
+}
+
 test "a time that's refused leaves the finishing time as it was" {
   var gym = started(five_rounds)
   gym.press("f18:04\rf6:03\r")

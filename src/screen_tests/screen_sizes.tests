@@ -89,6 +89,19 @@ test "the smallest screen has the countdown and the exercise beside any question
   expect gym.shows_countdown("0:20") and gym.shows("STATIONS") and gym.shows(text)
 }
 
+test "a narrow list loses a round's outer labels, then its length and then its own label" {
+  (columns, words) = each(
+    (80, "Round 1/2 · Rung 2/2 Kettlebell swings 1:00"),
+    (60, "Rung 2/2 Kettlebell swings 1:00"),
+    (46, "Rung 2/2 Kettlebell swings"),
+    (40, "Kettlebell swings"),
+  )
+  var gym = open("work 1m Jog\nrounds 2\n ladder 2 (last 1 optional)\n  work 1m Kettlebell swings")
+  gym.terminal.resize((columns, 24))
+  gym.press("rp")
+  expect gym.picked() == "{words} preferred kept"
+}
+
 test "a name that's too wide for the list leaves room for the mark and the fate" {
   var gym = open("rounds 1 (optional)\n work 1m Heavy 壺鈴 swings by the far door")
   gym.terminal.resize((40, 6))
