@@ -29,7 +29,7 @@ pub type App {
   claim if @start is none { @session.elapsed == 0 }
   claim if @start is not none { @session.goes_on_to_the_end() }
   // Whatever the coach does, the class stays trimmed to the finishing time.
-  claim if @budget is none { @session.drops_only_what_is_marked() }
+  claim if @budget is none { @session.drops_only_what_is_barred() }
   claim if @budget is some(budget) { @session.fits_if_it_can(budget) }
   claim every method {
     if old @start is not none { @start == old @start }

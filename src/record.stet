@@ -42,7 +42,7 @@ fn rows(class: Session) -> List<List<Text>> {
       and if class.is_dropped[index] {
         result[index + 1][done_column] == "-"
           and result[index + 1][notes_column]
-            == if class.is_marked_to_drop(index) { "dropped by coach" } else { "dropped" }
+            == if class.is_barred(index) { "dropped by coach" } else { "dropped" }
       }
   }
 
@@ -59,7 +59,7 @@ fn rows(class: Session) -> List<List<Text>> {
   if class.current is some(entry) { entries[entry.index] = entry }
   prove every entry in class.entries() { entries.get(entry.index) == entry }
 
-  is_by_coach = class.dropped_by_coach()
+  is_barred = class.barred_periods()
   var all: List<List<Text>> = [headings], offset = 0
   for index, period in class.plan.periods[..class.next] {
     invariant all.size == index + 1 and every row in all { row.size == headings.size }
@@ -74,7 +74,7 @@ fn rows(class: Session) -> List<List<Text>> {
     }
 
     entry = entries.get(index) else {
-      reason = if is_by_coach[index] { "dropped by coach" } else { "dropped" }
+      reason = if is_barred[index] { "dropped by coach" } else { "dropped" }
       all.push(["", period.name, period.timing(), "-", "", period.rounds, reason])
       continue
     }

@@ -47,7 +47,8 @@ fn Entry.removable_seconds(self) -> Int {
 
 pub data Totals { work: Int = 0, rest: Int = 0, paused: Int = 0 }
 
-// What the coach has said about an optional round.
+// What the coach has said about an optional round. One that's marked to drop is called barred, to
+// tell it from those that are dropped for lack of time.
 pub table Mark | title: Str {
   drop         | "drop"
   prefer       | "preferred"
@@ -62,8 +63,8 @@ pub type Session {
   pub readonly next: Size = 0,
   pub readonly is_paused: Bool = false,
   pub readonly elapsed: Size = 0,
-  // Unused seconds of work, which the next rest will get.
-  pub readonly unused: Size = 0,
+  // The seconds that were saved by finishing work early, which the next rest will get.
+  pub readonly owed: Size = 0,
   pub readonly marks: Map<Span, Mark> = Map(),
   // The rounds that are marked to drop, and those that there's no time for.
   pub readonly dropped: List<Span> = [],
@@ -93,9 +94,9 @@ pub type Session {
       + if @current is some(entry) { entry.spent + entry.paused } else { 0 }
   // Each second that was saved has been given to a rest, or is waiting for one.
   claim @done.sum(entry => entry.saved() - entry.bonus)
-    == @unused + if @current is some(entry) { entry.bonus } else { 0 }
+    == @owed + if @current is some(entry) { entry.bonus } else { 0 }
   // None of them waits past a rest.
-  claim if @current is some(entry) and entry.kind is :rest { @unused == 0 }
+  claim if @current is some(entry) and entry.kind is :rest { @owed == 0 }
   // What's dropped is made of whole optional rounds.
   claim every round in @dropped { @plan.optional_rounds.has(round) }
   claim every round, _ in @marks { @plan.optional_rounds.has(round) }
@@ -188,7 +189,7 @@ spec fn Session.seconds_to_go_with(self, round: Span) -> Int {
 }
 
 spec fn Session.seconds_without(self, rounds: [Span]) -> Int {
-  ahead = trim.time_without(@plan.periods, @next, @unused, rounds)
+  ahead = trim.time_without(@plan.periods, @next, @owed, rounds)
   entry = @current else return ahead
   entry.length + entry.bonus + entry.adjustment - entry.spent + ahead
 }
@@ -200,12 +201,12 @@ pub spec fn Session.fits_if_it_can(self, budget: Int) -> Bool {
   }
 }
 
-pub spec fn Session.is_marked_to_drop(self, index: Int) -> Bool {
+pub spec fn Session.is_barred(self, index: Int) -> Bool {
   any round, mark in @marks { mark is :drop and round.start <= index < round.end }
 }
 
-pub spec fn Session.drops_only_what_is_marked(self) -> Bool {
-  every i in @next..@plan.periods.size { not trim.is_covered(@dropped, i) or @is_marked_to_drop(i) }
+pub spec fn Session.drops_only_what_is_barred(self) -> Bool {
+  every i in @next..@plan.periods.size { not trim.is_covered(@dropped, i) or @is_barred(i) }
 }
 
 // Putting back any round that's trimmed and still ahead would make the class late.
@@ -247,7 +248,7 @@ spec fn Session.puts_preferred_first(self, budget: Int) -> Bool {
 }
 
 pub spec fn Session.is_trimmed_to(self, budget: Int?) -> Bool {
-  available = budget else return @drops_only_what_is_marked()
+  available = budget else return @drops_only_what_is_barred()
   @fits_if_it_can(available)
     and @has_no_time_for_more(available)
     and @puts_preferred_first(available)
@@ -258,7 +259,7 @@ pub spec fn Session.is_at_same_point(self, other: Session) -> Bool {
   @current == other.current
     and @done == other.done
     and @next == other.next
-    and @unused == other.unused
+    and @owed == other.owed
     and @is_paused == other.is_paused
 }
 
@@ -314,7 +315,7 @@ pub fn Session.tick(edit self) {
 
 // Makes the current period longer. `budget` is as for `trim_to`.
 pub fn Session.add_time(edit self, budget: Int?) {
-  claim @done == old @done and @unused == old @unused and @is_paused == old @is_paused
+  claim @done == old @done and @owed == old @owed and @is_paused == old @is_paused
   claim if old @current is some(before) {
     @current is some(after)
       and after.adjustment == before.adjustment + 15
@@ -331,7 +332,7 @@ pub fn Session.add_time(edit self, budget: Int?) {
 
 // Makes the current period shorter, if it has seconds to spare. `budget` is as for `trim_to`.
 pub fn Session.take_time_off(edit self, budget: Int?) {
-  claim @done == old @done and @unused == old @unused and @is_paused == old @is_paused
+  claim @done == old @done and @owed == old @owed and @is_paused == old @is_paused
 
   // The class never loses any of its warning.
   claim @countdown() >= min((old self).countdown(), 3)
@@ -379,7 +380,7 @@ pub fn Session.end_early(edit self, budget: Int?) {
   @current = none
 
   // Seconds that were added or taken off lapse.
-  @unused += min(max(entry.length - entry.spent, 0), entry.seconds_left())
+  @owed += min(max(entry.length - entry.spent, 0), entry.seconds_left())
   @done.push(entry)
 
   // If no rest is left to take the saved time, it may bring back the very next round.
@@ -419,16 +420,15 @@ fn Session.begin_next(edit self) {
   claim @seconds_to_go() == (old self).seconds_to_go()
 
   while @is_dropped.get(@next) == true {
-    invariant trim.time_without(@plan.periods, @next, @unused, @dropped)
-      == (old self).seconds_to_go()
+    invariant trim.time_without(@plan.periods, @next, @owed, @dropped) == (old self).seconds_to_go()
 
-    proof trim.passing_a_period(@plan.periods, @next, @unused, @dropped)
+    proof trim.passing_a_period(@plan.periods, @next, @owed, @dropped)
     @next += 1
   }
 
   period = @plan.periods.get(@next) else return
-  proof trim.passing_a_period(@plan.periods, @next, @unused, @dropped)
-  bonus = if period.kind is :rest { replace(edit @unused, 0) } else { 0 }
+  proof trim.passing_a_period(@plan.periods, @next, @owed, @dropped)
+  bonus = if period.kind is :rest { replace(edit @owed, 0) } else { 0 }
   @current = Entry { index: @next, kind: period.kind, length: period.length, bonus }
   @next += 1
 }
@@ -467,12 +467,11 @@ fn Session.choose_rounds(edit self, take marks: Map<Span, Mark>, budget: Int?) {
     candidates = @plan.optional_rounds.filter(round => round.start >= @next)
     preferred = preferred_ahead(@plan, marks, @next)
     after_current = available - @countdown()
-    chosen =
-      trim.choose(@plan.periods, @next, @unused, candidates, barred, preferred, after_current)
-    proof chosen_rounds_fit(@plan, @next, @unused, dropped, barred, chosen, after_current)
-    proof no_more_rounds_fit(@plan, @next, @unused, dropped, barred, chosen, after_current)
+    chosen = trim.choose(@plan.periods, @next, @owed, candidates, barred, preferred, after_current)
+    proof chosen_rounds_fit(@plan, @next, @owed, dropped, barred, chosen, after_current)
+    proof no_more_rounds_fit(@plan, @next, @owed, dropped, barred, chosen, after_current)
     proof preferred_rounds_come_first(
-      @plan, @next, @unused, dropped, marks, barred, preferred, chosen, after_current,
+      @plan, @next, @owed, dropped, marks, barred, preferred, chosen, after_current,
     )
     dropped += chosen
   } else {
@@ -522,9 +521,9 @@ fn preferred_ahead(planned: Plan, marks: Map<Span, Mark>, next: Size) -> List<Sp
 }
 
 // Says for each period whether it's in a round that's marked to drop.
-pub fn Session.dropped_by_coach(self) -> List<Bool> {
+pub fn Session.barred_periods(self) -> List<Bool> {
   claim result.size == @plan.periods.size
-  claim every i, is_marked in result { is_marked == @is_marked_to_drop(i) }
+  claim every i, is_marked in result { is_marked == @is_barred(i) }
 
   trim.coverage(@marks.keys().filter(round => @marks.get(round) == :drop), @plan.periods.size)
 }
@@ -573,7 +572,7 @@ pub fn Session.time_left(self) -> Int {
   claim if @current is not none { result > 0 }
 
   var total = @countdown()
-  if @first_ahead(period => period.kind is :rest) is not none { total += @unused }
+  if @first_ahead(period => period.kind is :rest) is not none { total += @owed }
   for index in @next..@plan.periods.size {
     if not @is_dropped[index] { total += @plan.periods[index].length }
   }
@@ -639,8 +638,8 @@ pub proof fn required_periods_are_run(written: Workout, class: Session, index: S
 }
 
 // In any state that a class can be in, no period of a round that's marked to drop has been begun.
-pub proof fn marked_rounds_are_never_run(class: Session) {
-  claim every entry in class.entries() { not class.is_marked_to_drop(entry.index) }
+pub proof fn barred_rounds_are_never_run(class: Session) {
+  claim every entry in class.entries() { not class.is_barred(entry.index) }
 
   prove every entry in class.entries() {
     entry.index < class.next and was_run(class.done, class.current, entry.index)

@@ -13,15 +13,15 @@ pub spec fn is_covered(rounds: [Span], index: Int) -> Bool {
   any round in rounds { round.start <= index < round.end }
 }
 
-// How long the periods from `first` on take without these rounds. If a rest is left among them, it
+// How long the periods from `next` on take without these rounds. If a rest is left among them, it
 // also gets the seconds that are `owed` for work that ended early.
-pub spec fn time_without(periods: [Period], first: Int, owed: Int, rounds: [Span]) -> Int {
+pub spec fn time_without(periods: [Period], next: Int, owed: Int, rounds: [Span]) -> Int {
   has_rest = any i, period in periods {
-    i >= first and period.kind is :rest and not is_covered(rounds, i)
+    i >= next and period.kind is :rest and not is_covered(rounds, i)
   }
 
   lengths = range_list(0, periods.size)
-    .sum(i => if i < first or is_covered(rounds, i) { 0 } else { periods[i].length })
+    .sum(i => if i < next or is_covered(rounds, i) { 0 } else { periods[i].length })
   lengths + if has_rest { owed } else { 0 }
 }
 
@@ -47,7 +47,7 @@ pub spec fn ordinary(rounds: [Span], preferred: [Span]) -> [Span] {
 // Returns the rounds to drop. The `preferred` come first, and the rest is as for `rounds_to_drop`.
 pub fn choose(
   periods: [Period],
-  first: Size,
+  next: Size,
   owed: Size,
   candidates: [Span],
   barred: [Span],
@@ -60,11 +60,11 @@ pub fn choose(
 
   claim every round in result { barred.has(round) or candidates.has(round) }
   claim barred.is_prefix_of(result)
-  claim time_without(periods, first, owed, result)
-    <= max(budget, time_without(periods, first, owed, barred + candidates))
+  claim time_without(periods, next, owed, result)
+    <= max(budget, time_without(periods, next, owed, barred + candidates))
   claim every round in result {
     barred.has(round)
-      or time_without(periods, first, owed, put_back(round, result, candidates)) > budget
+      or time_without(periods, next, owed, put_back(round, result, candidates)) > budget
   }
 
   // A preferred round is only trimmed if it wouldn't fit even without any of the ordinary ones.
@@ -73,53 +73,53 @@ pub fn choose(
       or not is_clear_of(wanted, barred)
       or time_without(
         periods,
-        first,
+        next,
         owed,
         apart_from(wanted, result) + ordinary(candidates, preferred),
       ) > budget
   }
 
   if preferred.is_empty() {
-    return rounds_to_drop(periods, first, owed, candidates, barred, budget)
+    return rounds_to_drop(periods, next, owed, candidates, barred, budget)
   }
 
-  others = keep_preferred(periods, first, owed, candidates, barred, preferred, budget)
-  dropped = rounds_to_drop(periods, first, owed, others, barred, budget)
+  undecided = keep_preferred(periods, next, owed, candidates, barred, preferred, budget)
+  dropped = rounds_to_drop(periods, next, owed, undecided, barred, budget)
 
   // A round that was left for the second pass has all that are inside it there too.
-  prove every outer in others {
-    every inner in candidates { not inner.is_inside(outer) or others.has(inner) }
+  prove every outer in undecided {
+    every inner in candidates { not inner.is_inside(outer) or undecided.has(inner) }
   }
 
   prove every round in dropped {
     barred.has(round)
-      or time_without(periods, first, owed, put_back(round, dropped, candidates)) > budget
+      or time_without(periods, next, owed, put_back(round, dropped, candidates)) > budget
   } by {
     if not barred.has(round) {
       dropping_saves_time(
         periods,
-        first,
+        next,
         owed,
         put_back(round, dropped, candidates),
-        put_back(round, dropped, others),
+        put_back(round, dropped, undecided),
       )
     }
   }
 
   // The first pass tried each preferred round while all of the ordinary ones were still out.
-  spec unmarked = ordinary(candidates, preferred)
-  prove every round in unmarked { others.has(round) }
+  spec ordinary_ones = ordinary(candidates, preferred)
+  prove every round in ordinary_ones { undecided.has(round) }
   prove every wanted in preferred {
     is_clear_of(wanted, dropped)
       or not is_clear_of(wanted, barred)
-      or time_without(periods, first, owed, apart_from(wanted, dropped) + unmarked) > budget
+      or time_without(periods, next, owed, apart_from(wanted, dropped) + ordinary_ones) > budget
   } by {
     dropping_saves_time(
       periods,
-      first,
+      next,
       owed,
-      apart_from(wanted, dropped) + unmarked,
-      barred + apart_from(wanted, others),
+      apart_from(wanted, dropped) + ordinary_ones,
+      barred + apart_from(wanted, undecided),
     )
   }
 
@@ -131,7 +131,7 @@ pub fn choose(
 // for `rounds_to_drop`.
 fn keep_preferred(
   periods: [Period],
-  first: Size,
+  next: Size,
   owed: Size,
   candidates: [Span],
   barred: [Span],
@@ -149,69 +149,69 @@ fn keep_preferred(
   }
 
   // It never makes the class late.
-  claim time_without(periods, first, owed, barred + result)
-    <= max(budget, time_without(periods, first, owed, barred + candidates))
+  claim time_without(periods, next, owed, barred + result)
+    <= max(budget, time_without(periods, next, owed, barred + candidates))
 
   // A preferred round that isn't kept wouldn't fit even if none of the other candidates were.
   claim every wanted in preferred {
     is_clear_of(wanted, result)
       or not is_clear_of(wanted, barred)
-      or time_without(periods, first, owed, barred + apart_from(wanted, result)) > budget
+      or time_without(periods, next, owed, barred + apart_from(wanted, result)) > budget
   }
 
-  var tally = Tally.without(periods, first, barred, candidates)
+  var tally = Tally.without(periods, next, barred, candidates)
   var nesting = Sweep.new(candidates), bars = Sweep.new(barred)
   var kept = Set<Span>(), refused: Span? = none
-  spec var others: [Span] = candidates
-  proof tally_is_exact(tally, periods, first, owed, barred + candidates)
-  spec allowed = max(budget, time_without(periods, first, owed, barred + candidates))
+  spec var undecided: [Span] = candidates
+  proof tally_is_exact(tally, periods, next, owed, barred + candidates)
+  spec allowed = max(budget, time_without(periods, next, owed, barred + candidates))
   for at, wanted in preferred {
-    invariant others == candidates.filter(round => not kept.has(round))
+    invariant undecided == candidates.filter(round => not kept.has(round))
     invariant every round in candidates {
-      others.has(round)
-        or any earlier in preferred { round.holds(earlier) and is_clear_of(earlier, others) }
+      undecided.has(round)
+        or any earlier in preferred { round.holds(earlier) and is_clear_of(earlier, undecided) }
     }
 
     invariant nesting.rounds == candidates and bars.rounds == barred
     invariant every later in preferred[at..] { max(nesting.position, bars.position) <= later.start }
     invariant if refused is some(outer) {
-      time_without(periods, first, owed, barred + apart_from(outer, others)) > budget
+      time_without(periods, next, owed, barred + apart_from(outer, undecided)) > budget
     }
 
-    invariant tally.describes(periods, first, barred + others)
-    invariant time_without(periods, first, owed, barred + others) <= allowed
+    invariant tally.describes(periods, next, barred + undecided)
+    invariant time_without(periods, next, owed, barred + undecided) <= allowed
     invariant every earlier in preferred[..at] {
-      is_clear_of(earlier, others)
+      is_clear_of(earlier, undecided)
         or not is_clear_of(earlier, barred)
-        or time_without(periods, first, owed, barred + apart_from(earlier, others)) > budget
+        or time_without(periods, next, owed, barred + apart_from(earlier, undecided)) > budget
     }
 
     if not bars.around(wanted).is_empty() { continue }
-    spec left = apart_from(wanted, others)
+    spec left = apart_from(wanted, undecided)
 
     // Trying each round inside one that didn't fit would visit all of its periods every time.
     if refused is some(outer) and outer.holds(wanted) {
       proof dropping_saves_time(
         periods,
-        first,
+        next,
         owed,
         barred + left,
-        barred + apart_from(outer, others),
+        barred + apart_from(outer, undecided),
       )
       continue
     }
 
     needed = nesting.around(wanted).filter(round => not kept.has(round))
     proof found_among_others(candidates, kept, wanted)
-    prove needed == others.filter(round => round.holds(wanted))
-    proof counted_apart(periods.size, wanted, others)
+    prove needed == undecided.filter(round => round.holds(wanted))
+    proof counted_apart(periods.size, wanted, undecided)
     tally.shift_all(needed, -1)
-    proof tally_is_exact(tally, periods, first, owed, barred + left)
+    proof tally_is_exact(tally, periods, next, owed, barred + left)
     if tally.time(owed) > budget {
       tally.shift_all(needed, 1)
       refused = wanted
     } else {
-      proof keeping_more_takes_time(periods, first, owed, barred, others, wanted, preferred[..at])
+      proof keeping_more_takes_time(periods, next, owed, barred, undecided, wanted, preferred[..at])
       spec before = kept
       kept.extend(needed)
       proof sweep.filter_twice(
@@ -220,7 +220,7 @@ fn keep_preferred(
         round => not round.holds(wanted),
         round => not kept.has(round),
       )
-      spec others = left
+      spec undecided = left
       refused = none
     }
   }
@@ -228,12 +228,12 @@ fn keep_preferred(
   candidates.filter(round => not kept.has(round))
 }
 
-// The periods from `first` on have `budget` seconds. Among the candidates, a round comes before
+// The periods from `next` on have `budget` seconds. Among the candidates, a round comes before
 // the ones inside it. Those go with it if it's dropped, and aren't listed in the result unless
 // they're among the `barred`, which are dropped however much time there is.
 fn rounds_to_drop(
   periods: [Period],
-  first: Size,
+  next: Size,
   owed: Size,
   candidates: [Span],
   barred: [Span],
@@ -246,46 +246,42 @@ fn rounds_to_drop(
   claim barred.is_prefix_of(result)
 
   // What's left fits if it can, and is otherwise as short as it can be.
-  claim time_without(periods, first, owed, result)
-    <= max(budget, time_without(periods, first, owed, barred + candidates))
+  claim time_without(periods, next, owed, result)
+    <= max(budget, time_without(periods, next, owed, barred + candidates))
 
   // No round is dropped that there's time for.
   claim every round in result {
     barred.has(round)
-      or time_without(periods, first, owed, put_back(round, result, candidates)) > budget
+      or time_without(periods, next, owed, put_back(round, result, candidates)) > budget
   }
 
-  var tally = Tally.without(periods, first, barred, candidates)
-  proof tally_is_exact(tally, periods, first, owed, barred + candidates)
+  var tally = Tally.without(periods, next, barred, candidates)
+  proof tally_is_exact(tally, periods, next, owed, barred + candidates)
   allowed = max(budget, tally.time(owed))
   var dropped: List<Span> = barred
   for at, round in candidates {
-    invariant tally.describes(periods, first, dropped + candidates[at..])
+    invariant tally.describes(periods, next, dropped + candidates[at..])
     invariant tally.kept + (if tally.rests > 0 { owed } else { 0 }) <= allowed
     invariant every gone in dropped {
       barred.has(gone)
-        or time_without(
-          periods,
-          first,
-          owed,
-          put_back(gone, dropped + candidates[at..], candidates),
-        ) > budget
+        or time_without(periods, next, owed, put_back(gone, dropped + candidates[at..], candidates))
+          > budget
     }
 
     spec before = dropped + candidates[at..]
-    spec others = dropped + candidates[at + 1..]
+    spec if_kept = dropped + candidates[at + 1..]
     tally.shift(round, -1)
-    proof tally_is_exact(tally, periods, first, owed, others)
-    proof dropping_saves_time(periods, first, owed, put_back(round, before, candidates), others)
+    proof tally_is_exact(tally, periods, next, owed, if_kept)
+    proof dropping_saves_time(periods, next, owed, put_back(round, before, candidates), if_kept)
     prove every gone in dropped {
       barred.has(gone)
-        or time_without(periods, first, owed, put_back(gone, others, candidates)) > budget
+        or time_without(periods, next, owed, put_back(gone, if_kept, candidates)) > budget
     } by {
       dropping_saves_time(
         periods,
-        first,
+        next,
         owed,
-        put_back(gone, others, candidates),
+        put_back(gone, if_kept, candidates),
         put_back(gone, before, candidates),
       )
     }
@@ -297,7 +293,7 @@ fn rounds_to_drop(
     }
   }
 
-  proof tally_is_exact(tally, periods, first, owed, dropped)
+  proof tally_is_exact(tally, periods, next, owed, dropped)
   dropped
 }
 
@@ -338,11 +334,11 @@ type Tally { slots: List<Slot>, kept: Int, rests: Int }
   claim @kept == @slots.sum(slot => if slot.drops == 0 { slot.length } else { 0 })
   claim @rests == @slots.count(slot => slot.drops == 0 and slot.is_rest)
 
-fn Tally.new(periods: [Period], first: Size) -> Tally {
-  claim result.describes(periods, first, [])
+fn Tally.new(periods: [Period], next: Size) -> Tally {
+  claim result.describes(periods, next, [])
 
   slots = List.filled_by(periods.size, i => {
-    if i < first {
+    if i < next {
       Slot {}
     } else {
       Slot { length: periods[i].length, is_rest: periods[i].kind is :rest }
@@ -352,10 +348,10 @@ fn Tally.new(periods: [Period], first: Size) -> Tally {
   Tally { kept: slots.sum(slot => slot.length), rests: slots.count(slot => slot.is_rest), slots }
 }
 
-fn Tally.without(periods: [Period], first: Size, barred: [Span], candidates: [Span]) -> Tally {
-  claim result.describes(periods, first, barred + candidates)
+fn Tally.without(periods: [Period], next: Size, barred: [Span], candidates: [Span]) -> Tally {
+  claim result.describes(periods, next, barred + candidates)
 
-  var tally = Tally.new(periods, first)
+  var tally = Tally.new(periods, next)
   tally.shift_all(barred, 1)
   tally.shift_all(candidates, 1)
   tally
@@ -403,18 +399,18 @@ fn Tally.shift_all(edit self, rounds: [Span], change: Int) {
   for round in rounds { @shift(round, change) }
 }
 
-spec fn Tally.describes(self, periods: [Period], first: Int, rounds: [Span]) -> Bool {
+spec fn Tally.describes(self, periods: [Period], next: Int, rounds: [Span]) -> Bool {
   @slots.size == periods.size and every i, slot in @slots {
-    slot.length == (if i < first { 0 } else { periods[i].length })
-      and slot.is_rest == (i >= first and periods[i].kind is :rest)
+    slot.length == (if i < next { 0 } else { periods[i].length })
+      and slot.is_rest == (i >= next and periods[i].kind is :rest)
       and slot.drops == rounds.count(round => round.start <= i < round.end)
   }
 }
 
-proof fn tally_is_exact(tally: Tally, periods: [Period], first: Int, owed: Int, rounds: [Span]) {
-  require tally.describes(periods, first, rounds)
+proof fn tally_is_exact(tally: Tally, periods: [Period], next: Int, owed: Int, rounds: [Span]) {
+  require tally.describes(periods, next, rounds)
   claim tally.kept + (if tally.rests > 0 { owed } else { 0 })
-    == time_without(periods, first, owed, rounds)
+    == time_without(periods, next, owed, rounds)
 }
 
 // A period's rounds are those that hold `wanted`, and the others.
@@ -436,56 +432,56 @@ proof fn found_among_others(rounds: [Span], kept: Set<Span>, wanted: Span) {
 // Keeping `wanted` leaves no more time for a round that was `tried` before.
 proof fn keeping_more_takes_time(
   periods: [Period],
-  first: Size,
+  next: Size,
   owed: Size,
   barred: [Span],
-  others: [Span],
+  undecided: [Span],
   wanted: Span,
   tried: [Span],
 ) {
-  spec left = apart_from(wanted, others)
+  spec left = apart_from(wanted, undecided)
   claim every earlier in tried {
-    time_without(periods, first, owed, barred + apart_from(earlier, left))
-      >= time_without(periods, first, owed, barred + apart_from(earlier, others))
+    time_without(periods, next, owed, barred + apart_from(earlier, left))
+      >= time_without(periods, next, owed, barred + apart_from(earlier, undecided))
   } by {
     dropping_saves_time(
       periods,
-      first,
+      next,
       owed,
       barred + apart_from(earlier, left),
-      barred + apart_from(earlier, others),
+      barred + apart_from(earlier, undecided),
     )
   }
 }
 
-// What the period at `first` adds to the time. If it's a rest that's kept, it takes all that's
+// What the period at `next` adds to the time. If it's a rest that's kept, it takes all that's
 // owed.
-pub proof fn passing_a_period(periods: [Period], first: Int, owed: Int, rounds: [Span]) {
-  require 0 <= first < periods.size
-  claim time_without(periods, first, owed, rounds)
-    == if is_covered(rounds, first) {
-      time_without(periods, first + 1, owed, rounds)
-    } else if periods[first].kind is :rest {
-      periods[first].length + owed + time_without(periods, first + 1, 0, rounds)
+pub proof fn passing_a_period(periods: [Period], next: Int, owed: Int, rounds: [Span]) {
+  require 0 <= next < periods.size
+  claim time_without(periods, next, owed, rounds)
+    == if is_covered(rounds, next) {
+      time_without(periods, next + 1, owed, rounds)
+    } else if periods[next].kind is :rest {
+      periods[next].length + owed + time_without(periods, next + 1, 0, rounds)
     } else {
-      periods[first].length + time_without(periods, first + 1, owed, rounds)
+      periods[next].length + time_without(periods, next + 1, owed, rounds)
     }
 }
 
-// Each period from `first` on that's in one of the `rounds` is in one of the `others` too.
-pub spec fn is_within(periods: [Period], first: Int, rounds: [Span], others: [Span]) -> Bool {
-  every i in first..periods.size { not is_covered(rounds, i) or is_covered(others, i) }
+// Each period from `next` on that's in one of the `rounds` is in one of the `others` too.
+pub spec fn is_within(periods: [Period], next: Int, rounds: [Span], others: [Span]) -> Bool {
+  every i in next..periods.size { not is_covered(rounds, i) or is_covered(others, i) }
 }
 
 pub proof fn dropping_saves_time(
   periods: [Period],
-  first: Size,
+  next: Size,
   owed: Size,
   fewer: [Span],
   more: [Span],
 ) {
-  require is_within(periods, first, fewer, more)
-  claim time_without(periods, first, owed, more) <= time_without(periods, first, owed, fewer)
-  claim time_without(periods, first, owed, more) < time_without(periods, first, owed, fewer)
-    or is_within(periods, first, more, fewer)
+  require is_within(periods, next, fewer, more)
+  claim time_without(periods, next, owed, more) <= time_without(periods, next, owed, fewer)
+  claim time_without(periods, next, owed, more) < time_without(periods, next, owed, fewer)
+    or is_within(periods, next, more, fewer)
 }
