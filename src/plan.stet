@@ -45,6 +45,10 @@ pub spec fn are_in_order(rounds: [Span]) -> Bool {
   }
 }
 
+pub spec fn is_covered(rounds: [Span], index: Int) -> Bool {
+  any round in rounds { round.start <= index < round.end }
+}
+
 pub data Plan {
   title: Text,
   groups: List<Text>,

@@ -3,8 +3,9 @@
 part proofs/choice
 
 import ./outline
-import ./plan { Period, Plan, Span }
+import ./plan { Period, Plan, Span, is_covered }
 import ./preference
+import ./remainder { Remainder }
 import ./seconds { Length }
 import ./trim
 import ./workout { Kind, Workout }
@@ -108,7 +109,7 @@ pub type Session {
     round.end <= @next or (@next <= round.start and round.end <= @plan.periods.size)
   }
   claim @is_dropped.size == @plan.periods.size
-  claim every i, is_gone in @is_dropped { is_gone == trim.is_covered(@dropped, i) }
+  claim every i, is_gone in @is_dropped { is_gone == is_covered(@dropped, i) }
   // Of the periods that have been reached, exactly those that aren't dropped have been run.
   claim every i in 0..@next { @is_dropped[i] != was_run(@done, @current, i) }
   claim every method { identical(@plan, old @plan) }
@@ -189,15 +190,15 @@ spec fn Session.seconds_to_go_with(self, round: Span) -> Int {
 }
 
 spec fn Session.seconds_without(self, rounds: [Span]) -> Int {
-  ahead = trim.time_without(@plan.periods, @next, @owed, rounds)
-  entry = @current else return ahead
-  entry.length + entry.bonus + entry.adjustment - entry.spent + ahead
+  later = @ahead().time_without(rounds)
+  entry = @current else return later
+  entry.length + entry.bonus + entry.adjustment - entry.spent + later
 }
 
 // The class ends in time, or else nothing is left of the optional rounds that haven't begun.
 pub spec fn Session.fits_if_it_can(self, budget: Int) -> Bool {
   @seconds_to_go() <= budget or every round in @plan.optional_rounds {
-    round.start < @next or every i in round.start..round.end { trim.is_covered(@dropped, i) }
+    round.start < @next or every i in round.start..round.end { is_covered(@dropped, i) }
   }
 }
 
@@ -206,7 +207,7 @@ pub spec fn Session.is_barred(self, index: Int) -> Bool {
 }
 
 pub spec fn Session.drops_only_what_is_barred(self) -> Bool {
-  every i in @next..@plan.periods.size { not trim.is_covered(@dropped, i) or @is_barred(i) }
+  every i in @next..@plan.periods.size { not is_covered(@dropped, i) or @is_barred(i) }
 }
 
 // Putting back any round that's trimmed and still ahead would make the class late.
@@ -272,6 +273,10 @@ pub fn Session.new(take planned: Plan) -> Session {
 pub fn Session.has_started(self) -> Bool { @next > 0 }
 
 pub fn Session.is_over(self) -> Bool { @has_started() and @current is none }
+
+fn Session.ahead(self) -> Remainder {
+  Remainder { periods: @plan.periods, next: @next, owed: @owed }
+}
 
 pub fn Session.start(edit self) {
   claim if old @next == 0 { @goes_on_to_the_end() }
@@ -420,14 +425,14 @@ fn Session.begin_next(edit self) {
   claim @seconds_to_go() == (old self).seconds_to_go()
 
   while @is_dropped.get(@next) == true {
-    invariant trim.time_without(@plan.periods, @next, @owed, @dropped) == (old self).seconds_to_go()
+    invariant @ahead().time_without(@dropped) == (old self).seconds_to_go()
 
-    proof trim.passing_a_period(@plan.periods, @next, @owed, @dropped)
+    proof remainder.passing_a_period(@plan.periods, @next, @owed, @dropped)
     @next += 1
   }
 
   period = @plan.periods.get(@next) else return
-  proof trim.passing_a_period(@plan.periods, @next, @owed, @dropped)
+  proof remainder.passing_a_period(@plan.periods, @next, @owed, @dropped)
   bonus = if period.kind is :rest { replace(edit @owed, 0) } else { 0 }
   @current = Entry { index: @next, kind: period.kind, length: period.length, bonus }
   @next += 1
@@ -467,11 +472,18 @@ fn Session.choose_rounds(edit self, take marks: Map<Span, Mark>, budget: Int?) {
     candidates = @plan.optional_rounds.filter(round => round.start >= @next)
     preferred = preferred_ahead(@plan, marks, @next)
     after_current = available - @countdown()
-    chosen = trim.choose(@plan.periods, @next, @owed, candidates, barred, preferred, after_current)
-    proof chosen_rounds_fit(@plan, @next, @owed, dropped, barred, chosen, after_current)
-    proof no_more_rounds_fit(@plan, @next, @owed, dropped, barred, chosen, after_current)
+    chosen = trim.choose(@ahead(), candidates, barred, preferred, after_current)
+    proof chosen_rounds_fit(@plan, @ahead(), dropped, barred, chosen, after_current)
+    proof no_more_rounds_fit(@plan, @ahead(), dropped, barred, chosen, after_current)
     proof preferred_rounds_come_first(
-      @plan, @next, @owed, dropped, marks, barred, preferred, chosen, after_current,
+      @plan,
+      @ahead(),
+      dropped,
+      marks,
+      barred,
+      preferred,
+      chosen,
+      after_current,
     )
     dropped += chosen
   } else {

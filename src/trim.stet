@@ -6,24 +6,9 @@
 //
 // `choose` does that in two passes: `keep_preferred` for the coach's preferred rounds, and then
 // `rounds_to_drop` for the others.
-import ./plan { Period, Span }
+import ./plan { Span, is_covered }
+import ./remainder { Remainder, dropping_saves_time }
 import ./sweep { Sweep }
-
-pub spec fn is_covered(rounds: [Span], index: Int) -> Bool {
-  any round in rounds { round.start <= index < round.end }
-}
-
-// How long the periods from `next` on take without these rounds. If a rest is left among them, it
-// also gets the seconds that are `owed` for work that ended early.
-pub spec fn time_without(periods: [Period], next: Int, owed: Int, rounds: [Span]) -> Int {
-  has_rest = any i, period in periods {
-    i >= next and period.kind is :rest and not is_covered(rounds, i)
-  }
-
-  lengths = range_list(0, periods.size)
-    .sum(i => if i < next or is_covered(rounds, i) { 0 } else { periods[i].length })
-  lengths + if has_rest { owed } else { 0 }
-}
 
 // What would be dropped if `round` were put back at its shortest, with no optional round inside it.
 pub spec fn put_back(round: Span, dropped: [Span], optional: [Span]) -> [Span] {
@@ -46,45 +31,34 @@ pub spec fn ordinary(rounds: [Span], preferred: [Span]) -> [Span] {
 
 // Returns the rounds to drop. The `preferred` come first, and the rest is as for `rounds_to_drop`.
 pub fn choose(
-  periods: [Period],
-  next: Size,
-  owed: Size,
+  ahead: Remainder,
   candidates: [Span],
   barred: [Span],
   preferred: [Span],
   budget: Int,
 ) -> List<Span> {
-  require every round in candidates { round.end <= periods.size }
+  require every round in candidates { round.end <= ahead.periods.size }
   proved require plan.are_in_order(candidates) and plan.are_in_order(barred)
   proved require plan.are_in_order(preferred)
 
   claim every round in result { barred.has(round) or candidates.has(round) }
   claim barred.is_prefix_of(result)
-  claim time_without(periods, next, owed, result)
-    <= max(budget, time_without(periods, next, owed, barred + candidates))
+  claim ahead.time_without(result) <= max(budget, ahead.time_without(barred + candidates))
   claim every round in result {
-    barred.has(round)
-      or time_without(periods, next, owed, put_back(round, result, candidates)) > budget
+    barred.has(round) or ahead.time_without(put_back(round, result, candidates)) > budget
   }
 
   // A preferred round is only trimmed if it wouldn't fit even without any of the ordinary ones.
   claim every wanted in preferred {
     is_clear_of(wanted, result)
       or not is_clear_of(wanted, barred)
-      or time_without(
-        periods,
-        next,
-        owed,
-        apart_from(wanted, result) + ordinary(candidates, preferred),
-      ) > budget
+      or ahead.time_without(apart_from(wanted, result) + ordinary(candidates, preferred)) > budget
   }
 
-  if preferred.is_empty() {
-    return rounds_to_drop(periods, next, owed, candidates, barred, budget)
-  }
+  if preferred.is_empty() { return rounds_to_drop(ahead, candidates, barred, budget) }
 
-  undecided = keep_preferred(periods, next, owed, candidates, barred, preferred, budget)
-  dropped = rounds_to_drop(periods, next, owed, undecided, barred, budget)
+  undecided = keep_preferred(ahead, candidates, barred, preferred, budget)
+  dropped = rounds_to_drop(ahead, undecided, barred, budget)
 
   // A round that was left for the second pass has all that are inside it there too.
   prove every outer in undecided {
@@ -92,14 +66,11 @@ pub fn choose(
   }
 
   prove every round in dropped {
-    barred.has(round)
-      or time_without(periods, next, owed, put_back(round, dropped, candidates)) > budget
+    barred.has(round) or ahead.time_without(put_back(round, dropped, candidates)) > budget
   } by {
     if not barred.has(round) {
       dropping_saves_time(
-        periods,
-        next,
-        owed,
+        ahead,
         put_back(round, dropped, candidates),
         put_back(round, dropped, undecided),
       )
@@ -112,12 +83,10 @@ pub fn choose(
   prove every wanted in preferred {
     is_clear_of(wanted, dropped)
       or not is_clear_of(wanted, barred)
-      or time_without(periods, next, owed, apart_from(wanted, dropped) + ordinary_ones) > budget
+      or ahead.time_without(apart_from(wanted, dropped) + ordinary_ones) > budget
   } by {
     dropping_saves_time(
-      periods,
-      next,
-      owed,
+      ahead,
       apart_from(wanted, dropped) + ordinary_ones,
       barred + apart_from(wanted, undecided),
     )
@@ -130,9 +99,7 @@ pub fn choose(
 // together and none of them is barred. Returns the candidates that it hasn't kept. The rest is as
 // for `rounds_to_drop`.
 fn keep_preferred(
-  periods: [Period],
-  next: Size,
-  owed: Size,
+  ahead: Remainder,
   candidates: [Span],
   barred: [Span],
   preferred: [Span],
@@ -149,22 +116,21 @@ fn keep_preferred(
   }
 
   // It never makes the class late.
-  claim time_without(periods, next, owed, barred + result)
-    <= max(budget, time_without(periods, next, owed, barred + candidates))
+  claim ahead.time_without(barred + result) <= max(budget, ahead.time_without(barred + candidates))
 
   // A preferred round that isn't kept wouldn't fit even if none of the other candidates were.
   claim every wanted in preferred {
     is_clear_of(wanted, result)
       or not is_clear_of(wanted, barred)
-      or time_without(periods, next, owed, barred + apart_from(wanted, result)) > budget
+      or ahead.time_without(barred + apart_from(wanted, result)) > budget
   }
 
-  var tally = Tally.without(periods, next, barred, candidates)
+  var tally = Tally.without(ahead, barred, candidates)
   var nesting = Sweep.new(candidates), bars = Sweep.new(barred)
   var kept = Set<Span>(), refused: Span? = none
   spec var undecided: [Span] = candidates
-  proof tally_is_exact(tally, periods, next, owed, barred + candidates)
-  spec allowed = max(budget, time_without(periods, next, owed, barred + candidates))
+  proof tally_is_exact(tally, ahead, barred + candidates)
+  spec allowed = max(budget, ahead.time_without(barred + candidates))
   for at, wanted in preferred {
     invariant undecided == candidates.filter(round => not kept.has(round))
     invariant every round in candidates {
@@ -175,15 +141,15 @@ fn keep_preferred(
     invariant nesting.rounds == candidates and bars.rounds == barred
     invariant every later in preferred[at..] { max(nesting.position, bars.position) <= later.start }
     invariant if refused is some(outer) {
-      time_without(periods, next, owed, barred + apart_from(outer, undecided)) > budget
+      ahead.time_without(barred + apart_from(outer, undecided)) > budget
     }
 
-    invariant tally.describes(periods, next, barred + undecided)
-    invariant time_without(periods, next, owed, barred + undecided) <= allowed
+    invariant tally.describes(ahead, barred + undecided)
+    invariant ahead.time_without(barred + undecided) <= allowed
     invariant every earlier in preferred[..at] {
       is_clear_of(earlier, undecided)
         or not is_clear_of(earlier, barred)
-        or time_without(periods, next, owed, barred + apart_from(earlier, undecided)) > budget
+        or ahead.time_without(barred + apart_from(earlier, undecided)) > budget
     }
 
     if not bars.around(wanted).is_empty() { continue }
@@ -191,27 +157,21 @@ fn keep_preferred(
 
     // Trying each round inside one that didn't fit would visit all of its periods every time.
     if refused is some(outer) and outer.holds(wanted) {
-      proof dropping_saves_time(
-        periods,
-        next,
-        owed,
-        barred + left,
-        barred + apart_from(outer, undecided),
-      )
+      proof dropping_saves_time(ahead, barred + left, barred + apart_from(outer, undecided))
       continue
     }
 
     needed = nesting.around(wanted).filter(round => not kept.has(round))
     proof found_among_others(candidates, kept, wanted)
     prove needed == undecided.filter(round => round.holds(wanted))
-    proof counted_apart(periods.size, wanted, undecided)
+    proof counted_apart(ahead.periods.size, wanted, undecided)
     tally.shift_all(needed, -1)
-    proof tally_is_exact(tally, periods, next, owed, barred + left)
-    if tally.time(owed) > budget {
+    proof tally_is_exact(tally, ahead, barred + left)
+    if tally.time(ahead.owed) > budget {
       tally.shift_all(needed, 1)
       refused = wanted
     } else {
-      proof keeping_more_takes_time(periods, next, owed, barred, undecided, wanted, preferred[..at])
+      proof keeping_more_takes_time(ahead, barred, undecided, wanted, preferred[..at])
       spec before = kept
       kept.extend(needed)
       proof sweep.filter_twice(
@@ -228,72 +188,59 @@ fn keep_preferred(
   candidates.filter(round => not kept.has(round))
 }
 
-// The periods from `next` on have `budget` seconds. Among the candidates, a round comes before
+// What's `ahead` has `budget` seconds. Among the candidates, a round comes before
 // the ones inside it. Those go with it if it's dropped, and aren't listed in the result unless
 // they're among the `barred`, which are dropped however much time there is.
-fn rounds_to_drop(
-  periods: [Period],
-  next: Size,
-  owed: Size,
-  candidates: [Span],
-  barred: [Span],
-  budget: Int,
-) -> List<Span> {
-  require every round in candidates { round.end <= periods.size }
+fn rounds_to_drop(ahead: Remainder, candidates: [Span], barred: [Span], budget: Int) -> List<Span> {
+  require every round in candidates { round.end <= ahead.periods.size }
   proved require plan.are_in_order(candidates)
 
   claim every round in result { barred.has(round) or candidates.has(round) }
   claim barred.is_prefix_of(result)
 
   // What's left fits if it can, and is otherwise as short as it can be.
-  claim time_without(periods, next, owed, result)
-    <= max(budget, time_without(periods, next, owed, barred + candidates))
+  claim ahead.time_without(result) <= max(budget, ahead.time_without(barred + candidates))
 
   // No round is dropped that there's time for.
   claim every round in result {
-    barred.has(round)
-      or time_without(periods, next, owed, put_back(round, result, candidates)) > budget
+    barred.has(round) or ahead.time_without(put_back(round, result, candidates)) > budget
   }
 
-  var tally = Tally.without(periods, next, barred, candidates)
-  proof tally_is_exact(tally, periods, next, owed, barred + candidates)
-  allowed = max(budget, tally.time(owed))
+  var tally = Tally.without(ahead, barred, candidates)
+  proof tally_is_exact(tally, ahead, barred + candidates)
+  allowed = max(budget, tally.time(ahead.owed))
   var dropped: List<Span> = barred
   for at, round in candidates {
-    invariant tally.describes(periods, next, dropped + candidates[at..])
-    invariant tally.kept + (if tally.rests > 0 { owed } else { 0 }) <= allowed
+    invariant tally.describes(ahead, dropped + candidates[at..])
+    invariant tally.kept + (if tally.rests > 0 { ahead.owed } else { 0 }) <= allowed
     invariant every gone in dropped {
       barred.has(gone)
-        or time_without(periods, next, owed, put_back(gone, dropped + candidates[at..], candidates))
-          > budget
+        or ahead.time_without(put_back(gone, dropped + candidates[at..], candidates)) > budget
     }
 
     spec before = dropped + candidates[at..]
     spec if_kept = dropped + candidates[at + 1..]
     tally.shift(round, -1)
-    proof tally_is_exact(tally, periods, next, owed, if_kept)
-    proof dropping_saves_time(periods, next, owed, put_back(round, before, candidates), if_kept)
+    proof tally_is_exact(tally, ahead, if_kept)
+    proof dropping_saves_time(ahead, put_back(round, before, candidates), if_kept)
     prove every gone in dropped {
-      barred.has(gone)
-        or time_without(periods, next, owed, put_back(gone, if_kept, candidates)) > budget
+      barred.has(gone) or ahead.time_without(put_back(gone, if_kept, candidates)) > budget
     } by {
       dropping_saves_time(
-        periods,
-        next,
-        owed,
+        ahead,
         put_back(gone, if_kept, candidates),
         put_back(gone, before, candidates),
       )
     }
 
-    if tally.time(owed) > allowed {
+    if tally.time(ahead.owed) > allowed {
       tally.shift(round, 1)
       dropped.push(round)
       prove dropped + candidates[at + 1..] == before
     }
   }
 
-  proof tally_is_exact(tally, periods, next, owed, dropped)
+  proof tally_is_exact(tally, ahead, dropped)
   dropped
 }
 
@@ -329,29 +276,29 @@ pub fn count_outermost(rounds: [Span]) -> Size {
 data Slot { length: Size = 0, is_rest: Bool = false, drops: Int = 0 }
 
 // The seconds and the number of rests that are kept. These are running totals, so that trying a
-// round only visits that round's periods.
+// round only visits that round's ahead.periods.
 type Tally { slots: List<Slot>, kept: Int, rests: Int }
   claim @kept == @slots.sum(slot => if slot.drops == 0 { slot.length } else { 0 })
   claim @rests == @slots.count(slot => slot.drops == 0 and slot.is_rest)
 
-fn Tally.new(periods: [Period], next: Size) -> Tally {
-  claim result.describes(periods, next, [])
+fn Tally.new(ahead: Remainder) -> Tally {
+  claim result.describes(ahead, [])
 
-  slots = List.filled_by(periods.size, i => {
-    if i < next {
+  slots = List.filled_by(ahead.periods.size, i => {
+    if i < ahead.next {
       Slot {}
     } else {
-      Slot { length: periods[i].length, is_rest: periods[i].kind is :rest }
+      Slot { length: ahead.periods[i].length, is_rest: ahead.periods[i].kind is :rest }
     }
   })
 
   Tally { kept: slots.sum(slot => slot.length), rests: slots.count(slot => slot.is_rest), slots }
 }
 
-fn Tally.without(periods: [Period], next: Size, barred: [Span], candidates: [Span]) -> Tally {
-  claim result.describes(periods, next, barred + candidates)
+fn Tally.without(ahead: Remainder, barred: [Span], candidates: [Span]) -> Tally {
+  claim result.describes(ahead, barred + candidates)
 
-  var tally = Tally.new(periods, next)
+  var tally = Tally.new(ahead)
   tally.shift_all(barred, 1)
   tally.shift_all(candidates, 1)
   tally
@@ -399,18 +346,17 @@ fn Tally.shift_all(edit self, rounds: [Span], change: Int) {
   for round in rounds { @shift(round, change) }
 }
 
-spec fn Tally.describes(self, periods: [Period], next: Int, rounds: [Span]) -> Bool {
-  @slots.size == periods.size and every i, slot in @slots {
-    slot.length == (if i < next { 0 } else { periods[i].length })
-      and slot.is_rest == (i >= next and periods[i].kind is :rest)
+spec fn Tally.describes(self, ahead: Remainder, rounds: [Span]) -> Bool {
+  @slots.size == ahead.periods.size and every i, slot in @slots {
+    slot.length == (if i < ahead.next { 0 } else { ahead.periods[i].length })
+      and slot.is_rest == (i >= ahead.next and ahead.periods[i].kind is :rest)
       and slot.drops == rounds.count(round => round.start <= i < round.end)
   }
 }
 
-proof fn tally_is_exact(tally: Tally, periods: [Period], next: Int, owed: Int, rounds: [Span]) {
-  require tally.describes(periods, next, rounds)
-  claim tally.kept + (if tally.rests > 0 { owed } else { 0 })
-    == time_without(periods, next, owed, rounds)
+proof fn tally_is_exact(tally: Tally, ahead: Remainder, rounds: [Span]) {
+  require tally.describes(ahead, rounds)
+  claim tally.kept + (if tally.rests > 0 { ahead.owed } else { 0 }) == ahead.time_without(rounds)
 }
 
 // A period's rounds are those that hold `wanted`, and the others.
@@ -431,9 +377,7 @@ proof fn found_among_others(rounds: [Span], kept: Set<Span>, wanted: Span) {
 
 // Keeping `wanted` leaves no more time for a round that was `tried` before.
 proof fn keeping_more_takes_time(
-  periods: [Period],
-  next: Size,
-  owed: Size,
+  ahead: Remainder,
   barred: [Span],
   undecided: [Span],
   wanted: Span,
@@ -441,47 +385,13 @@ proof fn keeping_more_takes_time(
 ) {
   spec left = apart_from(wanted, undecided)
   claim every earlier in tried {
-    time_without(periods, next, owed, barred + apart_from(earlier, left))
-      >= time_without(periods, next, owed, barred + apart_from(earlier, undecided))
+    ahead.time_without(barred + apart_from(earlier, left))
+      >= ahead.time_without(barred + apart_from(earlier, undecided))
   } by {
     dropping_saves_time(
-      periods,
-      next,
-      owed,
+      ahead,
       barred + apart_from(earlier, left),
       barred + apart_from(earlier, undecided),
     )
   }
-}
-
-// What the period at `next` adds to the time. If it's a rest that's kept, it takes all that's
-// owed.
-pub proof fn passing_a_period(periods: [Period], next: Int, owed: Int, rounds: [Span]) {
-  require 0 <= next < periods.size
-  claim time_without(periods, next, owed, rounds)
-    == if is_covered(rounds, next) {
-      time_without(periods, next + 1, owed, rounds)
-    } else if periods[next].kind is :rest {
-      periods[next].length + owed + time_without(periods, next + 1, 0, rounds)
-    } else {
-      periods[next].length + time_without(periods, next + 1, owed, rounds)
-    }
-}
-
-// Each period from `next` on that's in one of the `rounds` is in one of the `others` too.
-pub spec fn is_within(periods: [Period], next: Int, rounds: [Span], others: [Span]) -> Bool {
-  every i in next..periods.size { not is_covered(rounds, i) or is_covered(others, i) }
-}
-
-pub proof fn dropping_saves_time(
-  periods: [Period],
-  next: Size,
-  owed: Size,
-  fewer: [Span],
-  more: [Span],
-) {
-  require is_within(periods, next, fewer, more)
-  claim time_without(periods, next, owed, more) <= time_without(periods, next, owed, fewer)
-  claim time_without(periods, next, owed, more) < time_without(periods, next, owed, fewer)
-    or is_within(periods, next, more, fewer)
 }

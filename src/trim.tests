@@ -3,7 +3,8 @@ import ./helpers { plan_of }
 // Returns the lengths of the periods that are left.
 fn trimmed(text: Str, budget: Int) -> List<Int> {
   planned = plan_of(text)
-  dropped = rounds_to_drop(planned.periods, 0, 0, planned.optional_rounds, [], budget)
+  whole = Remainder { periods: planned.periods, next: 0, owed: 0 }
+  dropped = rounds_to_drop(whole, planned.optional_rounds, [], budget)
   var lengths = List<Int>()
   for index, period in planned.periods {
     if not dropped.any(round => round.start <= index < round.end) { lengths.push(period.length) }

@@ -24,64 +24,51 @@ spec fn rounds_ahead(planned: Plan, next: Int) -> [Span] {
 
 proof fn chosen_rounds_fit(
   planned: Plan,
-  next: Size,
-  owed: Size,
+  ahead: Remainder,
   passed: [Span],
   barred: [Span],
   chosen: [Span],
   budget: Int,
 ) {
-  spec all = barred + rounds_ahead(planned, next)
+  spec all = barred + rounds_ahead(planned, ahead.next)
 
-  require every round in rounds_ahead(planned, next) { round.end <= planned.periods.size }
+  require every round in rounds_ahead(planned, ahead.next) { round.end <= ahead.periods.size }
   require every round in chosen { all.has(round) }
-  require trim.time_without(planned.periods, next, owed, chosen)
-    <= max(budget, trim.time_without(planned.periods, next, owed, all))
+  require ahead.time_without(chosen) <= max(budget, ahead.time_without(all))
 
-  claim trim.time_without(planned.periods, next, owed, passed + chosen) <= budget
-    or every round in planned.optional_rounds {
-      round.start < next
-        or every i in round.start..round.end { trim.is_covered(passed + chosen, i) }
-    }
+  claim ahead.time_without(passed + chosen) <= budget or every round in planned.optional_rounds {
+    round.start < ahead.next or every i in round.start..round.end { is_covered(passed + chosen, i) }
+  }
 
-  trim.dropping_saves_time(planned.periods, next, owed, chosen, all)
+  remainder.dropping_saves_time(ahead, chosen, all)
 }
 
 proof fn no_more_rounds_fit(
   planned: Plan,
-  next: Size,
-  owed: Size,
+  ahead: Remainder,
   passed: [Span],
   barred: [Span],
   chosen: [Span],
   budget: Int,
 ) {
-  spec ahead = rounds_ahead(planned, next)
+  spec candidates = rounds_ahead(planned, ahead.next)
 
-  require every round in passed { round.end <= next }
+  require every round in passed { round.end <= ahead.next }
   require every round in chosen {
     barred.has(round)
-      or (round.start >= next
-        and trim.time_without(planned.periods, next, owed, trim.put_back(round, chosen, ahead))
-          > budget)
+      or (round.start >= ahead.next
+        and ahead.time_without(trim.put_back(round, chosen, candidates)) > budget)
   }
 
   claim every round in chosen {
     barred.has(round)
-      or trim.time_without(
-        planned.periods,
-        next,
-        owed,
-        trim.put_back(round, passed + chosen, planned.optional_rounds),
-      ) > budget
+      or ahead.time_without(trim.put_back(round, passed + chosen, planned.optional_rounds)) > budget
   } by {
     if not barred.has(round) {
-      trim.dropping_saves_time(
-        planned.periods,
-        next,
-        owed,
+      remainder.dropping_saves_time(
+        ahead,
         trim.put_back(round, passed + chosen, planned.optional_rounds),
-        trim.put_back(round, chosen, ahead),
+        trim.put_back(round, chosen, candidates),
       )
     }
   }
@@ -89,8 +76,7 @@ proof fn no_more_rounds_fit(
 
 proof fn preferred_rounds_come_first(
   planned: Plan,
-  next: Size,
-  owed: Size,
+  ahead: Remainder,
   passed: [Span],
   marks: Map<Span, Mark>,
   barred: [Span],
@@ -98,38 +84,35 @@ proof fn preferred_rounds_come_first(
   chosen: [Span],
   budget: Int,
 ) {
-  spec ordinary = trim.ordinary(rounds_ahead(planned, next), preferred)
+  spec ordinary = trim.ordinary(rounds_ahead(planned, ahead.next), preferred)
   spec dropped = passed + chosen
 
-  require every round in passed { round.end <= next }
-  require are_barred(barred, marks, next) and are_preferred(preferred, planned, marks, next)
+  require every round in passed { round.end <= ahead.next }
+  require are_barred(barred, marks, ahead.next)
+    and are_preferred(preferred, planned, marks, ahead.next)
   require every wanted in preferred {
     trim.is_clear_of(wanted, chosen)
       or not trim.is_clear_of(wanted, barred)
-      or trim.time_without(planned.periods, next, owed, trim.apart_from(wanted, chosen) + ordinary)
-        > budget
+      or ahead.time_without(trim.apart_from(wanted, chosen) + ordinary) > budget
   }
 
   claim every wanted in planned.optional_rounds {
     if counts_as_preferred(planned, marks, wanted)
-        and wanted.start >= next
+        and wanted.start >= ahead.next
         and not trim.is_clear_of(wanted, dropped) {
       (any outer, other in marks { other is :drop and outer.holds(wanted) })
-        or trim.time_without(
-          planned.periods,
-          next,
-          owed,
-          trim.apart_from(wanted, dropped) + ordinary_rounds(planned, next, marks),
+        or ahead.time_without(
+          trim.apart_from(wanted, dropped) + ordinary_rounds(planned, ahead.next, marks)
         ) > budget
     }
   } by {
-    spec fewer = trim.apart_from(wanted, dropped) + ordinary_rounds(planned, next, marks)
+    spec fewer = trim.apart_from(wanted, dropped) + ordinary_rounds(planned, ahead.next, marks)
     spec more = trim.apart_from(wanted, chosen) + ordinary
-    prove every round in ordinary_rounds(planned, next, marks) { ordinary.has(round) }
+    prove every round in ordinary_rounds(planned, ahead.next, marks) { ordinary.has(round) }
     prove every round in trim.apart_from(wanted, dropped) {
-      round.end <= next or trim.apart_from(wanted, chosen).has(round)
+      round.end <= ahead.next or trim.apart_from(wanted, chosen).has(round)
     }
 
-    trim.dropping_saves_time(planned.periods, next, owed, fewer, more)
+    remainder.dropping_saves_time(ahead, fewer, more)
   }
 }
