@@ -1,6 +1,7 @@
 // Finds the rounds around each of a series of rounds, in one pass over the workout. A single mark
 // can prefer tens of thousands, which is too many to search afresh for each.
 import ./plan { Span }
+import ./proofs/lists { filter_twice }
 
 pub type Sweep {
   pub readonly rounds: [Span],
@@ -48,16 +49,4 @@ pub fn Sweep.around(edit self, wanted: Span) -> List<Span> {
   proof filter_none(@rounds[@seen..], round => round.holds(wanted))
   proof filter_join(@rounds[..@seen], @rounds[@seen..], round => round.holds(wanted))
   @open.filter(round => round.holds(wanted))
-}
-
-pub proof fn filter_twice(
-  rounds: [Span],
-  first: fn(Span) -> Bool,
-  second: fn(Span) -> Bool,
-  both: fn(Span) -> Bool,
-) {
-  require every round in rounds { both(round) == (first(round) and second(round)) }
-  claim rounds.filter(first).filter(second) == rounds.filter(both)
-
-  if not rounds.is_empty() { filter_twice(rounds[..rounds.size - 1], first, second, both) }
 }

@@ -6,9 +6,13 @@
 //
 // `choose` does that in two passes: `keep_preferred` for the coach's preferred rounds, and then
 // `rounds_to_drop` for the others.
+part proofs/trim
+
 import ./plan { Span, is_covered }
+import ./proofs/lists { filter_twice }
 import ./remainder { Remainder, dropping_saves_time }
 import ./sweep { Sweep }
+import ./tally { Tally, tally_is_exact }
 
 // What would be dropped if `round` were put back at its shortest, with no optional round inside it.
 pub spec fn put_back(round: Span, dropped: [Span], optional: [Span]) -> [Span] {
@@ -174,7 +178,7 @@ fn keep_preferred(
       proof keeping_more_takes_time(ahead, barred, undecided, wanted, preferred[..at])
       spec before = kept
       kept.extend(needed)
-      proof sweep.filter_twice(
+      proof filter_twice(
         candidates,
         round => not before.has(round),
         round => not round.holds(wanted),
@@ -269,129 +273,4 @@ pub fn count_outermost(rounds: [Span]) -> Size {
   }
 
   count
-}
-
-// One period, and the number of dropped rounds that it's in. A period that's past has an empty
-// slot.
-data Slot { length: Size = 0, is_rest: Bool = false, drops: Int = 0 }
-
-// The seconds and the number of rests that are kept. These are running totals, so that trying a
-// round only visits that round's ahead.periods.
-type Tally { slots: List<Slot>, kept: Int, rests: Int }
-  claim @kept == @slots.sum(slot => if slot.drops == 0 { slot.length } else { 0 })
-  claim @rests == @slots.count(slot => slot.drops == 0 and slot.is_rest)
-
-fn Tally.new(ahead: Remainder) -> Tally {
-  claim result.describes(ahead, [])
-
-  slots = List.filled_by(ahead.periods.size, i => {
-    if i < ahead.next {
-      Slot {}
-    } else {
-      Slot { length: ahead.periods[i].length, is_rest: ahead.periods[i].kind is :rest }
-    }
-  })
-
-  Tally { kept: slots.sum(slot => slot.length), rests: slots.count(slot => slot.is_rest), slots }
-}
-
-fn Tally.without(ahead: Remainder, barred: [Span], candidates: [Span]) -> Tally {
-  claim result.describes(ahead, barred + candidates)
-
-  var tally = Tally.new(ahead)
-  tally.shift_all(barred, 1)
-  tally.shift_all(candidates, 1)
-  tally
-}
-
-fn Tally.time(self, owed: Size) -> Int {
-  @kept + if @rests > 0 { owed } else { 0 }
-}
-
-// Drops a round if `change` is 1, and puts it back if it's -1.
-fn Tally.shift(edit self, round: Span, change: Int) {
-  require round.end <= @slots.size
-
-  claim @slots.size == old @slots.size
-  claim every i, slot in old @slots {
-    @slots[i].length == slot.length
-      and @slots[i].is_rest == slot.is_rest
-      and @slots[i].drops == slot.drops + if round.start <= i < round.end { change } else { 0 }
-  }
-
-  for i in round.start..round.end {
-    slot = @slots[i]
-    @slots[i].drops += change
-    if slot.drops == 0 {
-      @kept -= slot.length
-      if slot.is_rest { @rests -= 1 }
-    }
-
-    if @slots[i].drops == 0 {
-      @kept += slot.length
-      if slot.is_rest { @rests += 1 }
-    }
-  }
-}
-
-fn Tally.shift_all(edit self, rounds: [Span], change: Int) {
-  claim @slots.size == old @slots.size
-  claim every i, slot in old @slots {
-    @slots[i].length == slot.length
-      and @slots[i].is_rest == slot.is_rest
-      and @slots[i].drops
-        == slot.drops + change * rounds.count(round => round.start <= i < round.end)
-  }
-
-  for round in rounds { @shift(round, change) }
-}
-
-spec fn Tally.describes(self, ahead: Remainder, rounds: [Span]) -> Bool {
-  @slots.size == ahead.periods.size and every i, slot in @slots {
-    slot.length == (if i < ahead.next { 0 } else { ahead.periods[i].length })
-      and slot.is_rest == (i >= ahead.next and ahead.periods[i].kind is :rest)
-      and slot.drops == rounds.count(round => round.start <= i < round.end)
-  }
-}
-
-proof fn tally_is_exact(tally: Tally, ahead: Remainder, rounds: [Span]) {
-  require tally.describes(ahead, rounds)
-  claim tally.kept + (if tally.rests > 0 { ahead.owed } else { 0 }) == ahead.time_without(rounds)
-}
-
-// A period's rounds are those that hold `wanted`, and the others.
-proof fn counted_apart(period_count: Size, wanted: Span, rounds: [Span]) {
-  claim every i in 0..period_count {
-    rounds.count(round => round.start <= i < round.end)
-      == rounds.filter(round => round.holds(wanted)).count(round => round.start <= i < round.end)
-        + apart_from(wanted, rounds).count(round => round.start <= i < round.end)
-  }
-}
-
-proof fn found_among_others(rounds: [Span], kept: Set<Span>, wanted: Span) {
-  claim rounds.filter(round => round.holds(wanted)).filter(round => not kept.has(round))
-    == rounds.filter(round => not kept.has(round)).filter(round => round.holds(wanted))
-
-  if not rounds.is_empty() { found_among_others(rounds[..rounds.size - 1], kept, wanted) }
-}
-
-// Keeping `wanted` leaves no more time for a round that was `tried` before.
-proof fn keeping_more_takes_time(
-  ahead: Remainder,
-  barred: [Span],
-  undecided: [Span],
-  wanted: Span,
-  tried: [Span],
-) {
-  spec left = apart_from(wanted, undecided)
-  claim every earlier in tried {
-    ahead.time_without(barred + apart_from(earlier, left))
-      >= ahead.time_without(barred + apart_from(earlier, undecided))
-  } by {
-    dropping_saves_time(
-      ahead,
-      barred + apart_from(earlier, left),
-      barred + apart_from(earlier, undecided),
-    )
-  }
 }
