@@ -471,20 +471,18 @@ fn Session.choose_rounds(edit self, take marks: Map<Span, Mark>, budget: Int?) {
   if budget is some(available) {
     candidates = @plan.optional_rounds.filter(round => round.start >= @next)
     preferred = preferred_ahead(@plan, marks, @next)
-    after_current = available - @countdown()
-    chosen = trim.choose(@ahead(), candidates, barred, preferred, after_current)
-    proof chosen_rounds_fit(@plan, @ahead(), dropped, barred, chosen, after_current)
-    proof no_more_rounds_fit(@plan, @ahead(), dropped, barred, chosen, after_current)
-    proof preferred_rounds_come_first(
-      @plan,
-      @ahead(),
-      dropped,
-      marks,
+    request = trim.Request {
+      ahead: @ahead(),
+      budget: available - @countdown(),
+      candidates,
       barred,
       preferred,
-      chosen,
-      after_current,
-    )
+    }
+
+    chosen = trim.choose(request)
+    proof chosen_rounds_fit(@plan, request, dropped, chosen)
+    proof no_more_rounds_fit(@plan, request, dropped, chosen)
+    proof preferred_rounds_come_first(@plan, marks, request, dropped, chosen)
     dropped += chosen
   } else {
     dropped += barred

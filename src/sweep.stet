@@ -14,6 +14,11 @@ pub type Sweep {
   claim plan.are_in_order(@rounds) and @seen <= @rounds.size
   claim @open == @rounds[..@seen].filter(round => round.end > @position)
 
+// It's a sweep of these rounds, and hasn't gone past any of the `later` ones.
+pub spec fn Sweep.is_ready_for(self, rounds: [Span], later: [Span]) -> Bool {
+  @rounds == rounds and every round in later { @position <= round.start }
+}
+
 pub fn Sweep.new(rounds: [Span]) -> Sweep {
   proved require plan.are_in_order(rounds)
 

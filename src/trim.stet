@@ -5,246 +5,104 @@
 // away three short rounds on its way to a long one that was enough by itself.
 //
 // `choose` does that in two passes: `keep_preferred` for the coach's preferred rounds, and then
-// `rounds_to_drop` for the others.
+// `rounds_to_drop` for those that are still undecided. The words that their claims use are at the
+// end of this file.
 part proofs/trim
 
 import ./plan { Span, is_covered }
 import ./proofs/lists { filter_twice }
 import ./remainder { Remainder, dropping_saves_time }
 import ./sweep { Sweep }
-import ./tally { Tally, tally_is_exact }
+import ./tally { Tally, is_split, tally_foresees }
 
-// What would be dropped if `round` were put back at its shortest, with no optional round inside it.
-pub spec fn put_back(round: Span, dropped: [Span], optional: [Span]) -> [Span] {
-  dropped.filter(each => each != round) + optional.filter(each => each.is_inside(round))
-}
-
-// Neither this round nor any around it is among the `rounds`.
-pub spec fn is_clear_of(wanted: Span, rounds: [Span]) -> Bool {
-  every round in rounds { not round.holds(wanted) }
-}
-
-pub spec fn apart_from(wanted: Span, rounds: [Span]) -> [Span] {
-  rounds.filter(round => not round.holds(wanted))
-}
-
-// The rounds that are neither preferred nor around a preferred one.
-pub spec fn ordinary(rounds: [Span], preferred: [Span]) -> [Span] {
-  rounds.filter(round => every wanted in preferred { not round.holds(wanted) })
-}
-
-// Returns the rounds to drop. The `preferred` come first, and the rest is as for `rounds_to_drop`.
-pub fn choose(
+pub data Request {
   ahead: Remainder,
-  candidates: [Span],
-  barred: [Span],
-  preferred: [Span],
+  // The seconds in which what's ahead has to end.
   budget: Int,
-) -> List<Span> {
-  require every round in candidates { round.end <= ahead.periods.size }
-  proved require plan.are_in_order(candidates) and plan.are_in_order(barred)
-  proved require plan.are_in_order(preferred)
+  // The rounds that may be dropped.
+  candidates: [Span],
+  // These are dropped however much time there is.
+  barred: [Span] = [],
+  // These are kept before any others.
+  preferred: [Span] = [],
+}
 
-  claim every round in result { barred.has(round) or candidates.has(round) }
-  claim barred.is_prefix_of(result)
-  claim ahead.time_without(result) <= max(budget, ahead.time_without(barred + candidates))
-  claim every round in result {
-    barred.has(round) or ahead.time_without(put_back(round, result, candidates)) > budget
-  }
+// Returns the rounds to drop, with the barred ones first. The rounds inside one go with it.
+pub fn choose(request: Request) -> List<Span> {
+  require every round in request.candidates { round.end <= request.ahead.periods.size }
+  proved require request.is_in_order()
+  claim request.allows(result)
+  claim request.fits_if_it_can(result)
+  claim request.has_no_time_for_more(result)
+  claim request.puts_preferred_first(result)
 
-  // A preferred round is only trimmed if it wouldn't fit even without any of the ordinary ones.
-  claim every wanted in preferred {
-    is_clear_of(wanted, result)
-      or not is_clear_of(wanted, barred)
-      or ahead.time_without(apart_from(wanted, result) + ordinary(candidates, preferred)) > budget
-  }
-
-  if preferred.is_empty() { return rounds_to_drop(ahead, candidates, barred, budget) }
-
-  undecided = keep_preferred(ahead, candidates, barred, preferred, budget)
-  dropped = rounds_to_drop(ahead, undecided, barred, budget)
-
-  // A round that was left for the second pass has all that are inside it there too.
-  prove every outer in undecided {
-    every inner in candidates { not inner.is_inside(outer) or undecided.has(inner) }
-  }
-
-  prove every round in dropped {
-    barred.has(round) or ahead.time_without(put_back(round, dropped, candidates)) > budget
-  } by {
-    if not barred.has(round) {
-      dropping_saves_time(
-        ahead,
-        put_back(round, dropped, candidates),
-        put_back(round, dropped, undecided),
-      )
-    }
-  }
-
-  // The first pass tried each preferred round while all of the ordinary ones were still out.
-  spec ordinary_ones = ordinary(candidates, preferred)
-  prove every round in ordinary_ones { undecided.has(round) }
-  prove every wanted in preferred {
-    is_clear_of(wanted, dropped)
-      or not is_clear_of(wanted, barred)
-      or ahead.time_without(apart_from(wanted, dropped) + ordinary_ones) > budget
-  } by {
-    dropping_saves_time(
-      ahead,
-      apart_from(wanted, dropped) + ordinary_ones,
-      barred + apart_from(wanted, undecided),
-    )
-  }
-
+  if request.preferred.is_empty() { return rounds_to_drop(request) }
+  undecided = keep_preferred(request)
+  dropped = rounds_to_drop(Request { ..request, candidates: undecided })
+  proof both_passes(request, undecided, dropped)
   dropped
 }
 
 // Keeps each preferred round in turn, with the candidates around it, if there's time for them
-// together and none of them is barred. Returns the candidates that it hasn't kept. The rest is as
-// for `rounds_to_drop`.
-fn keep_preferred(
-  ahead: Remainder,
-  candidates: [Span],
-  barred: [Span],
-  preferred: [Span],
-  budget: Int,
-) -> List<Span> {
-  proved require plan.are_in_order(candidates) and plan.are_in_order(barred)
-  proved require plan.are_in_order(preferred)
-  claim plan.are_in_order(result) and every round in result { candidates.has(round) }
+// together and none of them is barred. Returns the candidates that are still undecided.
+fn keep_preferred(request: Request) -> List<Span> {
+  proved require request.is_in_order()
+  claim plan.are_in_order(result) and every round in result { request.candidates.has(round) }
+  claim request.keeps_only_for_preferred(result)
+  claim request.fits_if_it_can(request.barred + result)
+  claim every wanted in request.preferred { request.is_settled(wanted, result) }
 
-  // A round is only kept for the sake of a preferred one, and then all that are around that are.
-  claim every round in candidates {
-    result.has(round)
-      or any wanted in preferred { round.holds(wanted) and is_clear_of(wanted, result) }
-  }
-
-  // It never makes the class late.
-  claim ahead.time_without(barred + result) <= max(budget, ahead.time_without(barred + candidates))
-
-  // A preferred round that isn't kept wouldn't fit even if none of the other candidates were.
-  claim every wanted in preferred {
-    is_clear_of(wanted, result)
-      or not is_clear_of(wanted, barred)
-      or ahead.time_without(barred + apart_from(wanted, result)) > budget
-  }
-
-  var tally = Tally.without(ahead, barred, candidates)
-  var nesting = Sweep.new(candidates), bars = Sweep.new(barred)
+  var tally = Tally.without(request.ahead, request.barred, request.candidates)
+  var nesting = Sweep.new(request.candidates), bars = Sweep.new(request.barred)
   var kept = Set<Span>(), refused: Span? = none
-  spec var undecided: [Span] = candidates
-  proof tally_is_exact(tally, ahead, barred + candidates)
-  spec allowed = max(budget, ahead.time_without(barred + candidates))
-  for at, wanted in preferred {
-    invariant undecided == candidates.filter(round => not kept.has(round))
-    invariant every round in candidates {
-      undecided.has(round)
-        or any earlier in preferred { round.holds(earlier) and is_clear_of(earlier, undecided) }
-    }
+  for at, wanted in request.preferred {
+    invariant nesting.is_ready_for(request.candidates, request.preferred[at..])
+    invariant bars.is_ready_for(request.barred, request.preferred[at..])
+    invariant tally.describes(request.ahead, request.barred + request.undecided(kept))
+    invariant first_pass_holds(request, request.undecided(kept), refused, at)
 
-    invariant nesting.rounds == candidates and bars.rounds == barred
-    invariant every later in preferred[at..] { max(nesting.position, bars.position) <= later.start }
-    invariant if refused is some(outer) {
-      ahead.time_without(barred + apart_from(outer, undecided)) > budget
-    }
-
-    invariant tally.describes(ahead, barred + undecided)
-    invariant ahead.time_without(barred + undecided) <= allowed
-    invariant every earlier in preferred[..at] {
-      is_clear_of(earlier, undecided)
-        or not is_clear_of(earlier, barred)
-        or ahead.time_without(barred + apart_from(earlier, undecided)) > budget
-    }
+    proof first_pass_step(request, tally, kept, refused, at)
+    spec before = kept
 
     if not bars.around(wanted).is_empty() { continue }
-    spec left = apart_from(wanted, undecided)
 
     // Trying each round inside one that didn't fit would visit all of its periods every time.
-    if refused is some(outer) and outer.holds(wanted) {
-      proof dropping_saves_time(ahead, barred + left, barred + apart_from(outer, undecided))
-      continue
-    }
-
+    if refused is some(outer) and outer.holds(wanted) { continue }
     needed = nesting.around(wanted).filter(round => not kept.has(round))
-    proof found_among_others(candidates, kept, wanted)
-    prove needed == undecided.filter(round => round.holds(wanted))
-    proof counted_apart(ahead.periods.size, wanted, undecided)
-    tally.shift_all(needed, -1)
-    proof tally_is_exact(tally, ahead, barred + left)
-    if tally.time(ahead.owed) > budget {
-      tally.shift_all(needed, 1)
-      refused = wanted
-    } else {
-      proof keeping_more_takes_time(ahead, barred, undecided, wanted, preferred[..at])
-      spec before = kept
+    prove needed == request.needed_for(wanted, kept)
+    if tally.try_to_keep(needed, request.budget) {
       kept.extend(needed)
-      proof filter_twice(
-        candidates,
-        round => not before.has(round),
-        round => not round.holds(wanted),
-        round => not kept.has(round),
-      )
-      spec undecided = left
       refused = none
+      proof keeping_decides(request, before, kept, wanted)
+    } else {
+      refused = wanted
     }
   }
 
-  candidates.filter(round => not kept.has(round))
+  request.candidates.filter(round => not kept.has(round))
 }
 
-// What's `ahead` has `budget` seconds. Among the candidates, a round comes before
-// the ones inside it. Those go with it if it's dropped, and aren't listed in the result unless
-// they're among the `barred`, which are dropped however much time there is.
-fn rounds_to_drop(ahead: Remainder, candidates: [Span], barred: [Span], budget: Int) -> List<Span> {
-  require every round in candidates { round.end <= ahead.periods.size }
-  proved require plan.are_in_order(candidates)
+// Keeps each candidate in turn if there's time for it, and returns the barred rounds and the
+// candidates that there wasn't time for. Once a round is dropped, keeping one inside it takes no
+// time, so that isn't listed unless it's barred.
+fn rounds_to_drop(request: Request) -> List<Span> {
+  require every round in request.candidates { round.end <= request.ahead.periods.size }
+  proved require plan.are_in_order(request.candidates)
+  claim request.allows(result)
+  claim request.fits_if_it_can(result)
+  claim request.has_no_time_for_more(result)
 
-  claim every round in result { barred.has(round) or candidates.has(round) }
-  claim barred.is_prefix_of(result)
+  var tally = Tally.without(request.ahead, request.barred, request.candidates)
+  allowed = max(request.budget, tally.time())
+  var dropped: List<Span> = request.barred
+  for at, round in request.candidates {
+    invariant second_pass_holds(request, tally, dropped, at)
 
-  // What's left fits if it can, and is otherwise as short as it can be.
-  claim ahead.time_without(result) <= max(budget, ahead.time_without(barred + candidates))
+    proof second_pass_step(request, tally, dropped, at)
 
-  // No round is dropped that there's time for.
-  claim every round in result {
-    barred.has(round) or ahead.time_without(put_back(round, result, candidates)) > budget
+    if not tally.try_to_keep([round], allowed) { dropped.push(round) }
   }
 
-  var tally = Tally.without(ahead, barred, candidates)
-  proof tally_is_exact(tally, ahead, barred + candidates)
-  allowed = max(budget, tally.time(ahead.owed))
-  var dropped: List<Span> = barred
-  for at, round in candidates {
-    invariant tally.describes(ahead, dropped + candidates[at..])
-    invariant tally.kept + (if tally.rests > 0 { ahead.owed } else { 0 }) <= allowed
-    invariant every gone in dropped {
-      barred.has(gone)
-        or ahead.time_without(put_back(gone, dropped + candidates[at..], candidates)) > budget
-    }
-
-    spec before = dropped + candidates[at..]
-    spec if_kept = dropped + candidates[at + 1..]
-    tally.shift(round, -1)
-    proof tally_is_exact(tally, ahead, if_kept)
-    proof dropping_saves_time(ahead, put_back(round, before, candidates), if_kept)
-    prove every gone in dropped {
-      barred.has(gone) or ahead.time_without(put_back(gone, if_kept, candidates)) > budget
-    } by {
-      dropping_saves_time(
-        ahead,
-        put_back(gone, if_kept, candidates),
-        put_back(gone, before, candidates),
-      )
-    }
-
-    if tally.time(ahead.owed) > allowed {
-      tally.shift(round, 1)
-      dropped.push(round)
-      prove dropped + candidates[at + 1..] == before
-    }
-  }
-
-  proof tally_is_exact(tally, ahead, dropped)
   dropped
 }
 
@@ -273,4 +131,75 @@ pub fn count_outermost(rounds: [Span]) -> Size {
   }
 
   count
+}
+
+// In each list, a round comes before the ones inside it.
+spec fn Request.is_in_order(self) -> Bool {
+  plan.are_in_order(@candidates) and plan.are_in_order(@barred) and plan.are_in_order(@preferred)
+}
+
+// All of the barred rounds are dropped, and nothing else but candidates.
+pub spec fn Request.allows(self, dropped: [Span]) -> Bool {
+  @barred.is_prefix_of(dropped)
+    and every round in dropped { @barred.has(round) or @candidates.has(round) }
+}
+
+// What's left fits if it can, and is otherwise as short as it can be.
+pub spec fn Request.fits_if_it_can(self, dropped: [Span]) -> Bool {
+  @ahead.time_without(dropped) <= max(@budget, @ahead.time_without(@barred + @candidates))
+}
+
+spec fn Request.is_late_without(self, dropped: [Span]) -> Bool {
+  @ahead.time_without(dropped) > @budget
+}
+
+// No round is dropped that there's time for.
+pub spec fn Request.has_no_time_for_more(self, dropped: [Span]) -> Bool {
+  every round in dropped {
+    @barred.has(round) or @is_late_without(put_back(round, dropped, @candidates))
+  }
+}
+
+// A preferred round is only trimmed if it wouldn't fit even without any of the ordinary ones.
+pub spec fn Request.puts_preferred_first(self, dropped: [Span]) -> Bool {
+  every wanted in @preferred {
+    is_clear_of(wanted, dropped)
+      or not is_clear_of(wanted, @barred)
+      or @is_late_without(apart_from(wanted, dropped) + @ordinary())
+  }
+}
+
+// The candidates that are neither preferred nor around a preferred one.
+pub spec fn Request.ordinary(self) -> [Span] {
+  @candidates.filter(round => every wanted in @preferred { not round.holds(wanted) })
+}
+
+// A round is only kept for the sake of a preferred one, and then all that are around that are.
+spec fn Request.keeps_only_for_preferred(self, undecided: [Span]) -> Bool {
+  every round in @candidates {
+    undecided.has(round)
+      or any wanted in @preferred { round.holds(wanted) and is_clear_of(wanted, undecided) }
+  }
+}
+
+// The round is kept, or goes with a barred one, or wouldn't fit even if no undecided round were
+// kept.
+spec fn Request.is_settled(self, wanted: Span, undecided: [Span]) -> Bool {
+  is_clear_of(wanted, undecided)
+    or not is_clear_of(wanted, @barred)
+    or @is_late_without(@barred + apart_from(wanted, undecided))
+}
+
+// What would be dropped if `round` were put back at its shortest, with no optional round inside it.
+pub spec fn put_back(round: Span, dropped: [Span], optional: [Span]) -> [Span] {
+  dropped.filter(each => each != round) + optional.filter(each => each.is_inside(round))
+}
+
+// Neither this round nor any around it is among the `rounds`.
+pub spec fn is_clear_of(wanted: Span, rounds: [Span]) -> Bool {
+  every round in rounds { not round.holds(wanted) }
+}
+
+pub spec fn apart_from(wanted: Span, rounds: [Span]) -> [Span] {
+  rounds.filter(round => not round.holds(wanted))
 }

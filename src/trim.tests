@@ -4,7 +4,7 @@ import ./helpers { plan_of }
 fn trimmed(text: Str, budget: Int) -> List<Int> {
   planned = plan_of(text)
   whole = Remainder { periods: planned.periods, next: 0, owed: 0 }
-  dropped = rounds_to_drop(whole, planned.optional_rounds, [], budget)
+  dropped = rounds_to_drop(Request { ahead: whole, budget, candidates: planned.optional_rounds })
   var lengths = List<Int>()
   for index, period in planned.periods {
     if not dropped.any(round => round.start <= index < round.end) { lengths.push(period.length) }

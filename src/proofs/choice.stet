@@ -22,53 +22,39 @@ spec fn rounds_ahead(planned: Plan, next: Int) -> [Span] {
   planned.optional_rounds.filter(round => round.start >= next)
 }
 
-proof fn chosen_rounds_fit(
-  planned: Plan,
-  ahead: Remainder,
-  passed: [Span],
-  barred: [Span],
-  chosen: [Span],
-  budget: Int,
-) {
-  spec all = barred + rounds_ahead(planned, ahead.next)
+proof fn chosen_rounds_fit(planned: Plan, request: trim.Request, passed: [Span], chosen: [Span]) {
+  spec ahead = request.ahead
 
-  require every round in rounds_ahead(planned, ahead.next) { round.end <= ahead.periods.size }
-  require every round in chosen { all.has(round) }
-  require ahead.time_without(chosen) <= max(budget, ahead.time_without(all))
+  require request.candidates == rounds_ahead(planned, ahead.next)
+  require every round in request.candidates { round.end <= ahead.periods.size }
+  require request.allows(chosen) and request.fits_if_it_can(chosen)
 
-  claim ahead.time_without(passed + chosen) <= budget or every round in planned.optional_rounds {
-    round.start < ahead.next or every i in round.start..round.end { is_covered(passed + chosen, i) }
-  }
+  claim ahead.time_without(passed + chosen) <= request.budget
+    or every round in planned.optional_rounds {
+      round.start < ahead.next
+        or every i in round.start..round.end { is_covered(passed + chosen, i) }
+    }
 
-  remainder.dropping_saves_time(ahead, chosen, all)
+  remainder.dropping_saves_time(ahead, chosen, request.barred + request.candidates)
 }
 
-proof fn no_more_rounds_fit(
-  planned: Plan,
-  ahead: Remainder,
-  passed: [Span],
-  barred: [Span],
-  chosen: [Span],
-  budget: Int,
-) {
-  spec candidates = rounds_ahead(planned, ahead.next)
+proof fn no_more_rounds_fit(planned: Plan, request: trim.Request, passed: [Span], chosen: [Span]) {
+  spec ahead = request.ahead
+  spec dropped = passed + chosen
 
+  require request.candidates == rounds_ahead(planned, ahead.next)
   require every round in passed { round.end <= ahead.next }
-  require every round in chosen {
-    barred.has(round)
-      or (round.start >= ahead.next
-        and ahead.time_without(trim.put_back(round, chosen, candidates)) > budget)
-  }
+  require request.allows(chosen) and request.has_no_time_for_more(chosen)
 
   claim every round in chosen {
-    barred.has(round)
-      or ahead.time_without(trim.put_back(round, passed + chosen, planned.optional_rounds)) > budget
+    request.barred.has(round)
+      or ahead.time_without(trim.put_back(round, dropped, planned.optional_rounds)) > request.budget
   } by {
-    if not barred.has(round) {
+    if not request.barred.has(round) {
       remainder.dropping_saves_time(
         ahead,
-        trim.put_back(round, passed + chosen, planned.optional_rounds),
-        trim.put_back(round, chosen, candidates),
+        trim.put_back(round, dropped, planned.optional_rounds),
+        trim.put_back(round, chosen, request.candidates),
       )
     }
   }
@@ -76,39 +62,32 @@ proof fn no_more_rounds_fit(
 
 proof fn preferred_rounds_come_first(
   planned: Plan,
-  ahead: Remainder,
-  passed: [Span],
   marks: Map<Span, Mark>,
-  barred: [Span],
-  preferred: [Span],
+  request: trim.Request,
+  passed: [Span],
   chosen: [Span],
-  budget: Int,
 ) {
-  spec ordinary = trim.ordinary(rounds_ahead(planned, ahead.next), preferred)
+  spec ahead = request.ahead
+  spec ordinary = ordinary_rounds(planned, ahead.next, marks)
   spec dropped = passed + chosen
 
+  require request.candidates == rounds_ahead(planned, ahead.next)
   require every round in passed { round.end <= ahead.next }
-  require are_barred(barred, marks, ahead.next)
-    and are_preferred(preferred, planned, marks, ahead.next)
-  require every wanted in preferred {
-    trim.is_clear_of(wanted, chosen)
-      or not trim.is_clear_of(wanted, barred)
-      or ahead.time_without(trim.apart_from(wanted, chosen) + ordinary) > budget
-  }
+  require are_barred(request.barred, marks, ahead.next)
+  require are_preferred(request.preferred, planned, marks, ahead.next)
+  require request.puts_preferred_first(chosen)
 
   claim every wanted in planned.optional_rounds {
     if counts_as_preferred(planned, marks, wanted)
         and wanted.start >= ahead.next
         and not trim.is_clear_of(wanted, dropped) {
       (any outer, other in marks { other is :drop and outer.holds(wanted) })
-        or ahead.time_without(
-          trim.apart_from(wanted, dropped) + ordinary_rounds(planned, ahead.next, marks)
-        ) > budget
+        or ahead.time_without(trim.apart_from(wanted, dropped) + ordinary) > request.budget
     }
   } by {
-    spec fewer = trim.apart_from(wanted, dropped) + ordinary_rounds(planned, ahead.next, marks)
-    spec more = trim.apart_from(wanted, chosen) + ordinary
-    prove every round in ordinary_rounds(planned, ahead.next, marks) { ordinary.has(round) }
+    spec fewer = trim.apart_from(wanted, dropped) + ordinary
+    spec more = trim.apart_from(wanted, chosen) + request.ordinary()
+    prove every round in ordinary { request.ordinary().has(round) }
     prove every round in trim.apart_from(wanted, dropped) {
       round.end <= ahead.next or trim.apart_from(wanted, chosen).has(round)
     }
