@@ -3,6 +3,7 @@ import unicode
 import extra/term_ui as ui
 import extra/tui { Color, Style }
 import ./digits
+import ./entry { warning_seconds }
 import ./layout { Heights }
 import ./moves { Move, Place }
 import ./seconds
@@ -40,7 +41,7 @@ pub fn show(class: Session, rows: Heights) {
 
   period = class.plan.periods[entry.index]
   color: Color = if class.is_paused { :yellow } else { color_of(period.kind) }
-  is_ending = class.countdown() <= session.warning_seconds and not class.is_paused
+  is_ending = class.countdown() <= warning_seconds and not class.is_paused
   banner(unicode.upper(period.name), period.rounds, hint(class), color, rows)
   large_time(class.countdown(), if is_ending { :red } else { color })
   if rows.progress > 0 {

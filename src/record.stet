@@ -1,9 +1,10 @@
 // The text that's saved after a class, which says what was actually done.
 import unicode
 import ./app { App }
+import ./entry { Entry }
 import ./plan { Period, Plan }
 import ./seconds
-import ./session { Entry, Session }
+import ./session { Session }
 
 const headings: List<Text> = ["At", "Period", "Planned", "Done", "Paused", "Rounds", "Notes"]
 const alignments: List<unicode.Align> = [:right, :left, :right, :right, :right]
