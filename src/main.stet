@@ -14,6 +14,7 @@ import ./archive { RecordFile }
 import ./plan { Plan }
 import ./record
 import ./saver { Saver }
+import ./totals
 import ./view
 import ./workout
 
@@ -95,7 +96,7 @@ fn run_on_screen(edit state: App, folder: Path) -> ui.Ending {
 fn report_last_save(state: App) {
   start = state.start else return
   match Saver.outcome() else panic("the last save wasn't tried") {
-    :saved(path) => Console.print("{state.session.summary()}\nSaved in {path}")
+    :saved(path) => Console.print("{totals.summary(state.session)}\nSaved in {path}")
     :failed(reason) => {
       Console.print(record.text(state, start.wall))
       fail Failure {

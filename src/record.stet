@@ -5,6 +5,7 @@ import ./entry { Entry }
 import ./plan { Period, Plan }
 import ./seconds
 import ./session { Session }
+import ./totals
 
 const headings: List<Text> = ["At", "Period", "Planned", "Done", "Paused", "Rounds", "Notes"]
 const alignments: List<unicode.Align> = [:right, :left, :right, :right, :right]
@@ -26,7 +27,7 @@ pub fn text(state: App, start: Moment) -> Text {
       "Stopped with {seconds.format(class.time_left())} to go"
     }
   )
-  lines.push(class.summary())
+  lines.push(totals.summary(class))
   "{lines.join("\n")}\n\n{unicode.format_table(rows(class), alignments)}"
 }
 

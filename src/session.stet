@@ -10,7 +10,6 @@ import ./outline
 import ./plan { Period, Plan, Span, is_covered }
 import ./preference
 import ./remainder { Remainder }
-import ./seconds { Length }
 import ./trim
 import ./workout { Kind, Workout }
 
@@ -18,8 +17,6 @@ import ./workout { Kind, Workout }
 const seconds_before_key = 2
 
 pub const seconds_per_adjustment = 15
-
-pub data Totals { work: Int = 0, rest: Int = 0, paused: Int = 0 }
 
 // What the coach has said about an optional round. One that's marked to drop is called barred, to
 // tell it from those that are dropped for lack of time.
@@ -524,43 +521,6 @@ pub fn Session.time_left(self) -> Int {
   }
 
   total
-}
-
-pub fn Session.totals(self) -> Totals {
-  // Work, rest and paused seconds add up exactly to the time elapsed.
-  claim result.work + result.rest + result.paused == @elapsed
-  claim result.work == @seconds_of(:work) and result.rest == @seconds_of(:rest)
-  claim result.paused == @seconds_paused()
-
-  var totals = Totals {}
-  for at, entry in @done {
-    invariant totals.work + totals.rest + totals.paused
-      == @done[..at].sum(each => each.spent + each.paused)
-    invariant totals.work
-      == @done[..at].sum(each => if each.kind == :work { each.spent } else { 0 })
-    invariant totals.rest
-      == @done[..at].sum(each => if each.kind == :rest { each.spent } else { 0 })
-
-    totals.add(entry)
-  }
-
-  if @current is some(entry) { totals.add(entry) }
-  totals
-}
-
-pub fn Session.summary(self) -> Text {
-  totals = @totals()
-  "Work {seconds.format(totals.work)} + rest {seconds.format(totals.rest)}"
-    + " + paused {seconds.format(totals.paused)} = {seconds.format(@elapsed)} elapsed"
-}
-
-fn Totals.add(edit self, entry: Entry) {
-  match entry.kind {
-    :work => @work += entry.spent
-    :rest => @rest += entry.spent
-  }
-
-  @paused += entry.paused
 }
 
 // This goes from what the coach wrote to any state that a class can be in.

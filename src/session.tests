@@ -1,4 +1,5 @@
 import ./helpers { plan_of }
+import ./totals { Totals }
 
 fn ready(text: Str) -> Session { Session.new(plan_of(text)) }
 
@@ -41,7 +42,7 @@ test "a pause holds the countdown, and is counted apart" {
   expect session.countdown() == 6
   session.set_paused(false)
   session.wait(1)
-  expect session.totals() == Totals { work: 30, rest: 5, paused: 60 } and session.elapsed == 95
+  expect Totals.of(session) == Totals { work: 30, rest: 5, paused: 60 } and session.elapsed == 95
 }
 
 test "work that ends on a key gives its unused seconds to the following rest" {

@@ -8,6 +8,7 @@ import ./layout { Heights }
 import ./round_list
 import ./seconds
 import ./session { Session }
+import ./totals
 
 // A new second is shown at most this late.
 const refresh = 50ms
@@ -53,7 +54,7 @@ fn show_parts(edit state: App, now: Now, columns: Size, height: Size) {
   }
 
   if rows.finish > 0 { finish_status(state, columns) }
-  if rows.totals > 0 { totals(state.session) }
+  if rows.totals > 0 { totals_line(state.session) }
   match state.prompt() {
     :closed => {
       if state.is_listing() { list_keys(edit state, now) }
@@ -164,8 +165,8 @@ fn finish_status(state: App, columns: Size) {
   )
 }
 
-fn totals(class: Session) {
-  ui.label(class.summary(), style: Style { dim: true }, align: :center)
+fn totals_line(class: Session) {
+  ui.label(totals.summary(class), style: Style { dim: true }, align: :center)
 }
 
 fn keys(edit state: App, now: Now) {
