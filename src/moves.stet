@@ -24,7 +24,7 @@ spec fn is_next_stop(class: Session, index: Int) -> Bool {
 spec fn is_stop(class: Session, index: Int) -> Bool {
   period = class.plan.periods.get(index) else return false
   period.kind is :work
-    and not class.is_dropped[index]
+    and not class.dropped.covers[index]
     and if class.current is some(entry) {
       entry.kind is :rest or period.turn != class.plan.periods[entry.index].turn
     } else {

@@ -41,7 +41,7 @@ fn rows(class: Session) -> List<List<Text>> {
   claim result.size == class.next + 1 and every row in result { row.size == headings.size }
   claim every index in 0..class.next {
     result[index + 1][name_column] == class.plan.periods[index].name
-      and if class.is_dropped[index] {
+      and if class.dropped.covers[index] {
         result[index + 1][done_column] == "-"
           and result[index + 1][notes_column]
             == if class.is_barred(index) { "dropped by coach" } else { "dropped" }

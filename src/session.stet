@@ -5,6 +5,7 @@
 // a slip in one of those fails a proof.
 part proofs/choice
 
+import ./dropped { Dropped, coverage }
 import ./entry { Entry, is_complete, is_under_way }
 import ./outline
 import ./plan { Period, Plan, Span, is_covered }
@@ -38,11 +39,7 @@ pub type Session {
   pub readonly owed: Size = 0,
   pub readonly marks: Map<Span, Mark> = Map(),
   // The rounds that are marked to drop, and those that there's no time for.
-  pub readonly dropped: List<Span> = [],
-  // For each period, whether it's in one of those rounds.
-  pub readonly is_dropped: List<Bool>,
-  // How many of those rounds aren't inside another of them.
-  pub readonly dropped_count: Size = 0,
+  pub readonly dropped: Dropped,
 }
   claim plan.are_in_order(@plan.optional_rounds)
   claim @next <= @plan.periods.size
@@ -69,19 +66,18 @@ pub type Session {
   // None of them waits past a rest.
   claim if @current is some(entry) and entry.kind is :rest { @owed == 0 }
   // What's dropped is made of whole optional rounds.
-  claim every round in @dropped { @plan.optional_rounds.has(round) }
+  claim every round in @dropped.rounds { @plan.optional_rounds.has(round) }
   claim every round, _ in @marks { @plan.optional_rounds.has(round) }
   claim every round, mark in @marks {
-    if mark is :drop { @dropped.has(round) }
+    if mark is :drop { @dropped.rounds.has(round) }
   }
   // The class is never partway through a dropped round.
-  claim every round in @dropped {
+  claim every round in @dropped.rounds {
     round.end <= @next or (@next <= round.start and round.end <= @plan.periods.size)
   }
-  claim @is_dropped.size == @plan.periods.size
-  claim every i, is_gone in @is_dropped { is_gone == is_covered(@dropped, i) }
+  claim @dropped.covers.size == @plan.periods.size
   // Of the periods that have been reached, exactly those that aren't dropped have been run.
-  claim every i in 0..@next { @is_dropped[i] != was_run(@done, @current, i) }
+  claim every i in 0..@next { @dropped.covers[i] != was_run(@done, @current, i) }
   claim every method { identical(@plan, old @plan) }
   claim every method except [set_mark, choose_rounds] { @marks == old @marks }
   // Only a tick counts a second, and nothing moves one to another heading afterward.
@@ -116,10 +112,10 @@ pub spec fn Session.seconds_paused(self) -> Int {
 }
 
 // What `time_left` works out. `tick` proves that the class really does take this long.
-pub spec fn Session.seconds_to_go(self) -> Int { @seconds_without(@dropped) }
+pub spec fn Session.seconds_to_go(self) -> Int { @seconds_without(@dropped.rounds) }
 
 spec fn Session.seconds_to_go_with(self, round: Span) -> Int {
-  @seconds_without(trim.put_back(round, @dropped, @plan.optional_rounds))
+  @seconds_without(trim.put_back(round, @dropped.rounds, @plan.optional_rounds))
 }
 
 spec fn Session.seconds_without(self, rounds: [Span]) -> Int {
@@ -131,7 +127,7 @@ spec fn Session.seconds_without(self, rounds: [Span]) -> Int {
 // The class ends in time, or else nothing is left of the optional rounds that haven't begun.
 pub spec fn Session.fits_if_it_can(self, budget: Int) -> Bool {
   @seconds_to_go() <= budget or every round in @plan.optional_rounds {
-    round.start < @next or every i in round.start..round.end { is_covered(@dropped, i) }
+    round.start < @next or every i in round.start..round.end { is_covered(@dropped.rounds, i) }
   }
 }
 
@@ -140,12 +136,12 @@ pub spec fn Session.is_barred(self, index: Int) -> Bool {
 }
 
 pub spec fn Session.drops_only_what_is_barred(self) -> Bool {
-  every i in @next..@plan.periods.size { not is_covered(@dropped, i) or @is_barred(i) }
+  every i in @next..@plan.periods.size { not is_covered(@dropped.rounds, i) or @is_barred(i) }
 }
 
 // Putting back any round that's trimmed and still ahead would make the class late.
 spec fn Session.has_no_time_for_more(self, budget: Int) -> Bool {
-  every round in @dropped {
+  every round in @dropped.rounds {
     round.start < @next or @marks.get(round) == :drop or @seconds_to_go_with(round) > budget
   }
 }
@@ -172,10 +168,10 @@ spec fn Session.puts_preferred_first(self, budget: Int) -> Bool {
   every wanted in @plan.optional_rounds {
     if counts_as_preferred(@plan, @marks, wanted)
         and wanted.start >= @next
-        and not trim.is_clear_of(wanted, @dropped) {
+        and not trim.is_clear_of(wanted, @dropped.rounds) {
       (any outer, other in @marks { other is :drop and outer.holds(wanted) })
         or @seconds_without(
-          trim.apart_from(wanted, @dropped) + ordinary_rounds(@plan, @next, @marks)
+          trim.apart_from(wanted, @dropped.rounds) + ordinary_rounds(@plan, @next, @marks)
         ) > budget
     }
   }
@@ -200,7 +196,7 @@ pub spec fn Session.is_at_same_point(self, other: Session) -> Bool {
 pub fn Session.new(take planned: Plan) -> Session {
   proved require plan.are_in_order(planned.optional_rounds)
 
-  Session { is_dropped: List.filled(planned.periods.size, false), plan: Frozen.of(planned) }
+  Session { dropped: Dropped.new([], planned.periods.size), plan: Frozen.of(planned) }
 }
 
 pub fn Session.has_started(self) -> Bool { @next > 0 }
@@ -357,15 +353,15 @@ fn Session.begin_next(edit self) {
   require @current is none
   claim @seconds_to_go() == (old self).seconds_to_go()
 
-  while @is_dropped.get(@next) == true {
-    invariant @ahead().time_without(@dropped) == (old self).seconds_to_go()
+  while @dropped.covers.get(@next) == true {
+    invariant @ahead().time_without(@dropped.rounds) == (old self).seconds_to_go()
 
-    proof remainder.passing_a_period(@plan.periods, @next, @owed, @dropped)
+    proof remainder.passing_a_period(@plan.periods, @next, @owed, @dropped.rounds)
     @next += 1
   }
 
   period = @plan.periods.get(@next) else return
-  proof remainder.passing_a_period(@plan.periods, @next, @owed, @dropped)
+  proof remainder.passing_a_period(@plan.periods, @next, @owed, @dropped.rounds)
   bonus = if period.kind is :rest { replace(edit @owed, 0) } else { 0 }
   @current = Entry { index: @next, kind: period.kind, length: period.length, bonus }
   @next += 1
@@ -399,7 +395,7 @@ fn Session.choose_rounds(edit self, take marks: Map<Span, Mark>, budget: Int?) {
   proved require every round, mark in marks { round.start >= @next or @marks.get(round) == mark }
   claim @is_trimmed_to(budget) and @is_at_same_point(old self) and @marks == old marks
 
-  var dropped = @dropped.filter(round => round.start < @next)
+  var dropped = @dropped.rounds.filter(round => round.start < @next)
   barred = barred_ahead(marks, @next)
   if budget is some(available) {
     candidates = @plan.optional_rounds.filter(round => round.start >= @next)
@@ -422,9 +418,7 @@ fn Session.choose_rounds(edit self, take marks: Map<Span, Mark>, budget: Int?) {
   }
 
   @marks = marks
-  @is_dropped = trim.coverage(dropped, @plan.periods.size)
-  @dropped_count = trim.count_outermost(dropped)
-  @dropped = dropped
+  @dropped = Dropped.new(dropped, @plan.periods.size)
 }
 
 // The rounds from `next` on that are marked to drop, in written order.
@@ -468,7 +462,7 @@ pub fn Session.barred_periods(self) -> List<Bool> {
   claim result.size == @plan.periods.size
   claim every i, is_marked in result { is_marked == @is_barred(i) }
 
-  trim.coverage(@marks.keys().filter(round => @marks.get(round) == :drop), @plan.periods.size)
+  coverage(@marks.keys().filter(round => @marks.get(round) == :drop), @plan.periods.size)
 }
 
 // The seconds that are left of the current period.
@@ -480,7 +474,9 @@ pub fn Session.countdown(self) -> Int {
 // Finds a period that's still to be run, after the current one.
 pub fn Session.first_ahead(self, is_wanted: fn(Period) -> Bool) -> Period? {
   for index in @next..@plan.periods.size {
-    if not @is_dropped[index] and is_wanted(@plan.periods[index]) { return @plan.periods[index] }
+    if not @dropped.covers[index] and is_wanted(@plan.periods[index]) {
+      return @plan.periods[index]
+    }
   }
 
   none
@@ -496,7 +492,7 @@ pub fn Session.first_round_ahead(self) -> Size {
 
 // Whether any of the round's periods is kept.
 pub fn Session.will_run(self, round: Span) -> Bool {
-  @is_dropped[round.start..round.end].has(false)
+  @dropped.covers[round.start..round.end].has(false)
 }
 
 // The work that's under way, or else the last that was done.
@@ -517,7 +513,7 @@ pub fn Session.time_left(self) -> Int {
   var total = @countdown()
   if @first_ahead(period => period.kind is :rest) is not none { total += @owed }
   for index in @next..@plan.periods.size {
-    if not @is_dropped[index] { total += @plan.periods[index].length }
+    if not @dropped.covers[index] { total += @plan.periods[index].length }
   }
 
   total
@@ -528,7 +524,7 @@ pub proof fn required_periods_are_run(written: Workout, class: Session, index: S
   require class.plan.is_as_written(written)
   require outline.required(written.items, written.groups.size).get(index) == true
 
-  claim class.is_dropped.get(index) == false
+  claim class.dropped.covers.get(index) == false
 
   // Once the class is past a required rest, it has rested for at least as long as was written.
   claim if outline.of(written).periods.get(index) is some(period)

@@ -261,23 +261,23 @@ test "no round is dropped that there's time for" (
   var session = played(workout_text(lines), steps)
   session.trim_to(budget)
   rounds = session.plan.optional_rounds
-  for round in session.dropped.filter(each => each.start >= session.next) {
+  for round in session.dropped.rounds.filter(each => each.start >= session.next) {
     if session.marks.get(round) == :drop { continue }
     inner = rounds.filter(each => each != round and is_part_of(each, round))
     var restored = copy session
-    restored.dropped = session.dropped.filter(each => each != round) + inner
-    restored.is_dropped = trim.coverage(restored.dropped, session.plan.periods.size)
+    others = session.dropped.rounds.filter(each => each != round)
+    restored.dropped = Dropped.new(others + inner, session.plan.periods.size)
     expect run_out(restored) > budget
   }
 }
 
 // The session with all of the rounds that are ahead dropped, except these.
 fn with_only(session: Session, kept: [Span]) -> Session {
-  dropped = session.dropped.filter(round => round.start < session.next)
+  dropped = session.dropped.rounds.filter(round => round.start < session.next)
     + session.plan.optional_rounds.filter(
       round => round.start >= session.next and not kept.has(round)
     )
-  Session { ..session, is_dropped: trim.coverage(dropped, session.plan.periods.size), dropped }
+  Session { ..session, dropped: Dropped.new(dropped, session.plan.periods.size) }
 }
 
 // Says whether a round counts as preferred, by asking about the nearest optional round around it.
@@ -356,7 +356,7 @@ test "the choice of rounds matches a slow model, and stays the same as the class
   session.trim_to(budget)
   expected = trimmed_slowly(session, budget)
   for second in 1..=session.time_left() {
-    expect session.is_dropped == expected.is_dropped and not session.is_over()
+    expect session.dropped.covers == expected.dropped.covers and not session.is_over()
     session.tick()
     session.trim_to(budget - second)
   }
@@ -379,12 +379,12 @@ test "the one round that's preferred is never all lost if any of it would fit" (
   }
 }
 
-test "the count of dropped rounds leaves out just those that are inside another" (
+test "the count of dropped rounds leaves out just those that are inside another listed one" (
   lines: List<Line>,
   steps: List<Step>,
 ) {
   session = played("{workout_text(lines.first_items(4))}\n{nested_ending}", steps)
-  dropped = session.dropped
-  expect session.dropped_count
+  dropped = session.dropped.rounds
+  expect session.dropped.count
     == dropped.count(round => not dropped.any(outer => outer != round and is_part_of(round, outer)))
 }

@@ -106,33 +106,6 @@ fn rounds_to_drop(request: Request) -> List<Span> {
   dropped
 }
 
-// Says for each period whether it's in one of these rounds.
-pub fn coverage(rounds: [Span], period_count: Size) -> List<Bool> {
-  require every round in rounds { round.end <= period_count }
-  claim result.size == period_count
-  claim every i, mark in result { mark == is_covered(rounds, i) }
-
-  var marked = List.filled(period_count, false)
-  for round in rounds {
-    for index in round.start..round.end { marked[index] = true }
-  }
-
-  marked
-}
-
-// How many of these rounds aren't inside another of them.
-pub fn count_outermost(rounds: [Span]) -> Size {
-  var count: Size = 0, reached = 0
-  for round in rounds.sorted_by(each => each.order()) {
-    if round.start >= reached {
-      count += 1
-      reached = round.end
-    }
-  }
-
-  count
-}
-
 // In each list, a round comes before the ones inside it.
 spec fn Request.is_in_order(self) -> Bool {
   plan.are_in_order(@candidates) and plan.are_in_order(@barred) and plan.are_in_order(@preferred)

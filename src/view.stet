@@ -81,7 +81,7 @@ fn rows_wanted(state: App, columns: Size, height: Size) -> Heights {
   }
 
   wanted.heading = 1
-  has_status = state.finish_by is not none or not class.dropped.is_empty()
+  has_status = state.finish_by is not none or not class.dropped.rounds.is_empty()
   if has_status and not class.is_over() { wanted.finish = 1 }
   if state.prompt() is :closed { wanted.keys = 1 } else { wanted.question = 1 }
   if state.prompt() is :finish and state.typing_problem is some(problem) {
@@ -121,7 +121,7 @@ fn overview(class: Session) {
   ui.panel("Plan", padding: (1, 0), () => {
     ui.scroll_list("plan", class.plan.periods.size, index => {
       period = class.plan.periods[index]
-      is_dropped = class.is_dropped[index]
+      is_dropped = class.dropped.covers[index]
       style = Style { color: clock_face.color_of(period.kind), dim: is_dropped, strike: is_dropped }
       ui.row(gap: 2, style: style, () => {
         ui.label(period.timing(), align: :right, width: :fixed(14))
@@ -135,7 +135,7 @@ fn overview(class: Session) {
 // The finishing time, if there is one, what's dropped and how the class will end. If that's too
 // wide, the count gives way.
 fn finish_status(state: App, columns: Size) {
-  count = state.session.dropped_count
+  count = state.session.dropped.count
   spare = state.time_to_spare()
   is_empty = state.session.time_left() == 0
   is_late = spare is some(margin) and margin < 0

@@ -117,7 +117,7 @@ pub fn Gym.kept(self) -> Text {
   class = @state.session
   var names = List<Text>()
   for index, period in class.plan.periods {
-    if not class.is_dropped[index] { names.push(period.name) }
+    if not class.dropped.covers[index] { names.push(period.name) }
   }
 
   names.join(" ")
