@@ -2,8 +2,9 @@
 // caller says what time it is.
 import zone { Zone }
 import ./finish_time
+import ./marks { Mark }
 import ./plan { Plan }
-import ./session { Mark, Session }
+import ./session { Session }
 
 // Periods are timed by `steady`, so that setting the computer's clock can't change their lengths.
 pub data Now { wall: Moment, steady: MonotonicTime }

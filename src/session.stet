@@ -1,15 +1,18 @@
 // One run through a plan, a second at a time. There are no ports here, so the caller says when a
-// second has passed.
+// second has passed. The methods that choose its rounds are in choice.stet.
 //
 // The claims spell out the rules' 2, 3 and 15 seconds, and don't use the code's constants, so that
 // a slip in one of those fails a proof.
-part proofs/choice
+part choice, proofs/choice
 
 import ./dropped { Dropped, coverage }
 import ./entry { Entry, is_complete, is_under_way }
+import ./marks {
+  Mark, are_barred, are_preferred, barred_ahead, counts_as_preferred, ordinary_rounds,
+  preferred_ahead,
+}
 import ./outline
 import ./plan { Period, Plan, Span, is_covered }
-import ./preference
 import ./remainder { Remainder }
 import ./trim
 import ./workout { Kind, Workout }
@@ -18,13 +21,6 @@ import ./workout { Kind, Workout }
 const seconds_before_key = 2
 
 pub const seconds_per_adjustment = 15
-
-// What the coach has said about an optional round. One that's marked to drop is called barred, to
-// tell it from those that are dropped for lack of time.
-pub table Mark | title: Str {
-  drop         | "drop"
-  prefer       | "preferred"
-}
 
 pub type Session {
   pub readonly plan: Frozen<Plan>,
@@ -114,83 +110,10 @@ pub spec fn Session.seconds_paused(self) -> Int {
 // What `time_left` works out. `tick` proves that the class really does take this long.
 pub spec fn Session.seconds_to_go(self) -> Int { @seconds_without(@dropped.rounds) }
 
-spec fn Session.seconds_to_go_with(self, round: Span) -> Int {
-  @seconds_without(trim.put_back(round, @dropped.rounds, @plan.optional_rounds))
-}
-
 spec fn Session.seconds_without(self, rounds: [Span]) -> Int {
   later = @ahead().time_without(rounds)
   entry = @current else return later
   entry.length + entry.bonus + entry.adjustment - entry.spent + later
-}
-
-// The class ends in time, or else nothing is left of the optional rounds that haven't begun.
-pub spec fn Session.fits_if_it_can(self, budget: Int) -> Bool {
-  @seconds_to_go() <= budget or every round in @plan.optional_rounds {
-    round.start < @next or every i in round.start..round.end { is_covered(@dropped.rounds, i) }
-  }
-}
-
-pub spec fn Session.is_barred(self, index: Int) -> Bool {
-  any round, mark in @marks { mark is :drop and round.start <= index < round.end }
-}
-
-pub spec fn Session.drops_only_what_is_barred(self) -> Bool {
-  every i in @next..@plan.periods.size { not is_covered(@dropped.rounds, i) or @is_barred(i) }
-}
-
-// Putting back any round that's trimmed and still ahead would make the class late.
-spec fn Session.has_no_time_for_more(self, budget: Int) -> Bool {
-  every round in @dropped.rounds {
-    round.start < @next or @marks.get(round) == :drop or @seconds_to_go_with(round) > budget
-  }
-}
-
-// A mark goes on counting after its own round has begun.
-spec fn counts_as_preferred(planned: Plan, marks: Map<Span, Mark>, round: Span) -> Bool {
-  any marked, mark in marks {
-    mark is :prefer and preference.reaches(planned.optional_rounds, marked, round)
-  }
-}
-
-// The rounds that haven't begun, and neither count as preferred nor are around one that does.
-spec fn ordinary_rounds(planned: Plan, next: Int, marks: Map<Span, Mark>) -> [Span] {
-  planned.optional_rounds.filter(
-    round => round.start >= next and not any wanted in planned.optional_rounds {
-      round.holds(wanted) and counts_as_preferred(planned, marks, wanted)
-    }
-  )
-}
-
-// A round that's still ahead and counts as preferred only goes with one that's marked to drop, or
-// if there would be no time for it even without any of the ordinary rounds.
-spec fn Session.puts_preferred_first(self, budget: Int) -> Bool {
-  every wanted in @plan.optional_rounds {
-    if counts_as_preferred(@plan, @marks, wanted)
-        and wanted.start >= @next
-        and not trim.is_clear_of(wanted, @dropped.rounds) {
-      (any outer, other in @marks { other is :drop and outer.holds(wanted) })
-        or @seconds_without(
-          trim.apart_from(wanted, @dropped.rounds) + ordinary_rounds(@plan, @next, @marks)
-        ) > budget
-    }
-  }
-}
-
-pub spec fn Session.is_trimmed_to(self, budget: Int?) -> Bool {
-  available = budget else return @drops_only_what_is_barred()
-  @fits_if_it_can(available)
-    and @has_no_time_for_more(available)
-    and @puts_preferred_first(available)
-}
-
-// Choosing rounds doesn't touch the period that's under way, or the seconds that a rest is owed.
-pub spec fn Session.is_at_same_point(self, other: Session) -> Bool {
-  @current == other.current
-    and @done == other.done
-    and @next == other.next
-    and @owed == other.owed
-    and @is_paused == other.is_paused
 }
 
 pub fn Session.new(take planned: Plan) -> Session {
@@ -367,104 +290,6 @@ fn Session.begin_next(edit self) {
   @next += 1
 }
 
-// Chooses afresh which of the rounds that haven't begun to drop, so as to end within `budget`
-// seconds from now. With no budget, they're all put back unless they're marked to drop.
-pub fn Session.trim_to(edit self, budget: Int?) {
-  claim @is_trimmed_to(budget) and @is_at_same_point(old self) and @marks == old @marks
-
-  @choose_rounds(@marks, budget)
-}
-
-// Changes the mark of the plan's optional round at `index`. `budget` is as for `trim_to`.
-pub fn Session.set_mark(edit self, index: Size, mark: Mark?, budget: Int?) {
-  require index < @plan.optional_rounds.size and @plan.optional_rounds[index].start >= @next
-  claim @is_trimmed_to(budget) and @is_at_same_point(old self)
-  claim every each: Span {
-    @marks.get(each)
-      == if each == @plan.optional_rounds[index] { mark } else { (old @marks).get(each) }
-  }
-
-  round = @plan.optional_rounds[index]
-  var marks = @marks
-  if mark is some(given) { marks[round] = given } else { _ = marks.swap_remove(round) }
-  @choose_rounds(marks, budget)
-}
-
-fn Session.choose_rounds(edit self, take marks: Map<Span, Mark>, budget: Int?) {
-  proved require every round, _ in marks { @plan.optional_rounds.has(round) }
-  proved require every round, mark in marks { round.start >= @next or @marks.get(round) == mark }
-  claim @is_trimmed_to(budget) and @is_at_same_point(old self) and @marks == old marks
-
-  var dropped = @dropped.rounds.filter(round => round.start < @next)
-  barred = barred_ahead(marks, @next)
-  if budget is some(available) {
-    candidates = @plan.optional_rounds.filter(round => round.start >= @next)
-    preferred = preferred_ahead(@plan, marks, @next)
-    request = trim.Request {
-      ahead: @ahead(),
-      budget: available - @countdown(),
-      candidates,
-      barred,
-      preferred,
-    }
-
-    chosen = trim.choose(request)
-    proof chosen_rounds_fit(@plan, request, dropped, chosen)
-    proof no_more_rounds_fit(@plan, request, dropped, chosen)
-    proof preferred_rounds_come_first(@plan, marks, request, dropped, chosen)
-    dropped += chosen
-  } else {
-    dropped += barred
-  }
-
-  @marks = marks
-  @dropped = Dropped.new(dropped, @plan.periods.size)
-}
-
-// The rounds from `next` on that are marked to drop, in written order.
-fn barred_ahead(marks: Map<Span, Mark>, next: Size) -> List<Span> {
-  claim are_barred(result, marks, next) and plan.are_in_order(result)
-
-  marks.keys()
-    .filter(round => round.start >= next and marks.get(round) == :drop)
-    .sorted_by(round => round.order())
-}
-
-// The rounds from `next` on that count as preferred, in written order.
-fn preferred_ahead(planned: Plan, marks: Map<Span, Mark>, next: Size) -> List<Span> {
-  proved require plan.are_in_order(planned.optional_rounds)
-  claim are_preferred(result, planned, marks, next) and plan.are_in_order(result)
-
-  var rounds = List<Span>()
-  for marked, mark in marks {
-    invariant every round in rounds {
-      planned.optional_rounds.has(round) and counts_as_preferred(planned, marks, round)
-    }
-
-    invariant every earlier, given in marks {
-      _rest.has(earlier) or given != :prefer or every round in planned.optional_rounds {
-        rounds.has(round) or not preference.reaches(planned.optional_rounds, earlier, round)
-      }
-    }
-
-    if mark is :prefer {
-      rounds += preference.reached(planned.optional_rounds, marked)
-    }
-  }
-
-  rounds.retain(round => round.start >= next)
-  rounds.sort_by(round => round.order())
-  rounds
-}
-
-// Says for each period whether it's in a round that's marked to drop.
-pub fn Session.barred_periods(self) -> List<Bool> {
-  claim result.size == @plan.periods.size
-  claim every i, is_marked in result { is_marked == @is_barred(i) }
-
-  coverage(@marks.keys().filter(round => @marks.get(round) == :drop), @plan.periods.size)
-}
-
 // The seconds that are left of the current period.
 pub fn Session.countdown(self) -> Int {
   entry = @current else return 0
@@ -480,19 +305,6 @@ pub fn Session.first_ahead(self, is_wanted: fn(Period) -> Bool) -> Period? {
   }
 
   none
-}
-
-// The position, among the plan's optional rounds, of the first that hasn't been begun or passed.
-pub fn Session.first_round_ahead(self) -> Size {
-  claim result <= @plan.optional_rounds.size
-  claim every i, round in @plan.optional_rounds { (i >= result) == (round.start >= @next) }
-
-  @plan.optional_rounds.partition_point(round => round.start < @next)
-}
-
-// Whether any of the round's periods is kept.
-pub fn Session.will_run(self, round: Span) -> Bool {
-  @dropped.covers[round.start..round.end].has(false)
 }
 
 // The work that's under way, or else the last that was done.
@@ -537,13 +349,4 @@ pub proof fn required_periods_are_run(written: Workout, class: Session, index: S
   }
 
   plan.spans_are_optional(written, class.plan, index)
-}
-
-// In any state that a class can be in, no period of a round that's marked to drop has been begun.
-pub proof fn barred_rounds_are_never_run(class: Session) {
-  claim every entry in class.entries() { not class.is_barred(entry.index) }
-
-  prove every entry in class.entries() {
-    entry.index < class.next and was_run(class.done, class.current, entry.index)
-  }
 }

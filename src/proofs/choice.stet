@@ -2,22 +2,6 @@
 // session has dropped. The rounds that it has `passed` make no difference to the time.
 part of session
 
-spec fn are_barred(rounds: [Span], marks: Map<Span, Mark>, next: Int) -> Bool {
-  (every round in rounds { round.start >= next and marks.get(round) == :drop })
-    and every round, mark in marks { mark != :drop or round.start < next or rounds.has(round) }
-}
-
-spec fn are_preferred(rounds: [Span], planned: Plan, marks: Map<Span, Mark>, next: Int) -> Bool {
-  (every round in rounds {
-    round.start >= next
-      and planned.optional_rounds.has(round)
-      and counts_as_preferred(planned, marks, round)
-  })
-    and every round in planned.optional_rounds {
-      round.start < next or not counts_as_preferred(planned, marks, round) or rounds.has(round)
-    }
-}
-
 spec fn rounds_ahead(planned: Plan, next: Int) -> [Span] {
   planned.optional_rounds.filter(round => round.start >= next)
 }
