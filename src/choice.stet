@@ -84,6 +84,12 @@ pub spec fn Session.is_trimmed_to(self, budget: Int?) -> Bool {
     and @puts_preferred_first(available)
 }
 
+// This much of `is_trimmed_to` still holds once the next period has begun.
+pub spec fn Session.is_in_time_for(self, budget: Int?) -> Bool {
+  available = budget else return @drops_only_what_is_barred()
+  @fits_if_it_can(available)
+}
+
 pub spec fn Session.drops_only_what_is_barred(self) -> Bool {
   every i in @next..@plan.periods.size { not is_covered(@dropped.rounds, i) or @is_barred(i) }
 }

@@ -227,22 +227,17 @@ pub fn Session.end_early(edit self, budget: Int?) {
 
   // From two seconds on, the key always works. A press that's ignored leaves no trace.
   claim if old @current is some(entry) and (old self).ends_on_key() and entry.spent >= 2 {
-    @done == old @done + [entry] and if budget is some(available) { @fits_if_it_can(available) }
+    @done == old @done + [entry] and @is_in_time_for(budget)
   } else {
     identical(self, old self)
   }
 
-  entry = @current else return
-  if not @ends_on_key() or entry.spent < seconds_before_key { return }
-  @current = none
+  entry = @work_that_may_end() else return
+  if not @ends_on_key() { return }
 
   // Seconds that were added or taken off lapse.
-  @owed += min(max(entry.length - entry.spent, 0), entry.seconds_left())
-  @done.push(entry)
-
-  // If no rest is left to take the saved time, it may bring back the very next round.
-  @trim_to(budget)
-  @begin_next()
+  saved = min(max(entry.length - entry.spent, 0), entry.seconds_left())
+  @end_work(entry, saved, budget)
 }
 
 pub fn Session.is_working(self) -> Bool { @current?.kind == :work }
@@ -257,17 +252,35 @@ pub fn Session.cut(edit self, budget: Int?) {
       and @done == old @done + [ended]
       and ended.cut == (old self).countdown()
       and Entry { ..ended, cut: 0 } == entry
-      and if budget is some(available) { @fits_if_it_can(available) }
+      and @is_in_time_for(budget)
   } else {
     identical(self, old self)
   }
 
-  entry = @current else return
-  if not @is_working() or entry.spent < seconds_before_key { return }
-  @current = none
-  @done.push(Entry { ..entry, cut: entry.seconds_left() })
+  entry = @work_that_may_end() else return
+  @end_work(Entry { ..entry, cut: entry.seconds_left() }, saved: 0, budget: budget)
+}
 
-  // This comes first, since it may bring back the very next round.
+// The work that's under way, once it has run for long enough to be ended by a key.
+fn Session.work_that_may_end(self) -> Entry? {
+  entry = try @current
+  if entry.kind is :work and entry.spent >= seconds_before_key { entry } else { none }
+}
+
+// Puts the current work among the periods that are done, as `ended`, and goes on to the next. The
+// next rest is owed the `saved` seconds.
+fn Session.end_work(edit self, ended: Entry, saved: Size, budget: Int?) {
+  proved require @current == Entry { ..ended, cut: 0 } and ended.kind is :work
+  proved require is_complete(ended, @plan.periods[ended.index]) and saved == ended.saved()
+  claim @done == old @done + [ended] and @is_paused == old @is_paused
+  claim @goes_on_to_the_end()
+  claim @is_in_time_for(budget)
+
+  @current = none
+  @done.push(ended)
+  @owed += saved
+
+  // This comes first, since the time that's freed may bring back the very next round.
   @trim_to(budget)
   @begin_next()
 }
