@@ -1,11 +1,11 @@
 // The list of the optional rounds that are still ahead, from which the coach chooses.
-import unicode
 import extra/term_ui as ui
 import extra/tui { Style }
 import ./app { App }
 import ./plan { Plan, Span }
 import ./seconds
 import ./session { Session }
+import ./wording
 
 // However short the screen is, the list may ask for this many rows.
 const min_limit = 3
@@ -53,6 +53,7 @@ fn describe(planned: Plan, round: Span, room: Int) -> Text {
     "{planned.full_label(round)}  {name}  {length}",
     "{label} {name} {length}",
     "{label} {name}",
+    name,
   ]
-  wordings.first_where(text => unicode.display_width(text) <= room) else name
+  wording.first_that_fits(wordings, room)
 }

@@ -9,6 +9,7 @@ import ./round_list
 import ./seconds
 import ./session { Session }
 import ./totals
+import ./wording
 
 // A new second is shown at most this late.
 const refresh = 50ms
@@ -157,7 +158,7 @@ fn finish_status(state: App, columns: Size) {
       + ["Finish by {time}{outlook}", "By {time}{outlook}"]
   }
 
-  line = wordings.first_where(text => text.char_count() <= columns) else wordings[wordings.size - 1]
+  line = wording.first_that_fits(wordings, columns)
   ui.label(
     line,
     style: Style { color: if is_empty or is_late { :red } else { :yellow } },
@@ -232,8 +233,12 @@ fn finish_prompt(edit state: App, now: Now, columns: Size) {
   if ui.is_pressed(:escape) { state.close_prompt() }
 }
 
+const finish_questions: List<Text> = [
+  "Finish by (HH:MM, or blank for no limit):",
+  "Finish by (HH:MM, or blank):",
+]
+
 // The question has to leave room for a gap, a time and the cursor.
 fn finish_question(columns: Size) -> Text {
-  full = "Finish by (HH:MM, or blank for no limit):"
-  if full.size + " 18:45 ".size <= columns { full } else { "Finish by (HH:MM, or blank):" }
+  wording.first_that_fits(finish_questions, columns - " 18:45 ".size)
 }
