@@ -1,4 +1,7 @@
 // Shares the screen's rows among its parts, so that the least useful give way on a short screen.
+//
+// One row isn't shared out here. After a failed save, view.stet gives the last row to "Not saved",
+// which never gives way, and the `height` that these functions get is one less.
 
 // How many rows each part wants, or gets. They give way from the last to the first.
 pub data Heights {

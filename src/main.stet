@@ -51,7 +51,10 @@ fn load(path: Path) -> Plan {
 // The class won't wait for a full disk, so the clock runs on after a failure, and tries again.
 fn autosave(state: App) {
   if ui.every("save", save_interval) { Saver.request(Frozen.of(state)) }
-  if Saver.outcome() is :failed(reason) { ui.label("Not saved: {reason}", style: ui.theme().error) }
+}
+
+fn latest_failure() -> Text? {
+  if Saver.outcome() is :failed(reason) { reason } else { none }
 }
 
 // Runs the view until it ends, and then asks for the last save.
@@ -61,7 +64,7 @@ fn run_class(take state: App) -> (App, ui.Ending) {
 
   ending = ui.run(edit state, (edit draft, edit provider) => with ui.View = edit provider {
     periods_done = draft.session.done.size
-    view.show(edit draft, now())
+    view.show(edit draft, now(), latest_failure())
     if draft.session.done.size != periods_done { ScreenIo.write(bell) }
     autosave(draft)
   })

@@ -20,7 +20,8 @@ const refresh = 50ms
 // This is one period, between the borders.
 const min_plan_rows = 3
 
-pub fn show(edit state: App, now: Now) {
+// If the latest save failed, `save_failure` says why.
+pub fn show(edit state: App, now: Now, save_failure: Text? = none) {
   if ui.every("clock", refresh) { state.catch_up(now) }
   keys.pause_on_suspend(edit state, now)
 
@@ -36,6 +37,9 @@ pub fn show(edit state: App, now: Now) {
       :finish => questions.show_finish(edit state, now, columns)
     }
   }))
+
+  // This is outside the column, so it has its row before the others are shared out.
+  if save_failure is some(reason) { ui.label("Not saved: {reason}", style: ui.theme().error) }
 }
 
 // The groups' board is arranged last, since its size depends on what the other parts leave.
