@@ -76,6 +76,14 @@ pub fn App.new(take planned: Plan, take local_zone: Zone) -> App {
   App { session: Session.new(planned), local_zone: Frozen.of(local_zone) }
 }
 
+// The time of day at which the class began, which its record and the record's name give.
+pub fn App.started_at(self) -> Moment {
+  proved require @start is not none
+
+  start = @start else panic("the class hasn't started")
+  start.wall
+}
+
 // Seconds are counted from the start and not from the last call, so late calls can't add up to a
 // drift. Each action calls this first, so that earlier seconds count as what they were.
 pub fn App.catch_up(edit self, now: Now) {

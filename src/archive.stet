@@ -18,7 +18,9 @@ pub fn RecordFile.new() -> RecordFile { RecordFile {} }
 fn path_in(folder: Path, name: Str) -> Path { "{folder}/{name}" }
 
 // Returns where the record is. If someone else has changed the class's file, that's a new one.
-pub fn RecordFile.save(edit self, folder: Path, state: App, start: Moment) -> Path {
+pub fn RecordFile.save(edit self, folder: Path, state: App) -> Path {
+  proved require state.start is not none
+
   // The only file that's ever replaced is the one that this class created.
   claim never uses files except [file_details.metadata, io.make_folders, io.save_new, io.update]
   claim before io.update(path, _, _, _) { old @name is some(own) and path == path_in(folder, own) }
@@ -26,13 +28,13 @@ pub fn RecordFile.save(edit self, folder: Path, state: App, start: Moment) -> Pa
 
   claim if succeeds { io.update returned _ or create returned _ }
 
-  text = record.text(state, start)
+  text = record.text(state)
   io.make_folders(folder)
   if @name is some(name) and replace_own(path_in(folder, name), text.bytes, edit @versions) {
     return path_in(folder, name)
   }
 
-  created = create(folder, state.local_zone.format("%Y-%m-%d-%H%M", start), text)
+  created = create(folder, state.local_zone.format("%Y-%m-%d-%H%M", state.started_at()), text)
   @name = created
   @versions = [Frozen.of(copy text.bytes)]
   path_in(folder, created)

@@ -17,12 +17,12 @@ fn started(title: Str) -> Class {
   Class { title, state, now }
 }
 
-fn Class.text(self) -> Text { record.text(@state, Moment.epoch()) }
+fn Class.text(self) -> Text { record.text(@state) }
 
 fn Class.run_and_save(edit self) -> Path {
   @now.steady += 5s
   @state.catch_up(@now)
-  @file.save("records", @state, Moment.epoch())
+  @file.save("records", @state)
 }
 
 type Which = Int where 0 <= it <= 1

@@ -97,11 +97,11 @@ fn run_on_screen(edit state: App, folder: Path) -> ui.Ending {
 }
 
 fn report_last_save(state: App) {
-  start = state.start else return
+  if state.start is none { return }
   match Saver.outcome() else panic("the last save wasn't tried") {
     :saved(path) => Console.print("{totals.summary(state.session)}\nSaved in {path}")
     :failed(reason) => {
-      Console.print(record.text(state, start.wall))
+      Console.print(record.text(state))
       fail Failure {
         message: "can't save the record, so it's printed above: {system.unquoted_line(reason)}",
       }

@@ -10,11 +10,13 @@ import ./totals
 const headings: List<Text> = ["At", "Period", "Planned", "Done", "Paused", "Rounds", "Notes"]
 const alignments: List<unicode.Align> = [:right, :left, :right, :right, :right]
 
-pub fn text(state: App, start: Moment) -> Text {
+pub fn text(state: App) -> Text {
+  proved require state.start is not none
+
   class = state.session
   var lines: List<Text> = [
     class.plan.title,
-    state.local_zone.format("Started %Y-%m-%d %H:%M:%S %Z", start),
+    state.local_zone.format("Started %Y-%m-%d %H:%M:%S %Z", state.started_at()),
   ]
   if state.finish_by is some(finish) {
     lines.push(state.local_zone.format("Finishing time %H:%M", finish))

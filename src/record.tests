@@ -25,7 +25,7 @@ fn record_after(time: Duration) -> Text {
   state.set_paused(true, start.plus(50s))
   state.set_paused(false, start.plus(60s))
   state.catch_up(start.plus(time))
-  text(state, start.wall)
+  text(state)
 }
 
 test "the record has what was done, what was dropped and who was where" {

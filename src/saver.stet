@@ -53,8 +53,8 @@ fn save_until_closed(folder: Path) {
   var file = RecordFile.new()
   while changed.wait_until(forever, () => Saver.has_news()) {
     state = Saver.next() else return
-    start = state.start else continue
-    path = file.save(folder, state, start.wall) catch e {
+    if state.start is none { continue }
+    path = file.save(folder, state) catch e {
       Saver.report(:failed("{e}"))
       continue
     }

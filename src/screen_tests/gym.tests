@@ -123,6 +123,4 @@ pub fn Gym.kept(self) -> Text {
   names.join(" ")
 }
 
-pub fn Gym.has_recorded(self, text: Str) -> Bool {
-  squeezed(record.text(@state, Moment.epoch())).contains(text)
-}
+pub fn Gym.has_recorded(self, text: Str) -> Bool { squeezed(record.text(@state)).contains(text) }

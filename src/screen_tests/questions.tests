@@ -71,11 +71,11 @@ test "once a class has ended, nothing is asked and no key changes its record" (
   keys = ["f", "q", "r", "d", "p", "u", "+", "-", "s", "n", "19:30", "\r", escape, down]
   for choice in before.first_items(4) { gym.press(keys[choice % keys.size]) }
   gym.wait(10m)
-  ended = record.text(gym.state, Moment.epoch())
+  ended = record.text(gym.state)
   for choice in after.first_items(8) {
     expect gym.shows("FINISHED") and gym.screen().trim_end().ends_with("q quit")
     gym.press(keys[choice % keys.size])
     gym.wait(1s)
-    expect record.text(gym.state, Moment.epoch()) == ended
+    expect record.text(gym.state) == ended
   }
 }
