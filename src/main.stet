@@ -10,11 +10,9 @@ import terminal
 import zone
 import extra/term_ui as ui
 import ./app { App, Now }
-import ./archive { RecordFile }
 import ./plan { Plan }
-import ./record
-import ./saver { Saver }
-import ./totals
+import ./record_file { RecordFile }
+import ./saving { SaveQueue }
 import ./view
 import ./workout
 
@@ -28,9 +26,6 @@ Options is cli.Cli { workout as "WORKOUT", records as "--records FOLDER" }
 
 // No file is written except by saving the record.
 claim never uses files except [files.read, RecordFile.save]
-
-// A kill or a power cut loses no more of the record than this, if the disk keeps up.
-const save_interval = 5s
 
 const bell = "\x07"
 const clear_screen = "\x1b[0m\x1b[2J\x1b[H"
@@ -48,15 +43,6 @@ fn load(path: Path) -> Plan {
   plan.expand(written) catch problem { fail Failure { message: problem.message } }
 }
 
-// The class won't wait for a full disk, so the clock runs on after a failure, and tries again.
-fn autosave(state: App) {
-  if ui.every("save", save_interval) { Saver.request(Frozen.of(state)) }
-}
-
-fn latest_failure() -> Text? {
-  if Saver.outcome() is :failed(reason) { reason } else { none }
-}
-
 // Runs the view until it ends, and then asks for the last save.
 fn run_class(take state: App) -> (App, ui.Ending) {
   // The countdown, the bell and the keys never wait for a disk.
@@ -64,15 +50,14 @@ fn run_class(take state: App) -> (App, ui.Ending) {
 
   ending = ui.run(edit state, (edit draft, edit provider) => with ui.View = edit provider {
     periods_done = draft.session.done.size
-    view.show(edit draft, now(), latest_failure())
+    view.show(edit draft, now(), saving.latest_failure())
     if draft.session.done.size != periods_done { ScreenIo.write(bell) }
-    autosave(draft)
+    saving.autosave(draft)
   })
 
   // The class stops here, however long the last save takes.
   state.catch_up(now())
-  Saver.request(Frozen.of(state))
-  Saver.close()
+  saving.request_last_save(state)
   if state.start is not none { ScreenIo.write("{clear_screen}Saving the record…") }
   (state, ending)
 }
@@ -81,8 +66,9 @@ fn run_class(take state: App) -> (App, ui.Ending) {
 // with no time limit, so that closing the terminal can't cut a slow save short.
 fn run_on_screen(edit state: App, folder: Path) -> ui.Ending {
   (ending, received) = terminal.full_screen(forever, screen => {
+    // Saving has to be first here, since only the first function stays in main's own task.
     (_, ended) = tasks.all(
-      () => saver.run(folder),
+      () => saving.save_on_own_thread(folder),
       () => with ScreenIo = screen.io() { run_class(copy state) },
     )
     state = ended.0
@@ -96,26 +82,18 @@ fn run_on_screen(edit state: App, folder: Path) -> ui.Ending {
   ending
 }
 
-fn report_last_save(state: App) {
-  if state.start is none { return }
-  match Saver.outcome() else panic("the last save wasn't tried") {
-    :saved(path) => Console.print("{totals.summary(state.session)}\nSaved in {path}")
-    :failed(reason) => {
-      Console.print(record.text(state))
-      fail Failure {
-        message: "can't save the record, so it's printed above: {system.unquoted_line(reason)}",
-      }
-    }
-  }
-}
-
 fn run(options: Options) -> ui.Ending {
   local_zone = zone.local(system.time_zone()) catch e { fail Failure { message: "{e}" } }
   folder: Path = if options.records is some(named) { named.path() } else { "records" }
   var state = App.new(load(options.workout.path()), local_zone)
-  with Saver = saver.Inbox.new() {
+  with SaveQueue = saving.Queue.new() {
     ending = run_on_screen(edit state, folder)
-    report_last_save(state)
+    saving.report_last_save(state) catch e {
+      fail Failure {
+        message: "can't save the record, so it's printed above: {system.unquoted_line(e.reason)}",
+      }
+    }
+
     ending
   }
 }
