@@ -50,13 +50,10 @@ fn rows(class: Session) -> List<List<Text>> {
       }
   }
 
-  // A period that was run has the seconds that were really spent on it, and its own stations.
+  // A period that was run has the seconds that were really spent on it, and its own notes.
   claim every entry in class.entries() {
     result[entry.index + 1][done_column] == seconds.format(entry.spent)
-      and if entry.kind is :work {
-        result[entry.index + 1][notes_column]
-          == with_changes(stations_note(class.plan, class.plan.periods[entry.index]), entry)
-      }
+      and result[entry.index + 1][notes_column] == notes_on(class.plan, entry)
   }
 
   var entries = Map.of(class.done, entry => (entry.index, entry))
@@ -70,10 +67,7 @@ fn rows(class: Session) -> List<List<Text>> {
     invariant every at in 0..index {
       if entries.get(at) is some(run) {
         all[at + 1][done_column] == seconds.format(run.spent)
-          and if run.kind is :work {
-            all[at + 1][notes_column]
-              == with_changes(stations_note(class.plan, class.plan.periods[at]), run)
-          }
+          and all[at + 1][notes_column] == notes_on(class.plan, run)
       }
     }
 
@@ -90,7 +84,7 @@ fn rows(class: Session) -> List<List<Text>> {
       seconds.format(entry.spent),
       if entry.paused > 0 { seconds.format(entry.paused) } else { "" },
       period.rounds,
-      with_changes(note(class.plan, period, entry), entry),
+      notes_on(class.plan, entry),
     ])
     offset += entry.spent + entry.paused
   }
@@ -98,34 +92,34 @@ fn rows(class: Session) -> List<List<Text>> {
   all
 }
 
-fn note(planned: Plan, period: Period, entry: Entry) -> Text {
-  match period.kind {
-    :work => stations_note(planned, period)
-    :rest if entry.bonus > 0 => "gained {seconds.format(entry.bonus)}"
-    :rest => ""
+// Who was where or what a rest gained, and then what the coach did to the period.
+fn notes_on(planned: Plan, entry: Entry) -> Text {
+  // The notes on work begin with its stations, and say more only if the coach changed it.
+  spec stations = who_was_where(planned, planned.periods[entry.index]).join(", ")
+  claim if entry.kind is :work {
+    result.starts_with(stations)
+      and (result == stations) == (entry.adjustment == 0 and entry.cut == 0)
   }
-}
 
-// Follows a note with what the coach did to the period.
-fn with_changes(opening: Str, entry: Entry) -> Text {
-  claim result.starts_with(opening)
-  claim if entry.adjustment == 0 and entry.cut == 0 { result == opening }
+  var notes = ""
+  match entry.kind {
+    :work => notes = who_was_where(planned, planned.periods[entry.index]).join(", ")
+    :rest => append_amount(edit notes, "gained", entry.bonus)
+  }
 
   verb = if entry.adjustment < 0 { "shortened" } else { "added" }
-  with_change(with_change(opening, verb, entry.adjustment.abs()), "cut", entry.cut)
+  append_amount(edit notes, verb, entry.adjustment.abs())
+  append_amount(edit notes, "cut", entry.cut)
+  notes
 }
 
-fn with_change(opening: Str, verb: Str, count: Size) -> Text {
-  if count == 0 { return opening }
-  separator = if opening.is_empty() { "" } else { "; " }
-  "{opening}{separator}{verb} {seconds.format(count)}"
-}
+// An amount of no seconds is left out.
+fn append_amount(edit notes: Text, verb: Str, count: Size) {
+  claim notes.starts_with(old notes) and (notes == old notes) == (count == 0)
 
-fn stations_note(planned: Plan, period: Period) -> Text {
-  // The claim on `rows` rests on this.
-  claim result == who_was_where(planned, period).join(", ")
-
-  who_was_where(planned, period).join(", ")
+  if count == 0 { return }
+  if not notes.is_empty() { notes += "; " }
+  notes += "{verb} {seconds.format(count)}"
 }
 
 fn who_was_where(planned: Plan, period: Period) -> List<Text> {
