@@ -1,77 +1,112 @@
 # Workout Interval Clock
 
-A large exercise timer for the terminal. It expands nested rounds and ladders, staggers groups across stations, drops optional rounds to fit the time left, and saves what was actually done.
+This is a timer for a coach who leads an exercise class. You write the workout in a text file, and the clock fills the terminal with a countdown that the class can read from across the room. It names the exercise, and tells each group which station to go to next. If you start late, you give it a finishing time, and it drops optional rounds so that you end on time. It saves a record of what the class really did.
+
+## A first class
+The workout in workouts/short.txt takes six minutes, and its second round is optional.
+
+    title Short circuit
+    groups Red, Blue
+
+    work 1m Warm-up
+    rounds 2 (last 1 optional)
+      circuit Rower, Bike
+        work 45s
+        rest 15s
+    work 1m Stretch
+
+Build the program and open the workout.
 
     stet build
-    tmp/main workouts/tuesday.txt
+    tmp/main workouts/short.txt
+
+The screen lists the plan. Say that you're late: it's 18:10:20, and you have to be out by 18:15. To follow along, use the time five minutes after the one at the top right of the screen.
+
+1. Press `f`, type `18:15` and press Enter. The plan shows the second round as dropped, and this line appears below it. The time to spare depends on your clock's seconds.
+
+       Finish by 18:15 · 1 optional round dropped · 0:40 to spare
+
+2. Press Space to start, before the time to spare runs out. The clock counts down each period, and a bell rings as it ends. During the warm-up, the screen sends Red to the rower and Blue to the bike.
+3. After four minutes the screen says FINISHED. Press `q`, and the program prints where it saved the record.
+
+Apart from its date and times of day, your record in `records/` will be this one.
+
+    Short circuit
+    Started 2027-03-01 18:10:20 UTC
+    Finishing time 18:15
+    Finished
+    Work 3:30 + rest 0:30 + paused 0:00 = 4:00 elapsed
+
+      At  Period    Planned  Done  Paused  Rounds                Notes
+    0:00  Warm-up      1:00  1:00
+    1:00  Stations     0:45  0:45          Round 1/2 · Turn 1/2  Red: Rower, Blue: Bike
+    1:45  Rest         0:15  0:15          Round 1/2 · Turn 1/2
+    2:00  Stations     0:45  0:45          Round 1/2 · Turn 2/2  Red: Bike, Blue: Rower
+    2:45  Rest         0:15  0:15          Round 1/2 · Turn 2/2
+          Stations     0:45     -          Round 2/2 · Turn 1/2  dropped
+          Rest         0:15     -          Round 2/2 · Turn 1/2  dropped
+          Stations     0:45     -          Round 2/2 · Turn 2/2  dropped
+          Rest         0:15     -          Round 2/2 · Turn 2/2  dropped
+    3:00  Stretch      1:00  1:00
+
+## Running a class
 
 | Key | What it does |
 |-|-|
-| Space | Starts, pauses and resumes. Before the start, the arrows scroll the plan |
-| Enter | Ends an `up to` period, and gives the following rest what's left of its written length, or what the countdown shows if that's less. It does nothing until the period has run for two seconds |
-| + | Adds 15 seconds to the work or rest that's under way, even while paused |
-| - | Takes 15 seconds off it, even while paused, or fewer so as to leave three on the countdown. A rest never gets shorter than it was written, so it only loses seconds that were added or gained |
-| s | Cuts any work short, even while paused, and gives the rest nothing. It too waits for two seconds |
-| r | Lists the optional rounds that are still ahead. Escape or `r` closes the list |
-| f | Asks for a finishing time, such as 18:45. A blank answer takes it away |
-| q | Quits, and asks first if the class is still going |
+| Space | It starts, pauses and resumes the class. Before the start, the arrows scroll the plan. |
+| Enter | It ends work that was written with `up to`. The following rest gains what's left of the work's written length, or what the countdown shows if that's less. |
+| s | It cuts any work short, and the rest gains nothing. |
+| + | It adds 15 seconds to the work or rest that's under way. |
+| - | It takes 15 seconds off, or fewer so as to leave three on the countdown. A rest never gets shorter than it was written, so it only loses seconds that were added or gained. |
+| f | It asks for a finishing time on the 24-hour clock, such as 18:45. A blank answer takes the finishing time away. |
+| r | It lists the optional rounds that are still ahead. Escape or `r` closes the list. |
+| q | It quits, and asks first if the class is still going. |
 
-Before the start, if the first work that will be run is in a circuit, each group's station for it is shown below the plan, or `wait`. That follows the finishing time and your marks, as rounds are dropped or brought back.
+Enter and `s` do nothing until a period has run for two seconds, so that a late press can't end the next one. `s`, `+` and `-` work even while the class is paused.
 
-The smallest screen is 40 columns by 6 rows. From there up, a running or paused class always shows its countdown, as plain text if need be, the exercise and any question. An open list's picked round comes next, if a row is left for it. Other lines give way, and the groups' moves outlast the totals. An exercise's name that's wider than the screen is cut short, but the finishing time and how late or early the class will end are not.
+Before the start, if the first work that will be run is in a circuit, each group's station for it is shown below the plan, or `wait`. That changes as rounds are dropped or brought back.
 
-Each class's record is a text file in `records/`, or in the folder that `--records FOLDER` names. Planned is always as written. A period's notes say what you changed, as in "added 0:30; cut 0:12", "shortened 0:15" or "dropped by coach". Only the net change from `+` and `-` is noted. The workout's file never changes. A slow disk doesn't hold up the clock, but a quit or a signal waits for the last save, however long that takes.
+### Ending on time
+To meet a finishing time, the clock drops whole optional rounds that haven't begun. It first keeps each round that counts as preferred, with the optional rounds around it, if there's time for them together. Then it keeps each other round that there's time for. Both go in written order, so a short round may be kept after a long one is dropped.
 
-## Choosing the rounds
-The list shows each round's label, its first period's name, its whole written length, your mark and whether it's kept. The clock runs on while it's open, and the other keys still work.
+The clock chooses again as the class goes on. Waiting to start, pausing or adding time may drop more rounds. A cut, time that's taken off or a later finishing time may bring back those that the class hasn't passed. If the required rounds alone don't fit, they're run in full, and the screen says how late you'll be.
+
+### Choosing the rounds yourself
+The list that `r` opens shows each round's label, its first period's name, its whole written length, your mark and whether it's kept. The clock runs on while it's open, and the other keys still work.
 
 | Key | What it does |
 |-|-|
-| Up, Down | Moves the pick. If the picked round begins or is passed, nothing is picked until you press one |
-| d | Marks the round to drop, with all that's inside it, even with no finishing time |
-| p | Marks it preferred. If it holds nothing but optional rounds, those count as preferred too, and so on down. If it has a period of its own, they don't |
-| u | Unmarks it |
+| Up, Down | They move the pick. If the picked round begins or is passed, nothing is picked until you press one. |
+| d | It marks the round to drop, with all that's inside it, even with no finishing time. |
+| p | It marks the round as preferred. If that holds nothing but optional rounds, those count as preferred too, and so on down. If it has a period of its own, they don't. |
+| u | It takes the mark away. |
 
-To meet a finishing time, the clock first keeps each round that counts as preferred, with the optional rounds around it, if there's time for them together. Then it keeps each other round that there's time for. Both go in written order.
+### The record
+Each class's record is a text file in `records/`, or in the folder that `--records FOLDER` names. Its Planned column is always as you wrote it, and the workout's file never changes. A period's notes say what you changed, as in "added 0:30; cut 0:12", "shortened 0:15" or "dropped by coach". Only the net change from `+` and `-` is noted.
+
+A slow disk doesn't hold up the clock, but a quit or a signal waits for the last save, however long that takes. If a save fails, the screen says "Not saved", and the clock runs on and tries again. If the last save fails, the program prints the record and exits with 1.
+
+### Small screens
+The smallest screen is 40 columns by 6 rows. From there up, a running or paused class always shows the exercise, any question and the countdown, which is plain text if need be. An open list's picked round comes next, if a row is left for it. Other lines give way, and the groups' moves outlast the totals. The line about the finishing time is worded to fit, so that the time and how late or early you'll end aren't cut off.
 
 ## Writing a workout
-
-    title Tuesday circuits
-    groups Red, Blue, Green, Gold
-
-    work 3m Warm-up jog
-    rest 30s
-
-    # Everyone visits each station, for two sets.
-    rounds 2 (last 1 optional)
-      circuit Rower, Kettlebells, Box jumps, Ropes
-        rounds 2
-          work 30s
-          rest 15s
-      rest 1m Water break
-
-    ladder 5 (last 2 optional)
-      work 20s +10s Burpees
-      work up to 45s Shuttle run
-      rest 20s
-
-    work 3m Stretch
+A workout has one instruction on each line. There's a longer example, with a ladder, in workouts/tuesday.txt.
 
 | Line | What it means |
 |-|-|
-| `title NAME`, then `groups A, B` | These go at the top, and either can be left out |
-| `work 1m30s NAME`, `rest 20s NAME` | A period. The name can be left out |
-| `work up to 45s NAME` | Work that ends at Enter, or else after 45 seconds |
-| `rounds 4` | Repeats the lines that are indented below it |
-| `ladder 4` | The same, and a period such as `work 20s +10s` grows at each rung |
-| `rounds 4 (last 2 optional)`, `ladder 4 (optional)` | The last two, or all of them, may be dropped |
-| `circuit A, B, C` | Repeats the lines below it until each group has been to each station |
-| `# …` | A comment. It can also end any line, if the `#` is a word by itself, so `Drill #2` is a name |
+| `title NAME`, then `groups A, B` | These go at the top, and either can be left out. |
+| `work 1m30s NAME`, `rest 20s NAME` | Each is one period. The name can be left out. |
+| `work up to 45s NAME` | This work ends at Enter, or else after 45 seconds. |
+| `rounds 4` | The lines that are indented below it are run four times. They can have rounds of their own. |
+| `ladder 4` | This is like `rounds 4`, and a period such as `work 20s +10s` grows at each rung. |
+| `rounds 4 (last 2 optional)`, `ladder 4 (optional)` | The last two, or all of them, may be dropped. |
+| `circuit A, B, C` | The lines below it are repeated until each group has been to each station. The groups start at different stations and all move on together, and any spare groups wait their turn. |
+| `# …` | This is a comment. It can also end any line, if the `#` is a word by itself, so `Drill #2` is a name. |
 
-A mistake is refused with its line number. That includes these, which would do nothing as names:
-- A word such as `+10s` or `-10s` in a period's name, as in `work 20s Burpees +10s`.
-- A period's name that's only digits, as in `rest 1m 30`.
-- `(optional)` or `(last 2 optional)`, in any case of letters, on a `work`, `rest` or `circuit` line.
+A mistake is refused with its line number. These are refused too, since they would do nothing as names:
+- A period's name can't have a word such as `+10s` or `-10s`, as in `work 20s Burpees +10s`.
+- A period's name can't be only digits, as in `rest 1m 30`.
+- A `work`, `rest` or `circuit` line can't have `(optional)` or `(last 2 optional)`, in any case of letters.
 
 The clock can't tell `work 1m 30 Plank` from `work 1m 10 Squats`, so both last a minute. For a minute and a half, write `1m30s`.
 
@@ -81,11 +116,13 @@ The clock can't tell `work 1m 30 Plank` from `work 1m 10 Squats`, so both last a
 - **Changing the record during a save.** An edit or a link that comes in the instant between a save's last look and its rename is replaced.
 - **Lines that are read another way.** `m` means minutes, so `work 400m Run` lasts 6:40:00. Every comma parts two names, even in `Row 1,000m`. A spaced `#` begins a comment, even in `Bike # 1`. `groups 4` is one group. `(+10s)`, and `–10s` with an en dash, are just names.
 - **The count of dropped rounds.** When trimming takes all of a round that holds only optional rounds, the count has those inside it, so it can say 3 where you'd expect 1.
-- **Narrow screens.** At 40 columns, the time elapsed and the plan's "(dropped)" can be cut off. At 40 by 6, so is most of the help.
+- **Narrow screens.** An exercise's name that's wider than the screen is cut short. At 40 columns, the time elapsed and the plan's "(dropped)" can be cut off. At 40 by 6, so is most of the help.
 - **Six rows.** A failed save together with a refused finishing time leaves no row for the picked round.
 - **Invisible characters.** Names that differ only by one count as different, so two stations or groups can look the same.
 
 ## What's proved
+The compiler proves the rules in this section, where a test could only try some cases.
+
 The proofs start from the workout once its file has been read, and from the times that the computer's clocks give. They don't rule out a crash.
 
 They count whole seconds from the start of the class, and the second in which a key is pressed goes to what follows it. So by a stopwatch, a rest that begins at Enter or `s` can be up to a second shorter than it's counted, and so can the three seconds that `-` leaves.
@@ -123,14 +160,16 @@ They count whole seconds from the start of the class, and the second in which a 
 - The code that runs the countdown, the bell and the keys uses no file. That it keeps time while another thread saves is only tested.
 
 ## What's only tested
-- Reading the file, which includes seeing which lines are in which round, leaving out comments, and refusing names that look like instructions and stations whose names could be confused.
-- Reading a finishing time, reading the computer's clocks, updating often enough, what each key does, and that a question closes when the class ends.
-- That rounds are tried in written order, which settles a contest between two preferred rounds or two others. That a later finishing time, a cut or time taken off brings them back.
-- The list of rounds, which of them is picked, and the count of those that are dropped.
-- All that the screen draws, including the digits, the words for each move and the labels such as "Round 2/3". That includes the stations before the start, and what stays on a small screen. Only the arithmetic that shares out its rows is proved.
-- Writing seconds as M:SS, the record's heading, its notes on what was gained, added, shortened and cut, its other columns and its layout.
-- That the record does get saved: every few seconds, at a quit or a signal, beside another class, in order on a slow disk, and whole or not at all if the disk or the power fails.
-- That a class stops replacing its file once someone else has changed it, or put a link or a folder in its place.
+These have tests, but no proof.
+- The workout's file is read correctly. That includes seeing which lines are in which round, leaving out comments, and refusing names that look like instructions and stations whose names could be confused.
+- A finishing time and the computer's clocks are read correctly, and the clock is updated often enough.
+- Each key does what it should, the bell rings, and a question closes when the class ends.
+- Rounds are tried in written order, which settles a contest between two preferred rounds or two others. A later finishing time, a cut or time taken off brings them back.
+- The list has the right rounds, with the right one picked. Dropped rounds are counted as the limits above say.
+- The screen is drawn correctly, including the digits, the words for each move, the labels such as "Round 2/3", the stations before the start and what stays on a small screen. Only the arithmetic that shares out its rows is proved.
+- Seconds are written correctly as M:SS. So are the record's heading, its notes on what was gained, added, shortened and cut, its other columns and its layout.
+- The record does get saved: every few seconds, at a quit or a signal, beside another class, in order on a slow disk, and whole or not at all if the disk or the power fails.
+- A class stops replacing its file once someone else has changed it, or put a link or a folder in its place.
 
 ## What's checked as it runs
 Indexes and sums are checked, as is that a group and a turn belong to their circuit. Only a bug could fail one of those checks.

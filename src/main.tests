@@ -2,6 +2,7 @@
 import file_details
 import sim
 import tasks
+import time
 import extra/tui
 import server/scenarios {
   DiskFault, HostProcess, becomes_true, main_host, read_file, remove_file, run_command,
@@ -135,6 +136,34 @@ test "a class that starts late ends by its finishing time, with its required res
     expect clock.wait_for_exit(1s) == 0
     expect saved(path).contains("Finished\nWork {work} + rest 0:10 + paused 0:00")
     expect saved(path).count("dropped") == dropped
+  })
+}
+
+const readme: Str = embed "../README.md"
+const short_workout: Str = embed "../workouts/short.txt"
+
+fn readme_shows(text: Str) -> Bool {
+  readme.contains(
+    text.lines().map(line => if line.is_empty() { "\n" } else { "    {line}\n" }).join("")
+  )
+}
+
+test "README.md's first class runs as it's shown" with scenarios {
+  scenarios.run(main, autostart: false, () => {
+    start = time.parse("2027-03-01T18:10:20Z") else panic("that isn't a moment")
+    _ = tasks.sleep(start - 10s - Clock.now())
+    clock = open(short_workout)
+    _ = tasks.sleep(start - 900ms - Clock.now())
+    line = "Finish by 18:15 · 1 optional round dropped · 0:40 to spare"
+    press(clock, "f18:15\r", line)
+    _ = tasks.sleep(start - Clock.now())
+    press(clock, " ", "Red: together → Rower")
+    _ = tasks.sleep(4m)
+    press(clock, "", "FINISHED")
+    clock.type_text("q")
+    expect clock.wait_for_exit(1s) == 0
+    expect readme_shows(short_workout) and readme_shows(line)
+    expect readme_shows(saved("records/2027-03-01-1810.txt"))
   })
 }
 
