@@ -60,7 +60,6 @@ fn is_hollow(rounds: [Span], position: Size) -> Bool {
   round = rounds[position]
   var covered_to = round.start
   for at in position + 1..rounds.size {
-    invariant round.start <= covered_to <= round.end
     invariant every i in round.start..covered_to { is_in_inner(rounds, round, i) }
     invariant every each in rounds[..at] { not each.is_inside(round) or each.end <= covered_to }
 

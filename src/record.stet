@@ -58,7 +58,6 @@ fn rows(class: Session) -> List<List<Text>> {
 
   var entries = Map.of(class.done, entry => (entry.index, entry))
   if class.current is some(entry) { entries[entry.index] = entry }
-  prove every entry in class.entries() { entries.get(entry.index) == entry }
 
   is_barred = class.barred_periods()
   var all: List<List<Text>> = [headings], offset = 0

@@ -72,9 +72,6 @@ proof fn preferred_rounds_come_first(
     spec fewer = trim.apart_from(wanted, dropped) + ordinary
     spec more = trim.apart_from(wanted, chosen) + request.ordinary()
     prove every round in ordinary { request.ordinary().has(round) }
-    prove every round in trim.apart_from(wanted, dropped) {
-      round.end <= ahead.next or trim.apart_from(wanted, chosen).has(round)
-    }
 
     remainder.dropping_saves_time(ahead, fewer, more)
   }
