@@ -36,7 +36,7 @@ fn Session.choose_rounds(edit self, take marks: Map<Span, Mark>, budget: Int?) {
     candidates = @plan.optional_rounds.filter(round => round.start >= @next)
     preferred = preferred_ahead(@plan, marks, @next)
     request = trim.Request {
-      ahead: @ahead(),
+      ahead: Remainder { periods: @plan.periods, next: @next, owed: @owed },
       budget: available - @countdown(),
       candidates,
       barred,

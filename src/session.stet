@@ -116,6 +116,10 @@ spec fn Session.seconds_without(self, rounds: [Span]) -> Int {
   entry.length + entry.bonus + entry.adjustment - entry.spent + later
 }
 
+spec fn Session.ahead(self) -> Remainder {
+  Remainder { periods: @plan.periods, next: @next, owed: @owed }
+}
+
 pub fn Session.new(take planned: Plan) -> Session {
   proved require plan.are_in_order(planned.optional_rounds)
 
@@ -125,10 +129,6 @@ pub fn Session.new(take planned: Plan) -> Session {
 pub fn Session.has_started(self) -> Bool { @next > 0 }
 
 pub fn Session.is_over(self) -> Bool { @has_started() and @current is none }
-
-fn Session.ahead(self) -> Remainder {
-  Remainder { periods: @plan.periods, next: @next, owed: @owed }
-}
 
 pub fn Session.start(edit self) {
   claim if old @next == 0 { @goes_on_to_the_end() }

@@ -84,7 +84,8 @@ fn keep_preferred(request: Request) -> List<Span> {
 
 // Keeps each candidate in turn if there's time for it, and returns the barred rounds and the
 // candidates that there wasn't time for. Once a round is dropped, keeping one inside it takes no
-// time, so that isn't listed unless it's barred.
+// time, so that isn't listed unless it's barred. Nor is a round with no period of its own, since
+// that too takes no time to keep, and the rounds inside it are listed instead.
 fn rounds_to_drop(request: Request) -> List<Span> {
   require every round in request.candidates { round.end <= request.ahead.periods.size }
   proved require plan.are_in_order(request.candidates)
