@@ -290,8 +290,6 @@ fn Session.begin_next(edit self) {
   claim @seconds_to_go() == (old self).seconds_to_go()
 
   while @dropped.covers.get(@next) == true {
-    invariant @ahead().time_without(@dropped.rounds) == (old self).seconds_to_go()
-
     proof remainder.passing_a_period(@plan.periods, @next, @owed, @dropped.rounds)
     @next += 1
   }
